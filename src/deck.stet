@@ -1,0 +1,131 @@
+// Every version of every card that a deck has had, and which versions each one came from.
+import json
+import ./deck_file { CardId, Change, DeckFile, Face, Line }
+import ./refusal { bad_json, refusal }
+
+// Revisions count from 1. At 0 the deck is empty, and that's where a new learner starts.
+pub type RevisionNumber = Size
+
+// One version of a card. Any change to the card ends it, even if its id goes on.
+pub data Version {
+  face: Face,
+  sources: List<Size>,  // The versions whose progress it takes. A new meaning has none.
+  since: RevisionNumber,
+  until: RevisionNumber? = none,
+}
+
+pub fn Version.is_in(self, revision: RevisionNumber) -> Bool {
+  @since <= revision and not (@until is some(end) and end <= revision)
+}
+
+// What one change did, by positions in the deck's versions.
+pub type Step =
+  | added(Size)
+  | reworded(Size, Size)
+  | split(Size, List<Size>)
+  | merged(List<Size>, Size)
+  | retired(Size)
+
+pub data Revision { number: RevisionNumber, note: Line?, steps: List<Step> }
+
+// A version always comes after its sources in `versions`.
+pub type Deck {
+  pub readonly name: Line,
+  pub readonly revisions: List<Revision> = [],
+  pub readonly versions: List<Version> = [],
+  versions_by_id: Map<Text, List<Size>> = Map(),
+}
+
+pub fn Deck.latest(self) -> RevisionNumber { @revisions.size }
+
+pub fn Deck.card_count(self, revision: RevisionNumber) -> Int {
+  @versions.count(version => version.is_in(revision))
+}
+
+// Returns the position of the version that had this id in this revision.
+pub fn Deck.find(self, card: Str, revision: RevisionNumber) -> Size? {
+  claim if result is some(at) {
+    at < @versions.size and @versions[at].face.card == card and @versions[at].is_in(revision)
+  }
+
+  candidates = try @versions_by_id.get(card)
+  begun = candidates.partition_point(at => @versions[at].since <= revision)
+  at = try candidates[..begun].last()
+  if @versions[at].is_in(revision) { at } else { none }
+}
+
+pub fn parse(source: [u8]) -> Deck {
+  file = json.decode_strict<DeckFile>(source) catch e { fail bad_json(source, e) }
+  build(file)
+}
+
+pub fn build(file: DeckFile) -> Deck {
+  var deck = Deck { name: file.deck }
+  for written in file.revisions {
+    number = deck.latest() + 1
+    if written.revision != number {
+      fail refusal("expected revision {number}, but found revision {written.revision}")
+    }
+
+    var steps = List<Step>()
+    for index, change in written.changes {
+      step = deck.apply(change, number) catch e {
+        fail refusal("revision {number}, change {index + 1}: {e.reason}")
+      }
+
+      steps.push(step)
+    }
+
+    deck.revisions.push(Revision { number, note: written.note, steps })
+  }
+
+  deck
+}
+
+// A change ends its cards before it makes any, so what it makes may reuse their ids.
+fn Deck.apply(edit self, change: Change, revision: RevisionNumber) -> Step {
+  match change {
+    :add(face) => :added(@make(face, [], revision))
+    :reword(face) => {
+      source = @end(face.card, revision)
+      :reworded(source, @make(face, [source], revision))
+    }
+    :split(split) => {
+      source = @end(split.card, revision)
+      var parts = List<Size>()
+      for part in split.into {
+        sources: List<Size> = match part.meaning {
+          :kept => [source]
+          :new => []
+        }
+
+        parts.push(@make(part.face(), sources, revision))
+      }
+
+      :split(source, parts)
+    }
+    :merge(merge) => {
+      var sources = List<Size>()
+      for card in merge.cards { sources.push(@end(card, revision)) }
+      :merged(sources, @make(merge.into, sources, revision))
+    }
+    :retire(retire) => :retired(@end(retire.card, revision))
+  }
+}
+
+fn Deck.end(edit self, card: CardId, revision: RevisionNumber) -> Size {
+  at = @find(card, revision) else fail refusal("there's no card \"{card}\" by then")
+  @versions[at].until = revision
+  at
+}
+
+fn Deck.make(edit self, face: Face, sources: [Size], revision: RevisionNumber) -> Size {
+  if @find(face.card, revision) is not none {
+    fail refusal("there's already a card \"{face.card}\"")
+  }
+
+  at = @versions.size
+  @versions.push(Version { face, sources: copy sources, since: revision })
+  @versions_by_id.get_or_insert(face.card, []).push(at)
+  at
+}

@@ -1,0 +1,12 @@
+// The failure for input that can't be used as it is.
+import json
+
+pub data Refusal { reason: Text }
+
+pub fn refusal(take reason: Text) -> Refusal { Refusal { reason } }
+
+// Says what's wrong with a JSON file, and on which line.
+pub fn bad_json(source: [u8], error: json.Error) -> Refusal {
+  offset = error.offset else return refusal("{error}")
+  refusal("line {source.first_items(offset).count(byte => byte == '\n') + 1}: {error}")
+}

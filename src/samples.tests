@@ -1,0 +1,32 @@
+// Inputs that several modules' tests share.
+
+pub const example_deck: [u8] = embed "../example/deck.json"
+
+// A deck file with these revisions, each given as its changes with commas between them.
+pub fn deck_json(revisions: [Str]) -> Text {
+  var written = List<Text>()
+  for index, changes in revisions {
+    written.push("\{\"revision\":{index + 1},\"changes\":[{changes}]}")
+  }
+
+  "\{\"deck\":\"Cymraeg\",\"revisions\":[{written.join(",")}]}"
+}
+
+fn face(card: Str) -> Text {
+  "\"card\":\"{card}\",\"welsh\":\"{card}\",\"english\":\"word\""
+}
+
+pub fn add(card: Str) -> Text { "\{\"type\":\"add\",{face(card)}}" }
+pub fn reword(card: Str) -> Text { "\{\"type\":\"reword\",{face(card)}}" }
+pub fn retire(card: Str) -> Text { "\{\"type\":\"retire\",\"card\":\"{card}\"}" }
+
+pub fn merge(cards: [Str], into: Str) -> Text {
+  listed = cards.map(card => "\"{card}\"").join(",")
+  "\{\"type\":\"merge\",\"cards\":[{listed}],\"into\":\{{face(into)}}}"
+}
+
+// Each part is an id and its meaning, "kept" or "new".
+pub fn split(card: Str, parts: [(Str, Str)]) -> Text {
+  into = parts.map(((part, meaning)) => "\{{face(part)},\"meaning\":\"{meaning}\"}").join(",")
+  "\{\"type\":\"split\",\"card\":\"{card}\",\"into\":[{into}]}"
+}
