@@ -30,3 +30,9 @@ pub fn split(card: Str, parts: [(Str, Str)]) -> Text {
   into = parts.map(((part, meaning)) => "\{{face(part)},\"meaning\":\"{meaning}\"}").join(",")
   "\{\"type\":\"split\",\"card\":\"{card}\",\"into\":[{into}]}"
 }
+
+// A line of a log. `day` is in March 2020, which is before any clock that a test runs under.
+pub fn review(id: Str, day: Int, revision: Int, card: Str, grade: Str) -> Text {
+  time = "\"id\":\"{id}\",\"at\":\"2020-03-{day.zero_pad(2)}T12:00:00Z\""
+  "\{{time},\"revision\":{revision},\"card\":\"{card}\",\"grade\":\"{grade}\"}\n"
+}

@@ -1,0 +1,63 @@
+import ./samples { review }
+
+fn problem(source: [u8]) -> Text {
+  _ = parse_log(source) catch e { return e.reason }
+  "none"
+}
+
+fn study_time(text: Str) -> StudyTime { StudyTime.read(text) else panic("not a time") }
+
+test "blank lines, CR LF and an app's own fields are allowed" {
+  second = review("b", 2, 1, "ci", "easy").replace("}\n", `,"seconds":4}`)
+  log = parse_log(review("a", 1, 1, "ci", "good").replace("\n", "\r\n") + "\n" + second)
+  expect log.entries.map(entry => (entry.line_number, entry.review.grade))
+    == [(1, :good), (3, :easy)]
+  expect log.unfinished is none
+}
+
+test "a review belongs to the learner's day, and is ordered by its instant" {
+  patagonia = study_time("2026-03-01T23:30:00-03:00")
+  wales = study_time("2026-03-02T01:00:00Z")
+  expect "{patagonia.day}" == "2026-03-01" and "{wales.day}" == "2026-03-02"
+  expect wales.instant < patagonia.instant
+}
+
+test "a time reads back as it was saved" {
+  at = study_time(
+    each(
+      "2026-03-01T23:30:00.123456789-03:00",
+      "0000-01-01T00:00:00-23:59",
+      "9998-12-31T23:59:59+23:59",
+      "2016-12-31T23:59:60Z",
+    )
+  )
+
+  expect study_time("{at}") == at
+}
+
+test "a time needs its offset, and room for a practice date" {
+  expect StudyTime.read(each("2026-03-01T12:00:00", "2026-03-01", "9999-01-01T00:00:00Z")) is none
+}
+
+test "a last line that's cut anywhere is unfinished, and the lines before it count" {
+  line = review("b", 2, 1, `dŵr \u0175`, "good").trim().replace("}", `,"hint":true,"score":-1.5}`)
+  zeros = List.filled(each(0, 3), u8(0))
+  for size in 1..line.size {
+    log = parse_log(concat([review("a", 1, 1, "ci", "good"), line.bytes[..size], zeros]))
+    expect log.entries.size == 1 and log.unfinished is not none
+  }
+}
+
+test "a damaged line is refused, even if it's the last" {
+  good = review("a", 1, 1, "ci", "good")
+  bad = each(
+    review("b", 2, 1, "ci", "great").trim(),
+    review("b", 2, -1, "ci", "good").trim(),
+    good.replace(`,"card"`, `"card"`).trim(),
+    good.first_bytes(20) + "\n",
+    good.first_bytes(20) + good.trim(),
+    good.first_bytes(20) + "\u{0}" + good.trim(),
+  )
+
+  expect problem(good + bad).starts_with("line 2: ")
+}
