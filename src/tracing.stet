@@ -1,0 +1,77 @@
+// Follows a learner's progress from version to version of each card.
+import json { Json }
+import ./deck { Deck, RevisionNumber, Version }
+import ./deck_file { CardId }
+import ./reviews { Review }
+import ./schedule { Memory, answered, weakest }
+
+// A learner's progress at one revision. A card that isn't listed is unlearned.
+pub data Standing { revision: RevisionNumber, cards: Map<CardId, Memory> }
+pub Standing is Json
+
+// What happened to one version of a card: the progress that it began with, the positions of its
+// reviews in the order that they happened, and the progress that they left.
+pub data Course { first: Memory?, reviews: List<Size>, last: Memory? }
+
+// Returns a course for each of the deck's versions, from `start` and the reviews of revisions up to
+// `revision`. Later reviews are left for when the learner gets there.
+pub fn follow(
+  deck: Deck,
+  start: Standing,
+  reviews: [Review],
+  revision: RevisionNumber,
+) -> List<Course> {
+  reviews_by_version = sort_into_versions(deck, reviews, revision)
+  var courses = List<Course>()
+  for at, version in deck.versions {
+    first = if version.since > start.revision {
+      weakest(version.sources.map(source => courses[source].last))
+    } else if version.is_in(start.revision) {
+      start.cards.get(version.face.card)
+    } else {
+      none
+    }
+
+    own = reviews_by_version[at].sorted_by(position => reviews[position].at.instant)
+    courses.push(Course { first, reviews: own, last: practice(first, own, reviews) })
+  }
+
+  courses
+}
+
+// The positions of each version's reviews.
+fn sort_into_versions(deck: Deck, reviews: [Review], revision: RevisionNumber) -> List<List<Size>> {
+  var by_version = List.filled(deck.versions.size, List<Size>())
+  for position, review in reviews {
+    if review.revision > revision { continue }
+    at = deck.find(review.card, review.revision) else panic("a review's card was checked")
+    by_version[at].push(position)
+  }
+
+  by_version
+}
+
+fn practice(first: Memory?, positions: [Size], reviews: [Review]) -> Memory? {
+  var memory = first
+  for position in positions {
+    memory = answered(memory, reviews[position].grade, reviews[position].at.day)
+  }
+
+  memory
+}
+
+// The progress on the cards that the deck has in this revision.
+pub fn standing_at(
+  deck: Deck,
+  start: Standing,
+  reviews: [Review],
+  revision: RevisionNumber,
+) -> Standing {
+  var cards = Map<CardId, Memory>()
+  for at, course in follow(deck, start, reviews, revision) {
+    version = deck.versions[at]
+    if version.is_in(revision) and course.last is some(memory) { cards[version.face.card] = memory }
+  }
+
+  Standing { revision, cards }
+}
