@@ -1,0 +1,70 @@
+import ./deck as decks
+import ./reviews { parse_log }
+import ./samples { add, deck_json, retire, review, reword }
+
+// "a" never changes, "b" is reworded in revision 2, and "c" is retired in revision 3.
+fn small_deck() -> Deck {
+  decks.parse(deck_json(["{add("a")},{add("b")},{add("c")}", reword("b"), retire("c")]))
+}
+
+fn starting_at(revision: RevisionNumber) -> Progress {
+  Progress(small_deck(), Standing { revision, cards: Map() })
+}
+
+// Returns "new", "repeat" or the reason for refusing it.
+fn Progress.offer(edit self, line: Str) -> Text {
+  is_new = @record(small_deck(), parse_log(line).entries[0].review) catch e { return e.reason }
+  if is_new { "new" } else { "repeat" }
+}
+
+fn Progress.level(self, card: Str) -> Int? { @standing(small_deck()).cards.get(card)?.level }
+
+test "a review counts once, and its id can't be used for another" {
+  var progress = starting_at(1)
+  first = review("r", 1, 1, "a", "good")
+  expect progress.offer(first) == "new"
+  expect progress.offer(first) == "repeat"
+  expect progress.offer(first.replace("Z", "+00:00")) == "repeat"
+  expect progress.offer(review("r", 2, 1, "a", "good"))
+    == `a different review already has the id "r"`
+  expect progress.level("a") == 1
+}
+
+test "a review has to be of a card that its revision had" {
+  var progress = starting_at(1)
+  expect progress.offer(review("r", 1, 3, "c", "good")) == `revision 3 has no card "c"`
+  expect progress.offer(review("r", 1, 0, "a", "good")) == `revision 0 has no card "a"`
+  expect progress.offer(review("r", 1, 4, "a", "good"))
+    == "this copy of the deck ends at revision 3, before revision 4"
+  expect progress.reviews.is_empty()
+}
+
+test "a review from before the start counts only if its card was still the same" {
+  var progress = starting_at(2)
+  expect progress.offer(review("r", 1, 1, "a", "good")) == "new"
+  expect progress.offer(review("s", 1, 1, "b", "good"))
+    == `the card "b" changed in revision 2, and the progress has no history from before that`
+  expect progress.level("a") == 1
+}
+
+test "a review of a later revision waits until the learner gets there" {
+  var progress = starting_at(1)
+  expect progress.offer(review("r", 1, 3, "a", "good")) == "new"
+  progress.move_to(small_deck(), 2)
+  expect progress.level("a") is none
+  progress.move_to(small_deck(), 3)
+  expect progress.level("a") == 1
+}
+
+test "a review that turns up late is carried forward" {
+  var progress = starting_at(1)
+  progress.move_to(small_deck(), 3)
+  expect progress.offer(review("r", 1, 1, "b", "easy")) == "new"
+  expect progress.level("b") == 2
+}
+
+test "progress can't go back, or past the deck's end" {
+  var progress = starting_at(2)
+  expect progress.move_to(small_deck(), each(1, 4)) fails _
+  expect progress.revision == 2
+}
