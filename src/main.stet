@@ -3,11 +3,14 @@ import cli
 import io
 import system
 import ./deck { Deck }
+import ./learner
+import ./report
 import ./refusal { Refusal, refusal }
 
 // Carries a learner's flashcard progress through a deck's revisions.
 type Command =
-  | check(deck: cli.File)  // check a deck before it's published
+  | show(deck: cli.File, learner: cli.File)  // list a learner's practice dates
+  | check(deck: cli.File)                    // check a deck before it's published
 
 Command is cli.Cli
 
@@ -27,11 +30,15 @@ fn check(cards: Deck) -> Text {
 // Returns what to print.
 fn run(command: Command) -> Text {
   match command {
+    :show(deck_file, folder) => {
+      cards = read_deck(deck_file)
+      report.practice_dates(cards, learner.read_progress(cards, folder.path()).progress)
+    }
     :check(deck_file) => check(read_deck(deck_file))
   }
 }
 
-fn report(exit_code: u8, message: Str) -> u8 {
+fn complain(exit_code: u8, message: Str) -> u8 {
   io.report(exit_code, "carry: {system.unquoted_line(message)}")
 }
 
@@ -39,13 +46,13 @@ fn main() -> u8 {
   command = cli.read<Command>("carry") catch e { return cli.report(e) }
   output = run(command) catch failure {
     return match failure {
-      Refusal(refused) => report(exit_refused, refused.reason)
-      io.Error(error) => report(exit_try_again, error.unquoted())
+      Refusal(refused) => complain(exit_refused, refused.reason)
+      io.Error(error) => complain(exit_try_again, error.unquoted())
     }
   }
 
   io.with_stdout(print => print(output)) catch e {
-    return report(exit_try_again, "the output is incomplete: {e.unquoted()}")
+    return complain(exit_try_again, "the output is incomplete: {e.unquoted()}")
   }
 
   0

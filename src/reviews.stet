@@ -3,7 +3,7 @@ import json { Json }
 import time { Timestamp }
 import ./deck { RevisionNumber }
 import ./deck_file { CardId, Line }
-import ./refusal { refusal }
+import ./refusal { describe, refusal }
 import ./schedule { Grade, StudyDay }
 
 // `revision` is the one that the app was showing, so it says which version of `card` was studied.
@@ -49,7 +49,7 @@ pub fn parse_log(source: [u8]) -> ReviewLog {
         break
       }
 
-      fail refusal("line {line_number}: {e}")
+      fail refusal("line {line_number}: {describe(e)}")
     }
 
     log.entries.push(Entry { line_number, review })

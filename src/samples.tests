@@ -1,6 +1,7 @@
 // Inputs that several modules' tests share.
 
 pub const example_deck: [u8] = embed "../example/deck.json"
+pub const example_progress: [u8] = embed "../example/learner/progress.json"
 
 // A deck file with these revisions, each given as its changes with commas between them.
 pub fn deck_json(revisions: [Str]) -> Text {
