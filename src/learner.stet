@@ -1,14 +1,88 @@
 // A learner's folder, and all that's done to the files in it.
+//
+// An update takes effect when the progress file is replaced. The log is retired after that, and if
+// a crash comes in between, the next update finds that it has those reviews and just retires it.
+//
+// The study app takes no lock, so it may add a review after the log has been read. That's why the
+// log is retired by a rename and not removed, and why each update reads the retired log again.
+import file_changes
 import io
-import ./deck { Deck }
+import ./deck { Deck, RevisionNumber }
+import ./progress { Progress }
 import ./progress_file { Saved }
 import ./refusal { refusal }
+import ./reviews { parse_log }
+
+// No time zone or ordinary drift puts one device's clock this far ahead of another's.
+const clock_allowance = 24h
 
 fn progress_path(folder: Path) -> Path { "{folder}/progress.json" }
+fn log_path(folder: Path) -> Path { "{folder}/reviews.jsonl" }
+fn retired_path(folder: Path) -> Path { "{folder}/reviews.retired.jsonl" }
 
 // A save replaces the whole file at once, so a reader needs no lock.
 pub fn read_progress(deck: Deck, folder: Path) -> Saved {
   path = progress_path(folder)
-  source = io.read(path)
+  parse_progress(deck, path, io.read(path))
+}
+
+fn parse_progress(deck: Deck, path: Path, source: [u8]) -> Saved {
   progress_file.parse(deck, source) catch e { fail refusal("{path.display()}: {e.reason}") }
+}
+
+pub data Outcome { saved: Saved, has_changed: Bool, warnings: List<Text> }
+
+// Another program could still add to the retired log, so it can't be replaced yet.
+pub data RetiredLogInUse { path: Text }
+
+pub fn update(deck: Deck, folder: Path, revision: RevisionNumber, is_dry_run: Bool) -> Outcome {
+  _lock = io.lock("{folder}/")
+  path = progress_path(folder)
+  snapshot = file_changes.snapshot(path)
+  var saved = parse_progress(deck, path, snapshot.bytes else fail io.error(path, :missing))
+  before = saved.progress.mark()
+  saved.progress.move_to(deck, revision)
+
+  // This has to come before the read. Apps don't open the retired log by its name, so if nobody
+  // has it open now, then what we read is all that it will ever hold.
+  is_retired_in_use = io.is_open_for_writing(retired_path(folder)) == true
+  var warnings = List<Text>()
+  _ = fold_in(edit saved.progress, deck, retired_path(folder), edit warnings)
+  has_log = fold_in(edit saved.progress, deck, log_path(folder), edit warnings)
+  if has_log and is_retired_in_use {
+    fail RetiredLogInUse { path: retired_path(folder).display() }
+  }
+
+  has_changed = saved.progress.mark() != before
+  if has_changed { saved.before_last_update = before }
+  if not is_dry_run {
+    // Save even if nothing changed: a run that was killed may not have got its save to the disk.
+    snapshot.replace_if_unchanged(path, progress_file.encode(deck, saved))
+    if has_log { io.rename(log_path(folder), retired_path(folder)) }
+  }
+
+  Outcome { saved, has_changed, warnings }
+}
+
+// Records the reviews of one log. Returns false if there's no such file.
+fn fold_in(edit progress: Progress, deck: Deck, path: Path, edit warnings: List<Text>) -> Bool {
+  source = io.read(path) catch io.Error { reason: :missing, .. } { return false }
+  log = parse_log(source) catch e { fail refusal("{path.display()}: {e.reason}") }
+  latest = Clock.now() + clock_allowance
+  for entry in log.entries {
+    is_new = progress.record(deck, entry.review) catch e {
+      fail refusal("{path.display()}: line {entry.line_number}: {e.reason}")
+    }
+
+    // It would count after every real review until that date, and so would hide the card.
+    if is_new and entry.review.at.instant.moment() > latest {
+      fail refusal("{path.display()}: line {entry.line_number}: {entry.review.at} is in the future")
+    }
+  }
+
+  if log.unfinished is some(line) {
+    warnings.push("{path.display()}: its last line is unfinished, and wasn't counted: {line}")
+  }
+
+  true
 }

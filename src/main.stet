@@ -2,17 +2,24 @@
 import cli
 import io
 import system
-import ./deck { Deck }
-import ./learner
+import ./deck { Deck, RevisionNumber }
+import ./learner { RetiredLogInUse }
 import ./report
 import ./refusal { Refusal, refusal }
 
 // Carries a learner's flashcard progress through a deck's revisions.
 type Command =
-  | show(deck: cli.File, learner: cli.File)  // list a learner's practice dates
-  | check(deck: cli.File)                    // check a deck before it's published
+  | update(deck: cli.File, learner: cli.File, Update)  // apply new reviews and revisions
+  | show(deck: cli.File, learner: cli.File)            // list a learner's practice dates
+  | check(deck: cli.File)                              // check a deck before it's published
+
+data Update {
+  to: RevisionNumber?,  // stop at this revision
+  dry_run: Bool,        // say what would change, and change nothing
+}
 
 Command is cli.Cli
+Update is cli.Cli { to as "--to REVISION", dry_run as "-n --dry-run" }
 
 const exit_refused: u8 = 1
 const exit_try_again: u8 = 3
@@ -20,6 +27,15 @@ const exit_try_again: u8 = 3
 fn read_deck(file: cli.File) -> Deck {
   source = io.read(file.path())
   deck.parse(source) catch e { fail refusal("{file.text()}: {e.reason}") }
+}
+
+fn update(cards: Deck, folder: Path, options: Update) -> Text {
+  outcome = learner.update(cards, folder, options.to else cards.latest(), options.dry_run)
+  for warning in outcome.warnings { Log.line("carry: {system.unquoted_line(warning)}") }
+  revision = outcome.saved.progress.revision
+  if not outcome.has_changed { return "Nothing is new at revision {revision}.\n" }
+  heading = if options.dry_run { "This is a dry run, so nothing was saved.\n" } else { "" }
+  "{heading}Updated to revision {revision}.\n"
 }
 
 fn check(cards: Deck) -> Text {
@@ -30,6 +46,7 @@ fn check(cards: Deck) -> Text {
 // Returns what to print.
 fn run(command: Command) -> Text {
   match command {
+    :update(deck_file, folder, options) => update(read_deck(deck_file), folder.path(), options)
     :show(deck_file, folder) => {
       cards = read_deck(deck_file)
       report.practice_dates(cards, learner.read_progress(cards, folder.path()).progress)
@@ -47,6 +64,10 @@ fn main() -> u8 {
   output = run(command) catch failure {
     return match failure {
       Refusal(refused) => complain(exit_refused, refused.reason)
+      RetiredLogInUse(log) => complain(
+        exit_try_again,
+        "{log.path}: a study app is still writing to it, so close that app and try again",
+      )
       io.Error(error) => complain(exit_try_again, error.unquoted())
     }
   }

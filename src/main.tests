@@ -1,9 +1,36 @@
 // These tests run the real main on a simulated machine.
-import server/scenarios { CommandResult, run_command, write_file }
-import ./samples { deck_json, example_deck, example_progress, retire }
+import server/scenarios { CommandResult, read_file, run_command, write_file }
+import ./samples { deck_json, example_deck, example_log, example_progress, retire, review }
+
+const log_name = "sian/reviews.jsonl"
+const retired_name = "sian/reviews.retired.jsonl"
+
+// The example's cards after its log and every revision, worked out by hand.
+const final_dates = """
+  Cymraeg, revision 3 of 3
+    2020-03-03  level 1  llaeth, llefrith (milk)
+    2020-03-08  level 3  de (south)
+    2020-03-12  level 4  ysgol (school)
+    2020-03-20  level 5  ci (dog)
+    2020-04-07  level 5  de (right-hand side)
+    unlearned            ysgol (ladder)
+    unlearned            dŵr (water)
+
+  """
+
+fn run_update(options: Str = "") -> CommandResult { run_command("update deck.json sian {options}") }
+fn dates() -> Text { run_command("show deck.json sian").stdout }
+
+fn learner_files() -> List<Text?> {
+  ["sian/progress.json", log_name, retired_name].map(name => read_file(name))
+}
 
 fn with_example(scene: fn()) {
-  files: [(Str, [u8])] = [("deck.json", example_deck), ("sian/progress.json", example_progress)]
+  files: [(Str, [u8])] = [
+    ("deck.json", example_deck),
+    ("sian/progress.json", example_progress),
+    (log_name, example_log),
+  ]
   scenarios.run(main, autostart: false, files: files, scene)
 }
 
@@ -43,5 +70,95 @@ test "show lists the practice dates, soonest first, and then the unlearned cards
       """
 
     expect run_command("show deck.json sian") == CommandResult { stdout: expected }
+  })
+}
+
+test "an update replaces the progress and retires the log" with scenarios {
+  with_example(() => {
+    expect run_update().exit_code == 0
+    expect dates() == final_dates
+    expect read_file(log_name) is none and read_file(retired_name) == example_log.utf8_lossy()
+  })
+}
+
+test "a log that comes back after it was retired changes nothing" with scenarios {
+  with_example(() => {
+    expect run_update().exit_code == 0
+    files = learner_files()
+    write_file(log_name, example_log)
+    expect run_update().stdout.starts_with("Nothing is new")
+    expect learner_files() == files
+  })
+}
+
+test "taking the revisions one by one ends with the same dates" with scenarios {
+  with_example(() => {
+    for revision in 1..=3 {
+      expect run_update("--to {revision}").exit_code == 0
+      expect dates().starts_with("Cymraeg, revision {revision} of 3")
+    }
+
+    expect dates() == final_dates
+    expect run_update("--to 2") == refused("the progress is at revision 3, and can't go back to 2")
+  })
+}
+
+test "a dry run says what the update will, and changes no file" with scenarios {
+  with_example(() => {
+    files = learner_files()
+    preview = run_update("--dry-run").stdout
+    expect learner_files() == files
+    expect preview == "This is a dry run, so nothing was saved.\n{run_update().stdout}"
+  })
+}
+
+test "a refused update changes no file" with scenarios {
+  with_example(() => {
+    (line, reason) = each(
+      (review("x", 9, 2, "de", "good"), `revision 2 has no card "de"`),
+      (
+        review("x", 9, 4, "ci", "good"),
+        "this copy of the deck ends at revision 3, before revision 4",
+      ),
+      (review("phone-1", 9, 1, "ci", "good"), `a different review already has the id "phone-1"`),
+      (
+        review("x", 9, 1, "ci", "good").replace("2020", "2999"),
+        "2999-03-09T12:00:00Z is in the future",
+      ),
+      (review("x", 9, 1, "ci", "good").replace("grade", "mark"), "grade: is needed"),
+    )
+
+    write_file(log_name, concat([example_log, line]))
+    files = learner_files()
+    expect run_update() == refused("{log_name}: line 5: {reason}")
+    expect learner_files() == files
+  })
+}
+
+test "missing progress isn't taken for a new learner's" with scenarios {
+  with_example(() => {
+    write_file("huw/reviews.jsonl", example_log)
+    expect run_command("update deck.json huw") == CommandResult {
+      exit_code: 3,
+      stderr: "carry: huw/progress.json: no such file or folder\n",
+    }
+
+    write_file("huw/progress.json", `{"deck": "Cymraeg", "revision": 0, "cards": {}}`)
+    expect run_command("update deck.json huw").exit_code == 0
+    expect run_command("show deck.json huw").stdout.contains("2020-03-02  level 1  de (south)")
+  })
+}
+
+test "an unfinished line is reported, and counts once the app has finished it" with scenarios {
+  with_example(() => {
+    line = review("x", 20, 1, "ci", "again")
+    write_file(log_name, concat([example_log, line.first_bytes(9)]))
+    expect run_update().stderr
+      == "carry: {log_name}: its last line is unfinished, and wasn't counted: {line.first_bytes(9)}\n"
+    expect dates() == final_dates
+
+    write_file(retired_name, concat([example_log, line]))
+    expect run_update().stderr == ""
+    expect dates().contains("2020-03-20  level 0  ci (dog)")
   })
 }

@@ -2,6 +2,7 @@
 
 pub const example_deck: [u8] = embed "../example/deck.json"
 pub const example_progress: [u8] = embed "../example/learner/progress.json"
+pub const example_log: [u8] = embed "../example/learner/reviews.jsonl"
 
 // A deck file with these revisions, each given as its changes with commas between them.
 pub fn deck_json(revisions: [Str]) -> Text {
