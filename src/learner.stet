@@ -43,46 +43,51 @@ pub fn update(deck: Deck, folder: Path, revision: RevisionNumber, is_dry_run: Bo
   before = saved.progress.mark()
   saved.progress.move_to(deck, revision)
 
-  // This has to come before the read. Apps don't open the retired log by its name, so if nobody
-  // has it open now, then what we read is all that it will ever hold.
-  is_retired_in_use = io.is_open_for_writing(retired_path(folder)) == true
-  var warnings = List<Text>()
-  _ = fold_in(edit saved.progress, deck, retired_path(folder), edit warnings)
-  has_log = fold_in(edit saved.progress, deck, log_path(folder), edit warnings)
-  if has_log and is_retired_in_use {
+  // The test has to come before the retired log is read. Apps don't open that by its name, so if
+  // nobody has it open now, then what we read is all that it will ever hold.
+  log = read_log(log_path(folder))
+  if log is not none and io.is_open_for_writing(retired_path(folder)) == true {
     fail RetiredLogInUse { path: retired_path(folder).display() }
   }
+
+  retired = read_log(retired_path(folder))
+  var warnings = List<Text>()
+  if retired is some(file) { fold_in(edit saved.progress, deck, file, edit warnings) }
+  if log is some(file) { fold_in(edit saved.progress, deck, file, edit warnings) }
 
   has_changed = saved.progress.mark() != before
   if has_changed { saved.before_last_update = before }
   if not is_dry_run {
     // Save even if nothing changed: a run that was killed may not have got its save to the disk.
     snapshot.replace_if_unchanged(path, progress_file.encode(deck, saved))
-    if has_log { io.rename(log_path(folder), retired_path(folder)) }
+    if log is not none { io.rename(log_path(folder), retired_path(folder)) }
   }
 
   Outcome { saved, has_changed, warnings }
 }
 
-// Records the reviews of one log. Returns false if there's no such file.
-fn fold_in(edit progress: Progress, deck: Deck, path: Path, edit warnings: List<Text>) -> Bool {
-  source = io.read(path) catch io.Error { reason: :missing, .. } { return false }
-  log = parse_log(source) catch e { fail refusal("{path.display()}: {e.reason}") }
+data LogFile { name: Text, source: List<u8> }
+
+fn read_log(path: Path) -> LogFile? {
+  source = io.read(path) catch io.Error { reason: :missing, .. } { return none }
+  LogFile { name: path.display(), source }
+}
+
+fn fold_in(edit progress: Progress, deck: Deck, file: LogFile, edit warnings: List<Text>) {
+  log = parse_log(file.source) catch e { fail refusal("{file.name}: {e.reason}") }
   latest = Clock.now() + clock_allowance
   for entry in log.entries {
     is_new = progress.record(deck, entry.review) catch e {
-      fail refusal("{path.display()}: line {entry.line_number}: {e.reason}")
+      fail refusal("{file.name}: line {entry.line_number}: {e.reason}")
     }
 
     // It would count after every real review until that date, and so would hide the card.
     if is_new and entry.review.at.instant.moment() > latest {
-      fail refusal("{path.display()}: line {entry.line_number}: {entry.review.at} is in the future")
+      fail refusal("{file.name}: line {entry.line_number}: {entry.review.at} is in the future")
     }
   }
 
   if log.unfinished is some(line) {
-    warnings.push("{path.display()}: its last line is unfinished, and wasn't counted: {line}")
+    warnings.push("{file.name}: its last line is unfinished, and wasn't counted: {line}")
   }
-
-  true
 }

@@ -1,5 +1,8 @@
 // These tests run the real main on a simulated machine.
-import server/scenarios { CommandResult, read_file, run_command, write_file }
+import sim
+import server/scenarios {
+  CommandResult, check_all_or_nothing, check_concurrent, read_file, run_command, write_file,
+}
 import ./samples { deck_json, example_deck, example_log, example_progress, retire, review }
 
 const log_name = "sian/reviews.jsonl"
@@ -160,5 +163,63 @@ test "an unfinished line is reported, and counts once the app has finished it" w
     write_file(retired_name, concat([example_log, line]))
     expect run_update().stderr == ""
     expect dates().contains("2020-03-20  level 0  ci (dog)")
+  })
+}
+
+// The hardest update: each log has a review that's nowhere else, and one log replaces the other.
+fn with_two_logs(scene: fn()) {
+  with_example(() => {
+    expect run_update("--to 2").exit_code == 0
+    write_file(retired_name, concat([example_log, review("late", 9, 1, "ysgol", "good")]))
+    write_file(log_name, review("new", 10, 2, "ysgol-ladder", "good"))
+    scene()
+  })
+}
+
+const state_commands: List<Text> = ["show deck.json sian"]
+
+test "whatever fails in a first update, it happens completely or not at all" with scenarios {
+  with_example(() => check_all_or_nothing("update deck.json sian", reads: state_commands))
+}
+
+test "whatever fails in a later update, it happens completely or not at all" with scenarios {
+  with_two_logs(() => check_all_or_nothing("update deck.json sian", reads: state_commands))
+}
+
+table Concurrent      | arguments: Str {
+  update              | "update deck.json sian"
+  update_reviews_only | "update deck.json sian --to 2"
+  dry_run             | "update deck.json sian --dry-run"
+  show                | "show deck.json sian"
+}
+
+test "two commands at once act as if one ran after the other" (
+  first: Concurrent,
+  second: Concurrent,
+) with scenarios {
+  with_two_logs(() => check_concurrent(first.arguments, second.arguments, reads: state_commands))
+}
+
+const max_file_operations = 80
+
+test "a review that an app adds at any point of an update counts once" with scenarios {
+  with_two_logs(() => {
+    operation = each(1..=max_file_operations)
+    (first, added) = sim.pause_at_file_operation(
+      operation,
+      1m,
+      () => run_update(),
+      _ => write_file(log_name, concat([
+        read_file(log_name) else "",
+        review("racing", 20, 3, "ci", "good"),
+      ])),
+    )
+
+    if operation == max_file_operations { expect added is none }  // So no operation was left out.
+    if added is none { return }
+    expect first.exit_code == 0 and run_update().exit_code == 0
+    expect dates().contains("2020-05-19  level 6  ci (dog)")
+    expect dates().contains("2020-04-08  level 5  ysgol (school)")
+    expect dates().contains("2020-03-11  level 1  ysgol (ladder)")
   })
 }
