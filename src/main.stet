@@ -4,12 +4,14 @@ import io
 import system
 import ./deck { Deck, RevisionNumber }
 import ./learner { RetiredLogInUse }
-import ./report
+import ./progress_file { Saved }
 import ./refusal { Refusal, refusal }
+import ./report
 
 // Carries a learner's flashcard progress through a deck's revisions.
 type Command =
   | update(deck: cli.File, learner: cli.File, Update)  // apply new reviews and revisions
+  | explain(deck: cli.File, learner: cli.File)         // say what the last update changed
   | show(deck: cli.File, learner: cli.File)            // list a learner's practice dates
   | check(deck: cli.File)                              // check a deck before it's published
 
@@ -32,10 +34,21 @@ fn read_deck(file: cli.File) -> Deck {
 fn update(cards: Deck, folder: Path, options: Update) -> Text {
   outcome = learner.update(cards, folder, options.to else cards.latest(), options.dry_run)
   for warning in outcome.warnings { Log.line("carry: {system.unquoted_line(warning)}") }
-  revision = outcome.saved.progress.revision
-  if not outcome.has_changed { return "Nothing is new at revision {revision}.\n" }
+  if not outcome.has_changed {
+    revision = outcome.saved.progress.revision
+    return "Nothing is new at revision {revision}. `carry explain` repeats the last update.\n"
+  }
+
   heading = if options.dry_run { "This is a dry run, so nothing was saved.\n" } else { "" }
-  "{heading}Updated to revision {revision}.\n"
+  heading + explain(cards, outcome.saved)
+}
+
+fn explain(cards: Deck, saved: Saved) -> Text {
+  if saved.before_last_update == saved.progress.mark() {
+    return "No update has changed anything yet.\n"
+  }
+
+  report.explanation(cards, saved.progress, saved.before_last_update)
 }
 
 fn check(cards: Deck) -> Text {
@@ -47,6 +60,10 @@ fn check(cards: Deck) -> Text {
 fn run(command: Command) -> Text {
   match command {
     :update(deck_file, folder, options) => update(read_deck(deck_file), folder.path(), options)
+    :explain(deck_file, folder) => {
+      cards = read_deck(deck_file)
+      explain(cards, learner.read_progress(cards, folder.path()))
+    }
     :show(deck_file, folder) => {
       cards = read_deck(deck_file)
       report.practice_dates(cards, learner.read_progress(cards, folder.path()).progress)

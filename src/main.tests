@@ -5,6 +5,7 @@ import server/scenarios {
 }
 import ./samples { deck_json, example_deck, example_log, example_progress, retire, review }
 
+const example_explanation: [u8] = embed "../example/explanation.txt"
 const log_name = "sian/reviews.jsonl"
 const retired_name = "sian/reviews.retired.jsonl"
 
@@ -166,6 +167,47 @@ test "an unfinished line is reported, and counts once the app has finished it" w
   })
 }
 
+test "an update explains what changed, and explain repeats that" with scenarios {
+  with_example(() => {
+    expect run_command("explain deck.json sian").stdout == "No update has changed anything yet.\n"
+    expected = CommandResult { stdout: example_explanation.utf8_lossy() }
+    expect run_update() == expected
+    expect run_update().stdout.starts_with("Nothing is new at revision 3.")
+    expect run_command("explain deck.json sian") == expected
+  })
+}
+
+test "a late review is explained with every card that it reaches" with scenarios {
+  with_example(() => {
+    expect run_update().exit_code == 0
+    write_file(log_name, review("tablet-1", 5, 1, "de", "again"))
+    expected = """
+      Cymraeg: stayed at revision 3 and applied 1 review.
+
+      Reviews
+        de (south; right), as it was before revision 2: 1 review, from level 3 to level 0
+
+      New practice dates
+        2020-03-05  level 0  de (south)
+        2020-03-11  level 2  de (right-hand side)
+
+      """
+
+    expect run_update() == CommandResult { stdout: expected }
+  })
+}
+
+test "a review that waits for its revision is explained when it's applied" with scenarios {
+  with_example(() => {
+    expect run_update("--to 1").stdout.starts_with(
+      "Cymraeg: stayed at revision 1 and applied 3 reviews, keeping 1 for a later revision.\n"
+    )
+    expect run_update("--to 2").stdout.starts_with(
+      "Cymraeg: moved from revision 1 to 2 and applied 1 review.\n\nReviews\n  de (right): 1 review, from level 3 to level 5\n"
+    )
+  })
+}
+
 // The hardest update: each log has a review that's nowhere else, and one log replaces the other.
 fn with_two_logs(scene: fn()) {
   with_example(() => {
@@ -176,7 +218,7 @@ fn with_two_logs(scene: fn()) {
   })
 }
 
-const state_commands: List<Text> = ["show deck.json sian"]
+const state_commands: List<Text> = ["show deck.json sian", "explain deck.json sian"]
 
 test "whatever fails in a first update, it happens completely or not at all" with scenarios {
   with_example(() => check_all_or_nothing("update deck.json sian", reads: state_commands))

@@ -1,8 +1,9 @@
 // What the learner is told.
-import ./deck { Deck }
+import ./deck { Deck, Step, Version }
 import ./deck_file { Face }
-import ./progress { Progress }
+import ./progress { Mark, Progress }
 import ./schedule { Memory }
+import ./tracing { Course, follow }
 
 fn name(face: Face) -> Text { "{face.welsh} ({face.english})" }
 
@@ -33,3 +34,93 @@ pub fn practice_dates(deck: Deck, progress: Progress) -> Text {
 
   "{deck.name}, revision {progress.revision} of {deck.latest()}\n{date_lines(dated)}{unlearned}"
 }
+
+// Says what has changed since the learner stood at `mark`.
+pub fn explanation(deck: Deck, progress: Progress, mark: Mark) -> Text {
+  before = follow(deck, progress.start, progress.reviews[..mark.reviews], mark.revision)
+  after = follow(deck, progress.start, progress.reviews, progress.revision)
+  var applied = 0, reviewed = "", changed = List<Dated>()
+  for at, version in deck.versions {
+    if version.since > progress.revision { break }
+    course = after[at]
+    is_new = version.since > mark.revision
+    was = if is_new { course.first } else { before[at].last }
+    count = course.reviews.size - before[at].reviews.size
+    applied += count
+    if count > 0 {
+      levels = "from {level(was)} to {level(course.last)}"
+      reviewed.add("  {studied_name(version, progress)}: {count.with_noun("review")}, {levels}\n")
+    }
+
+    memory = course.last else continue
+    if version.is_in(progress.revision) and (is_new or was != memory) {
+      changed.push(Dated { face: version.face, memory })
+    }
+  }
+
+  var text = heading(deck, progress, mark, applied) + section("Reviews", reviewed)
+  for revision in deck.revisions[mark.revision..progress.revision] {
+    note = if revision.note is some(line) { ": {line}" } else { "" }
+    steps = revision.steps.map(step => step_lines(deck, after, step)).join("")
+    text.add(section("Revision {revision.number}{note}", steps))
+  }
+
+  text + section("New practice dates", date_lines(changed))
+}
+
+// A card's name, which for a card that has changed since also says which version is meant.
+fn studied_name(version: Version, progress: Progress) -> Text {
+  if version.until is some(end) and end <= progress.revision {
+    return "{name(version.face)}, as it was before revision {end}"
+  }
+
+  name(version.face)
+}
+
+fn heading(deck: Deck, progress: Progress, mark: Mark, applied: Int) -> Text {
+  moved = if mark.revision == progress.revision {
+    "stayed at revision {mark.revision}"
+  } else {
+    "moved from revision {mark.revision} to {progress.revision}"
+  }
+
+  waiting = progress.reviews.count(review => review.revision > progress.revision)
+  kept = if waiting > 0 { ", keeping {waiting.with_commas()} for a later revision" } else { "" }
+  "{deck.name}: {moved} and applied {applied.with_noun("review")}{kept}.\n"
+}
+
+fn section(title: Str, lines: Str) -> Text {
+  if lines.is_empty() { "" } else { "\n{title}\n{lines}" }
+}
+
+fn level(memory: Memory?) -> Text {
+  if memory is some(known) { "level {known.level}" } else { "unlearned" }
+}
+
+fn step_lines(deck: Deck, courses: [Course], step: Step) -> Text {
+  match step {
+    :added(card) => "  Added {card_name(deck, card)}: unlearned\n"
+    :reworded(source, card) => "  Reworded {card_name(deck, source)} as {card_name(deck, card)}: still {level(courses[card].first)}\n"
+    :split(source, parts) => {
+      var lines = "  Split {card_name(deck, source)}\n"
+      for part in parts {
+        why = if deck.versions[part].sources.is_empty() { "a new meaning, so" } else { "still" }
+        lines.add("    into {card_name(deck, part)}: {why} {level(courses[part].first)}\n")
+      }
+
+      lines
+    }
+    :merged(sources, card) => {
+      var lines =
+        "  Merged into {card_name(deck, card)}: {level(courses[card].first)}, the weakest of\n"
+      for source in sources {
+        lines.add("    {card_name(deck, source)}: {level(courses[source].last)}\n")
+      }
+
+      lines
+    }
+    :retired(card) => "  Retired {card_name(deck, card)}: it was {level(courses[card].last)}\n"
+  }
+}
+
+fn card_name(deck: Deck, at: Size) -> Text { name(deck.versions[at].face) }

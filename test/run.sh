@@ -5,3 +5,20 @@ cp -R "$(dirname "$0")/../example" .
 
 "$PROGRAM" check example/deck.json > out
 echo 'Cymraeg is at revision 3, with 7 cards.' | diff - out
+
+"$PROGRAM" update example/deck.json example/learner > out
+diff example/explanation.txt out
+
+# The update stands even if its explanation can't be printed, and the exit code says so.
+cp -R "$(dirname "$0")/../example/learner" second
+code=0
+"$PROGRAM" update example/deck.json second > /dev/full 2> err || code=$?
+[ "$code" = 3 ]
+grep -q 'the output is incomplete' err
+"$PROGRAM" explain example/deck.json second > out
+diff example/explanation.txt out
+
+# Progress that was private stays private.
+chmod 600 second/progress.json
+"$PROGRAM" update example/deck.json second > out
+[ "$(stat -c %a second/progress.json)" = 600 ]
