@@ -1,0 +1,77 @@
+#!/usr/bin/env python3
+"""Updates a heavy learner of a large deck, in one jump and in stages, and compares the two.
+
+The optional argument is the number of reviews.
+"""
+import datetime
+import json
+import os
+import random
+import shutil
+import subprocess
+import sys
+
+CARDS, REVISIONS, CHANGES_PER_REVISION = 20_000, 1_000, 20
+REVIEWS = int(sys.argv[1]) if len(sys.argv) > 1 else 200_000
+rng = random.Random(1)
+live, made = [], 0
+
+
+def make():
+    global made
+    made += 1
+    live.append(f"card-{made}")
+    return {"card": live[-1], "welsh": f"gair {made}", "english": f"word {made}"}
+
+
+def end():
+    at = rng.randrange(len(live))
+    live[at], live[-1] = live[-1], live[at]
+    return live.pop()
+
+
+def change():
+    kind = rng.choice(["add", "split", "merge", "retire"])
+    if kind == "add":
+        return {"type": kind, **make()}
+    if kind == "split":
+        card = end()
+        return {"type": kind, "card": card, "into": [{**make(), "meaning": meaning} for meaning in ("kept", "new")]}
+    if kind == "merge":
+        return {"type": kind, "cards": [end(), end()], "into": make()}
+    return {"type": kind, "card": end()}
+
+
+def carry(*arguments):
+    return subprocess.run([os.environ["PROGRAM"], *arguments], check=True, capture_output=True, text=True).stdout
+
+
+os.mkdir("jump")
+revisions, now = [], datetime.datetime(2010, 1, 1, tzinfo=datetime.timezone.utc)
+with open("jump/reviews.jsonl", "w") as log:
+    for number in range(1, REVISIONS + 1):
+        if number == 1:
+            changes = [{"type": "add", **make()} for _ in range(CARDS)]
+        else:
+            changes = [change() for _ in range(CHANGES_PER_REVISION)]
+        revisions.append({"revision": number, "changes": changes})
+        for index in range(REVIEWS // REVISIONS):
+            now += datetime.timedelta(minutes=5)
+            grade = rng.choice(["again", "hard", "good", "good", "easy"])
+            review = {"id": f"{number}-{index}", "at": now.isoformat(), "revision": number, "card": rng.choice(live), "grade": grade}
+            print(json.dumps(review), file=log)
+
+with open("deck.json", "w") as file:
+    json.dump({"deck": "Cymraeg", "revisions": revisions}, file)
+with open("jump/progress.json", "w") as file:
+    json.dump({"deck": "Cymraeg", "revision": 0, "cards": {}}, file)
+shutil.copytree("jump", "stages")
+
+heading = carry("update", "deck.json", "jump").splitlines()[0]
+assert heading == f"Cymraeg: moved from revision 0 to {REVISIONS} and applied {REVIEWS:,} reviews.", heading
+for revision in (1, REVISIONS // 2, REVISIONS):
+    carry("update", "deck.json", "stages", "--to", str(revision))
+
+dates = carry("show", "deck.json", "jump")
+assert dates == carry("show", "deck.json", "stages")
+assert len(dates.splitlines()) == 1 + len(live)
