@@ -28,13 +28,19 @@ pub type Step =
 
 pub data Revision { number: RevisionNumber, note: Line?, steps: List<Step> }
 
-// A version always comes after its sources in `versions`.
 pub type Deck {
   pub readonly name: Line,
   pub readonly revisions: List<Revision> = [],
   pub readonly versions: List<Version> = [],
   versions_by_id: Map<Text, List<Size>> = Map(),
 }
+  // A version comes after its sources, so one pass in order can follow a learner through them all.
+  claim every at, version in @versions {
+    every source in version.sources { source < at }
+  }
+  claim every card, positions in @versions_by_id {
+    every at in positions { at < @versions.size and @versions[at].face.card == card }
+  }
 
 pub fn Deck.latest(self) -> RevisionNumber { @revisions.size }
 
@@ -114,12 +120,23 @@ fn Deck.apply(edit self, change: Change, revision: RevisionNumber) -> Step {
 }
 
 fn Deck.end(edit self, card: CardId, revision: RevisionNumber) -> Size {
+  claim @versions.size == old @versions.size
+  claim if succeeds {
+    result < @versions.size and @versions[result].face.card == card
+  }
+
   at = @find(card, revision) else fail refusal("there's no card \"{card}\" by then")
   @versions[at].until = revision
   at
 }
 
 fn Deck.make(edit self, face: Face, sources: [Size], revision: RevisionNumber) -> Size {
+  proved require every source in sources { source < @versions.size }
+  claim if succeeds {
+    result == old @versions.size
+      and @versions == old @versions + [Version { face, sources: copy sources, since: revision }]
+  }
+
   if @find(face.card, revision) is not none {
     fail refusal("there's already a card \"{face.card}\"")
   }

@@ -10,7 +10,7 @@ import io
 import ./deck { Deck, RevisionNumber }
 import ./progress { Progress }
 import ./progress_file { Saved }
-import ./refusal { refusal }
+import ./refusal { Refusal, refusal }
 import ./reviews { parse_log }
 
 // No time zone or ordinary drift puts one device's clock this far ahead of another's.
@@ -36,6 +36,21 @@ pub data Outcome { saved: Saved, has_changed: Bool, warnings: List<Text> }
 pub data RetiredLogInUse { path: Text }
 
 pub fn update(deck: Deck, folder: Path, revision: RevisionNumber, is_dry_run: Bool) -> Outcome {
+  // The log is retired only after the progress has been saved.
+  claim before io.rename(_, _, _) { file_changes.Snapshot.replace_if_unchanged returned _ }
+
+  // A dry run writes nothing, and nor does an update that's refused.
+  claim if is_dry_run or fails Refusal(_) or fails RetiredLogInUse(_) {
+    file_changes.Snapshot.replace_if_unchanged never called
+  }
+
+  claim never uses files except [
+    files.read,
+    io.lock,
+    file_changes.Snapshot.replace_if_unchanged,
+    io.rename,
+  ]
+
   _lock = io.lock("{folder}/")
   path = progress_path(folder)
   snapshot = file_changes.snapshot(path)

@@ -23,6 +23,8 @@ data Update {
 Command is cli.Cli
 Update is cli.Cli { to as "--to REVISION", dry_run as "-n --dry-run" }
 
+claim never uses files except [files.read, learner.update]
+
 const exit_refused: u8 = 1
 const exit_try_again: u8 = 3
 

@@ -14,6 +14,16 @@ pub type Progress {
   pub readonly reviews: List<Review> = [],
   positions_by_id: Map<Text, Size> = Map(),
 }
+  // Each review is found by its id, so no two have the same one.
+  claim every position, review in @reviews { @positions_by_id.get(review.id) == position }
+  claim every id, position in @positions_by_id {
+    position < @reviews.size and @reviews[position].id == id
+  }
+
+  // Nothing rewrites the history.
+  claim every method {
+    identical(@start, old @start) and @reviews.starts_with(old @reviews)
+  }
 
 pub fn Progress.new(deck: Deck, take start: Standing) -> Progress {
   check_revision(deck, start.revision)
@@ -28,6 +38,10 @@ pub fn Progress.standing(self, deck: Deck) -> Standing {
 }
 
 pub fn Progress.move_to(edit self, deck: Deck, revision: RevisionNumber) {
+  claim succeeds == (old @revision <= revision <= deck.latest())
+  claim if succeeds { @revision == revision }
+  claim identical(@reviews, old @reviews)
+
   check_revision(deck, revision)
   if revision < @revision {
     fail refusal("the progress is at revision {@revision}, and can't go back to {revision}")
@@ -38,6 +52,18 @@ pub fn Progress.move_to(edit self, deck: Deck, revision: RevisionNumber) {
 
 // Adds a review. Returns false, and changes nothing, if it's there already.
 pub fn Progress.record(edit self, deck: Deck, review: Review) -> Bool {
+  claim if succeeds { result == not (old @reviews).has(review) }
+  claim if succeeds and result {
+    @reviews == old @reviews + [review]
+  } else {
+    identical(self, old self)
+  }
+
+  claim @revision == old @revision
+
+  // A review that's already there, as after a crash, is never a reason to refuse the update.
+  claim if (old @reviews).has(review) { succeeds }
+
   if @positions_by_id.get(review.id) is some(position) {
     if @reviews[position] == review { return false }
     fail refusal("a different review already has the id \"{review.id}\"")
@@ -66,4 +92,20 @@ fn check_revision(deck: Deck, revision: RevisionNumber) {
 
 fn find_card(deck: Deck, card: Str, revision: RevisionNumber) -> Size {
   deck.find(card, revision) else fail refusal("revision {revision} has no card \"{card}\"")
+}
+
+// Stopping at any revisions on the way gives the same cards as going straight to the last.
+pub fn stops_make_no_difference(
+  deck: Deck,
+  progress: Progress,
+  stops: [RevisionNumber],
+  last: RevisionNumber,
+) -> Bool {
+  claim if succeeds { result }
+
+  var jumped = copy progress, stepped = copy progress
+  jumped.move_to(deck, last)
+  for stop in stops { stepped.move_to(deck, stop) }
+  stepped.move_to(deck, last)
+  stepped.standing(deck) == jumped.standing(deck)
 }

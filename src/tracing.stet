@@ -21,6 +21,32 @@ pub fn follow(
   reviews: [Review],
   revision: RevisionNumber,
 ) -> List<Course> {
+  claim result.size == deck.versions.size
+
+  // A version that's made after the start begins with the weakest of what its sources ended with.
+  claim every at, version in deck.versions {
+    if version.since > start.revision {
+      result[at].first == weakest(version.sources.map(source => result[source].last))
+    }
+  }
+
+  // Each review counts once for the version that was studied, and for no other.
+  claim every at, course in result {
+    every position, review in reviews {
+      course.reviews.count(each => each == position)
+        == if is_of(deck, review, at, revision) { 1 } else { 0 }
+    }
+  }
+
+  // A version with no sources is a new meaning, and nothing that was studied before reaches it.
+  claim every at, version in deck.versions {
+    if version.since > start.revision and version.sources.is_empty() { result[at].first is none }
+  }
+
+  claim every course in result {
+    course.last == practice(course.first, course.reviews, reviews)
+  }
+
   reviews_by_version = sort_into_versions(deck, reviews, revision)
   var courses = List<Course>()
   for at, version in deck.versions {
@@ -39,10 +65,32 @@ pub fn follow(
   courses
 }
 
+spec fn is_of(deck: Deck, review: Review, at: Int, revision: RevisionNumber) -> Bool {
+  review.revision <= revision
+    and deck.find(review.card, review.revision) is some(found)
+    and found == at
+}
+
 // The positions of each version's reviews.
 fn sort_into_versions(deck: Deck, reviews: [Review], revision: RevisionNumber) -> List<List<Size>> {
+  claim result.size == deck.versions.size
+  claim every at, positions in result {
+    every position in 0..reviews.size {
+      positions.count(each => each == position)
+        == if is_of(deck, reviews[position], at, revision) { 1 } else { 0 }
+    }
+  }
+
   var by_version = List.filled(deck.versions.size, List<Size>())
   for position, review in reviews {
+    invariant by_version.size == deck.versions.size
+    invariant every at, positions in by_version {
+      every other in 0..reviews.size {
+        positions.count(each => each == other)
+          == if other < position and is_of(deck, reviews[other], at, revision) { 1 } else { 0 }
+      }
+    }
+
     if review.revision > revision { continue }
     at = deck.find(review.card, review.revision) else panic("a review's card was checked")
     by_version[at].push(position)
@@ -67,6 +115,20 @@ pub fn standing_at(
   reviews: [Review],
   revision: RevisionNumber,
 ) -> Standing {
+  // It has each studied card of that revision, with the progress that its course ended on.
+  spec courses = follow(deck, start, reviews, revision)
+  claim every at, version in deck.versions {
+    if version.is_in(revision) and courses[at].last is not none {
+      result.cards.has(version.face.card)
+    }
+  }
+
+  claim every card, memory in result.cards {
+    any at, version in deck.versions {
+      version.is_in(revision) and version.face.card == card and courses[at].last == memory
+    }
+  }
+
   var cards = Map<CardId, Memory>()
   for at, course in follow(deck, start, reviews, revision) {
     version = deck.versions[at]
