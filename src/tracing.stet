@@ -83,7 +83,6 @@ fn sort_into_versions(deck: Deck, reviews: [Review], revision: RevisionNumber) -
 
   var by_version = List.filled(deck.versions.size, List<Size>())
   for position, review in reviews {
-    invariant by_version.size == deck.versions.size
     invariant every at, positions in by_version {
       every other in 0..reviews.size {
         positions.count(each => each == other)
