@@ -22,3 +22,27 @@ SPEC.md is a short brief. These are the readings that the owner may want to over
 6. If an update is interrupted, I have my old progress or my new progress, no review is lost, and
    running it again finishes the job.
 7. An update that is refused changes none of my files.
+
+## Other rules that a user would notice
+- Reviews of one version of a card count in order of time, and ties in the order that they arrived.
+  Reviews of an older version count before those of a newer one, whatever their times.
+- Every review moves the level, even a second one on the same day, or one before the card was due.
+- A review's day is the date in its own offset. The machine's time zone plays no part.
+- With `--to`, reviews of later revisions are kept in the progress, and count when it gets there.
+  Progress never goes back to an earlier revision.
+- One bad review refuses the whole update, and the message names its line. That's a damaged line,
+  an id that a different review has, a card or a revision that the deck doesn't have, or a time
+  more than a day ahead of this machine's clock.
+- So is a review of a card that changed before the progress's history begins, since the progress
+  that it would apply to isn't known.
+- A last line that's only the start of a review isn't counted, and gets a warning on standard error.
+- An app's own fields in a review are ignored, and aren't kept in the history. An unknown field in
+  the deck or the progress is refused.
+- A missing progress.json is an error, and never a new learner. A missing log means no new reviews.
+- To start a learner over, remove the retired log too, or its reviews are counted again.
+- A split or a merge may reuse the id of a card that it ends. An id that's added again after it was
+  retired is a new card, and starts unlearned.
+- Wording in a published revision may be mended. An edit that would alter a learner's saved cards
+  is refused for that learner, and so are saved cards that were edited by hand.
+- Updates of one learner take turns, by a lock on the folder.
+- A link inside the learner's folder can't lead out of it.
