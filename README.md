@@ -57,13 +57,15 @@ An unlearned card is answered from level 0. The next practice is this long after
 
 ## What's proved
 - A learner's history holds each review once. Offering one again changes nothing and is never an
-  error, and no review is dropped from it. Reading the logs and the saved file is only tested.
-- Each review of a revision that the learner has reached counts once for the version of the card
-  that was found for it, and for no other. That version had the review's card id in the review's
-  revision. Counting them in order of time is only tested.
-- A merged card begins with the lowest level and the earliest date of its sources, and is unlearned
-  exactly if one of them is. A card with no sources begins unlearned. Working out the sources from
-  the deck's changes, and so that a new meaning has none, is only tested.
+  error, and no review is dropped from it. That a good new review is accepted is only tested, and
+  so is reading the logs and the saved file.
+- Each review of a revision that the learner has reached is given to one version of a card, once,
+  and that version has the review's card id. Knowing which revisions a version was in, and applying
+  its reviews in order of time, are only tested.
+- A card that's merged after the history starts begins with the lowest level and the earliest date
+  of its sources, and is unlearned exactly if one of them is. One that's made with no sources begins
+  unlearned. Working out the sources from the deck, and so that a new meaning has none, is only
+  tested.
 - With the same deck and reviews, stopping at revisions on the way gives the same cards as one
   jump. Saving in between, and a deck and a log that grow in between, are only tested.
 - A forgotten card is due the same day, and no review puts a card off for more than 365 days.
