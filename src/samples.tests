@@ -35,6 +35,10 @@ pub fn split(card: Str, parts: [(Str, Str)]) -> Text {
 
 // A line of a log. `day` is in March 2020, which is before any clock that a test runs under.
 pub fn review(id: Str, day: Int, revision: Int, card: Str, grade: Str) -> Text {
-  time = "\"id\":\"{id}\",\"at\":\"2020-03-{day.zero_pad(2)}T12:00:00Z\""
+  review_at(id, "2020-03-{day.zero_pad(2)}T12:00:00Z", revision, card, grade)
+}
+
+pub fn review_at(id: Str, at: Str, revision: Int, card: Str, grade: Str) -> Text {
+  time = "\"id\":\"{id}\",\"at\":\"{at}\""
   "\{{time},\"revision\":{revision},\"card\":\"{card}\",\"grade\":\"{grade}\"}\n"
 }
