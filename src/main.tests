@@ -1,9 +1,12 @@
 // These tests run the real main on a simulated machine.
+import json
 import sim
 import server/scenarios {
   CommandResult, check_all_or_nothing, check_concurrent, read_file, run_command, write_file,
 }
+import ./model { Event, Pick, expect_same, played }
 import ./samples { deck_json, example_deck, example_log, example_progress, retire, review }
+import ./tracing { Standing }
 
 const example_explanation: [u8] = embed "../example/explanation.txt"
 const log_name = "sian/reviews.jsonl"
@@ -263,5 +266,52 @@ test "a review that an app adds at any point of an update counts once" with scen
     expect dates().contains("2020-05-19  level 6  ci (dog)")
     expect dates().contains("2020-04-08  level 5  ysgol (school)")
     expect dates().contains("2020-03-11  level 1  ysgol (ladder)")
+  })
+}
+
+// What happens while a learner is away, and how they update when they're back.
+data Visit {
+  events: List<Event>,
+  stops_short_by: Pick,
+  app_has_old_log_open: Bool,  // So it adds to the retired log.
+}
+
+type Visits = List<Visit> where it.size <= 5
+
+fn append(name: Str, lines: [Text]) {
+  if not lines.is_empty() {
+    write_file(name, ((read_file(name) else "").bytes) + lines.join(""))
+  }
+}
+
+test "a learner who keeps coming back ends like one who comes back once" (visits: Visits)
+    with scenarios {
+  with_example(() => {
+    new_learner = `{"deck": "Cymraeg", "revision": 0, "cards": {}}`
+    write_file("sian/progress.json", new_learner)
+    write_file(log_name, "")
+    var world = played([]), logged = 0, revision = 0
+    for visit in visits {
+      for event in visit.events { world.play(event) }
+      world.publish()
+      write_file("deck.json", world.deck_json())
+      is_late = visit.app_has_old_log_open and read_file(retired_name) is not none
+      append(if is_late { retired_name } else { log_name }, world.log[logged..])
+      logged = world.log.size
+
+      revision = max(world.revisions.size - visit.stops_short_by, revision)
+      expect run_update("--to {revision}").exit_code == 0
+      standing = json.decode<Standing>(read_file("sian/progress.json") else "")
+      expect standing.revision == revision
+      expect_same(world, standing)
+    }
+
+    write_file("deck.json", world.deck_json())
+    append(log_name, world.log[logged..])
+    write_file("huw/progress.json", new_learner)
+    append("huw/reviews.jsonl", world.log)
+    expect run_update().exit_code == 0 and run_command("update deck.json huw").exit_code == 0
+    expect_same(world, json.decode<Standing>(read_file("huw/progress.json") else ""))
+    expect run_command("show deck.json huw") == CommandResult { stdout: dates() }
   })
 }

@@ -11,7 +11,7 @@ type Name = a | b | c | d | e | f
 type Answer = again | hard | good | easy
 
 // Chooses among the ids that would fit, so that nearly every change that's drawn can be made.
-type Pick = Int where 0 <= it < 6
+pub type Pick = Int where 0 <= it < 6
 type MorePicks = List<Pick> where it.size <= 3
 type Part = (Pick, Bool)  // A part's id, and whether its meaning is new.
 type MoreParts = List<Part> where it.size <= 3
@@ -34,7 +34,7 @@ fn When.written(self) -> Text {
   "2020-03-{@day.zero_pad(2)}T{@hour.zero_pad(2)}:00:00.00000000{@nanosecond}{@zone.offset}"
 }
 
-type Event =
+pub type Event =
   | add(Pick)
   | reword(Pick)
   | retire(Pick)
@@ -87,7 +87,7 @@ fn Change.apply(self, edit cards: Map<Name, Card>) {
   for (name, inherited) in made { cards[name] = Card { inherited } }
 }
 
-data Model {
+pub data Model {
   start: Int = 0,  // The revision at which the learner's history begins.
   first_cards: Map<Name, Card> = Map(),
   revisions: List<List<Change>> = [],
@@ -111,7 +111,7 @@ fn Model.cards_at(self, revision: Int) -> Map<Name, Card> {
   cards
 }
 
-fn Model.deck_json(self) -> Text {
+pub fn Model.deck_json(self) -> Text {
   written = @revisions.map(changes => changes.map(change => change.written).join(","))
   samples.deck_json(written.map(changes => changes[..]))
 }
@@ -165,7 +165,7 @@ fn Model.change_for(self, event: Event) -> Change? {
   }
 }
 
-fn Model.publish(edit self) { @revisions.push(replace(edit @draft, [])) }
+pub fn Model.publish(edit self) { @revisions.push(replace(edit @draft, [])) }
 
 // The revision that a study app is showing. One that's behind sends its reviews late.
 fn Model.shown(edit self, revisions_behind: Int) -> Int {
@@ -180,7 +180,7 @@ fn Model.study(edit self, name: Name, answer: Answer, when: When, revision: Int)
   @studies.push(study)
 }
 
-fn Model.play(edit self, event: Event) {
+pub fn Model.play(edit self, event: Event) {
   match event {
     :add(_) | :reword(_) | :retire(_) | :split(_, _, _, _) | :merge(_, _, _, _) => {
       @draft.push(@change_for(event) else return)
@@ -203,7 +203,7 @@ fn Model.play(edit self, event: Event) {
 }
 
 // Four cards are studied first, so that most changes have some progress to carry.
-fn played(events: [Event]) -> Model {
+pub fn played(events: [Event]) -> Model {
   var model = Model {}
   for _ in 0..4 { model.play(:add(0)) }
   for pick, answer in [Answer.easy, :good, :easy, :hard] {
@@ -217,7 +217,7 @@ fn played(events: [Event]) -> Model {
   model
 }
 
-fn expect_same(model: Model, standing: Standing) {
+pub fn expect_same(model: Model, standing: Standing) {
   day_zero = time.Date.parse("2020-02-29") else panic("not a date")
   var expected = Map<Text, Known>(), real = Map<Text, Known>()
   for name, card in model.cards_at(standing.revision) {
