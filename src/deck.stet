@@ -42,6 +42,34 @@ pub type Deck {
     every at in positions { at < @versions.size and @versions[at].face.card == card }
   }
 
+  // Every version is listed under its id, and in order, which `find` relies on.
+  claim every at, version in @versions {
+    @versions_by_id.get(version.face.card) is some(positions) and positions.has(at)
+  }
+  claim every _, positions in @versions_by_id {
+    every j in 0..positions.size {
+      every i in 0..j { positions[i] < positions[j] }
+    }
+  }
+
+  // Versions are in the order that they began, and two with the same id never overlap.
+  claim every at, later in @versions {
+    every before in 0..at { is_before(@versions[before], later) }
+  }
+
+  // Nothing is dated after the revision that's being read.
+  claim every version in @versions { is_by(version, @revisions.size + 1) }
+
+spec fn is_before(earlier: Version, later: Version) -> Bool {
+  earlier.since <= later.since
+    and (earlier.face.card != later.face.card
+      or (earlier.until is some(end) and end <= later.since))
+}
+
+spec fn is_by(version: Version, revision: Int) -> Bool {
+  version.since <= revision and not (version.until is some(end) and end > revision)
+}
+
 pub fn Deck.latest(self) -> RevisionNumber { @revisions.size }
 
 pub fn Deck.card_count(self, revision: RevisionNumber) -> Int {
@@ -52,6 +80,11 @@ pub fn Deck.card_count(self, revision: RevisionNumber) -> Int {
 pub fn Deck.find(self, card: Str, revision: RevisionNumber) -> Size? {
   claim if result is some(at) {
     at < @versions.size and @versions[at].face.card == card and @versions[at].is_in(revision)
+  }
+
+  // It finds every card that the revision has, so a revision has one version of each at most.
+  claim every at, version in @versions {
+    if version.face.card == card and version.is_in(revision) { result == at }
   }
 
   candidates = try @versions_by_id.get(card)
@@ -90,6 +123,9 @@ pub fn build(file: DeckFile) -> Deck {
 
 // A change ends its cards before it makes any, so what it makes may reuse their ids.
 fn Deck.apply(edit self, change: Change, revision: RevisionNumber) -> Step {
+  proved require revision == @revisions.size + 1
+  claim identical(@revisions, old @revisions)
+
   match change {
     :add(face) => :added(@make(face, [], revision))
     :reword(face) => {
@@ -120,6 +156,7 @@ fn Deck.apply(edit self, change: Change, revision: RevisionNumber) -> Step {
 }
 
 fn Deck.end(edit self, card: CardId, revision: RevisionNumber) -> Size {
+  proved require revision == @revisions.size + 1
   claim @versions.size == old @versions.size
   claim if succeeds {
     result < @versions.size and @versions[result].face.card == card
@@ -131,6 +168,7 @@ fn Deck.end(edit self, card: CardId, revision: RevisionNumber) -> Size {
 }
 
 fn Deck.make(edit self, face: Face, sources: [Size], revision: RevisionNumber) -> Size {
+  proved require revision == @revisions.size + 1
   proved require every source in sources { source < @versions.size }
   claim if succeeds {
     result == old @versions.size
