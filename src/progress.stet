@@ -20,12 +20,40 @@ pub type Progress {
     position < @reviews.size and @reviews[position].id == id
   }
 
+  claim @start.revision <= @revision
+
   // Nothing rewrites the history.
   claim every method {
     identical(@start, old @start) and @reviews.starts_with(old @reviews)
   }
 
+spec fn has_card(deck: Deck, card: Str, revision: RevisionNumber) -> Bool {
+  any version in deck.versions { version.face.card == card and version.is_in(revision) }
+}
+
+pub spec fn can_start(deck: Deck, start: Standing) -> Bool {
+  start.revision <= deck.latest()
+    and every card, _ in start.cards { has_card(deck, card, start.revision) }
+}
+
+// Whether the review's revision had its card, and that card was still the same when the history
+// started, if it's older.
+pub spec fn can_count(deck: Deck, start: Standing, review: Review) -> Bool {
+  review.revision <= deck.latest() and any version in deck.versions {
+    version.face.card == review.card
+      and version.is_in(review.revision)
+      and version.is_in(max(review.revision, start.revision))
+  }
+}
+
 pub fn Progress.new(deck: Deck, take start: Standing) -> Progress {
+  claim succeeds == can_start(deck, start)
+  claim if succeeds {
+    identical(result.start, start)
+      and result.revision == start.revision
+      and result.reviews.is_empty()
+  }
+
   check_revision(deck, start.revision)
   for card, _ in start.cards { _ = find_card(deck, card, start.revision) }
   Progress { revision: start.revision, start }
@@ -63,6 +91,12 @@ pub fn Progress.record(edit self, deck: Deck, review: Review) -> Bool {
 
   // A review that's already there, as after a crash, is never a reason to refuse the update.
   claim if (old @reviews).has(review) { succeeds }
+
+  // A new one is accepted exactly if its id is free and there's a card to count it for.
+  claim if not (old @reviews).has(review) {
+    succeeds
+      == (can_count(deck, @start, review) and every other in old @reviews { other.id != review.id })
+  }
 
   if @positions_by_id.get(review.id) is some(position) {
     if @reviews[position] == review { return false }
