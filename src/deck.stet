@@ -1,5 +1,9 @@
 // Every version of every card that a deck has had, and which versions each one came from.
 import json
+import ./changes {
+  after_change, current, fits, has_current, is_valid, made_versions, versions_before, versions_of,
+  with_ended,
+}
 import ./deck_file { CardId, Change, DeckFile, Face, Line }
 import ./refusal { bad_json, refusal }
 
@@ -93,14 +97,28 @@ pub fn Deck.find(self, card: Str, revision: RevisionNumber) -> Size? {
   if @versions[at].is_in(revision) { at } else { none }
 }
 
+pub spec fn Deck.is_made_of(self, name: Str, revisions: [deck_file.Revision]) -> Bool {
+  @name == name and @revisions.size == revisions.size and @versions == versions_of(revisions)
+}
+
 pub fn parse(source: [u8]) -> Deck {
+  claim if json.decode_strict<DeckFile>(source) returns file {
+    succeeds == is_valid(file.revisions) and (fails or result.is_made_of(file.deck, file.revisions))
+  }
+
   file = json.decode_strict<DeckFile>(source) catch e { fail bad_json(source, e) }
   build(file)
 }
 
 pub fn build(file: DeckFile) -> Deck {
+  claim succeeds == is_valid(file.revisions)
+  claim if succeeds { result.is_made_of(file.deck, file.revisions) }
+
   var deck = Deck { name: file.deck }
-  for written in file.revisions {
+  for done, written in file.revisions {
+    invariant deck.name == file.deck and deck.latest() == done
+    invariant deck.versions == versions_of(file.revisions[..done])
+
     number = deck.latest() + 1
     if written.revision != number {
       fail refusal("expected revision {number}, but found revision {written.revision}")
@@ -108,6 +126,9 @@ pub fn build(file: DeckFile) -> Deck {
 
     var steps = List<Step>()
     for index, change in written.changes {
+      invariant deck.name == file.deck and deck.latest() == done
+      invariant deck.versions == versions_before(file.revisions, done, index)
+
       step = deck.apply(change, number) catch e {
         fail refusal("revision {number}, change {index + 1}: {e.reason}")
       }
@@ -124,7 +145,9 @@ pub fn build(file: DeckFile) -> Deck {
 // A change ends its cards before it makes any, so what it makes may reuse their ids.
 fn Deck.apply(edit self, change: Change, revision: RevisionNumber) -> Step {
   proved require revision == @revisions.size + 1
-  claim identical(@revisions, old @revisions)
+  claim identical(@revisions, old @revisions) and @name == old @name
+  claim succeeds == fits(old @versions, change, revision)
+  claim if succeeds { @versions == after_change(old @versions, change, revision) }
 
   match change {
     :add(face) => :added(@make(face, [], revision))
@@ -135,7 +158,11 @@ fn Deck.apply(edit self, change: Change, revision: RevisionNumber) -> Step {
     :split(split) => {
       source = @end(split.card, revision)
       var parts = List<Size>()
-      for part in split.into {
+      for done, part in split.into {
+        invariant @versions
+          == with_ended(old @versions, [split.card], revision)
+            + made_versions(old @versions, change, revision)[..done]
+
         sources: List<Size> = match part.meaning {
           :kept => [source]
           :new => []
@@ -148,7 +175,16 @@ fn Deck.apply(edit self, change: Change, revision: RevisionNumber) -> Step {
     }
     :merge(merge) => {
       var sources = List<Size>()
-      for card in merge.cards { sources.push(@end(card, revision)) }
+      for done, card in merge.cards {
+        invariant @versions == with_ended(old @versions, merge.cards[..done], revision)
+        invariant sources == merge.cards[..done].map(each => current(old @versions, each))
+        invariant every at in 0..done {
+          has_current(old @versions, merge.cards[at]) and not merge.cards[..at].has(merge.cards[at])
+        }
+
+        sources.push(@end(card, revision))
+      }
+
       :merged(sources, @make(merge.into, sources, revision))
     }
     :retire(retire) => :retired(@end(retire.card, revision))
@@ -162,6 +198,12 @@ fn Deck.end(edit self, card: CardId, revision: RevisionNumber) -> Size {
     result < @versions.size and @versions[result].face.card == card
   }
 
+  claim succeeds == has_current(old @versions, card)
+  claim if succeeds {
+    result == current(old @versions, card)
+      and @versions == with_ended(old @versions, [card], revision)
+  }
+
   at = @find(card, revision) else fail refusal("there's no card \"{card}\" by then")
   @versions[at].until = revision
   at
@@ -170,6 +212,7 @@ fn Deck.end(edit self, card: CardId, revision: RevisionNumber) -> Size {
 fn Deck.make(edit self, face: Face, sources: [Size], revision: RevisionNumber) -> Size {
   proved require revision == @revisions.size + 1
   proved require every source in sources { source < @versions.size }
+  claim succeeds == not has_current(old @versions, face.card)
   claim if succeeds {
     result == old @versions.size
       and @versions == old @versions + [Version { face, sources: copy sources, since: revision }]
