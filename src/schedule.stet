@@ -32,6 +32,7 @@ pub fn answered(before: Memory?, grade: Grade, day: StudyDay) -> Memory {
   }
 
   claim 0 <= time.days_between(day, result.due) <= 365
+  claim never panics
 
   level = next_level(grade, before?.level else 0)
   due = day.plus_days(days_to_wait[level]) else panic("a StudyDay leaves room for a year")

@@ -30,6 +30,11 @@ pub fn follow(
     }
   }
 
+  // The cards that the learner started with begin with the progress that they had.
+  claim every at, version in deck.versions {
+    if version.is_in(start.revision) { result[at].first == start.cards.get(version.face.card) }
+  }
+
   // Each review counts once for the version that was studied, and for no other.
   claim every at, course in result {
     every position, review in reviews {
@@ -43,8 +48,10 @@ pub fn follow(
     if version.since > start.revision and version.sources.is_empty() { result[at].first is none }
   }
 
+  // A version's reviews are applied in order of time, and ties in the order that they arrived.
+  claim every course in result { is_in_order(course.reviews, reviews) }
   claim every course in result {
-    course.last == practice(course.first, course.reviews, reviews)
+    course.last == after_reviews(course.first, course.reviews, reviews)
   }
 
   reviews_by_version = sort_into_versions(deck, reviews, revision)
@@ -58,8 +65,18 @@ pub fn follow(
       none
     }
 
-    own = reviews_by_version[at].sorted_by(position => reviews[position].at.instant)
+    own = in_order_of_time(reviews_by_version[at], reviews)
+    spec earlier = courses
     courses.push(Course { first, reviews: own, last: practice(first, own, reviews) })
+
+    // A new course changes nothing that an earlier one was made from. Without this the proof is
+    // slow.
+    prove every done in 0..=at {
+      identical(
+        deck.versions[done].sources.map(source => courses[source].last),
+        deck.versions[done].sources.map(source => earlier[source].last),
+      )
+    }
   }
 
   courses
@@ -67,13 +84,52 @@ pub fn follow(
 
 spec fn is_of(deck: Deck, review: Review, at: Int, revision: RevisionNumber) -> Bool {
   review.revision <= revision
-    and deck.find(review.card, review.revision) is some(found)
-    and found == at
+    and deck.versions.get(at) is some(version)
+    and version.face.card == review.card
+    and version.is_in(review.revision)
+}
+
+spec fn comes_before(one: Size, other: Size, reviews: [Review]) -> Bool {
+  reviews.get(one) is some(first)
+    and reviews.get(other) is some(second)
+    and (first.at.instant < second.at.instant
+      or (first.at.instant == second.at.instant and one < other))
+}
+
+spec fn is_in_order(positions: [Size], reviews: [Review]) -> Bool {
+  (every position in positions { position < reviews.size }) and every j in 0..positions.size {
+    every i in 0..j { comes_before(positions[i], positions[j], reviews) }
+  }
+}
+
+spec fn after_reviews(first: Memory?, positions: [Size], reviews: [Review]) -> Memory? {
+  position = positions.last() else return first
+  review = reviews.get(position) else return none
+  answered(
+    after_reviews(first, positions[..positions.size - 1], reviews),
+    review.grade,
+    review.at.day,
+  )
+}
+
+fn in_order_of_time(positions: [Size], reviews: [Review]) -> List<Size> {
+  proved require is_rising(positions, reviews.size)
+  claim is_permutation(result, positions)
+  claim is_in_order(result, reviews)
+
+  positions.sorted_by(position => reviews[position].at.instant)
+}
+
+spec fn is_rising(positions: [Size], limit: Int) -> Bool {
+  every j, position in positions {
+    position < limit and every i in 0..j { positions[i] < position }
+  }
 }
 
 // The positions of each version's reviews.
 fn sort_into_versions(deck: Deck, reviews: [Review], revision: RevisionNumber) -> List<List<Size>> {
   claim result.size == deck.versions.size
+  claim every positions in result { is_rising(positions, reviews.size) }
   claim every at, positions in result {
     every position in 0..reviews.size {
       positions.count(each => each == position)
@@ -83,6 +139,7 @@ fn sort_into_versions(deck: Deck, reviews: [Review], revision: RevisionNumber) -
 
   var by_version = List.filled(deck.versions.size, List<Size>())
   for position, review in reviews {
+    invariant every positions in by_version { is_rising(positions, position) }
     invariant every at, positions in by_version {
       every other in 0..reviews.size {
         positions.count(each => each == other)
@@ -99,8 +156,12 @@ fn sort_into_versions(deck: Deck, reviews: [Review], revision: RevisionNumber) -
 }
 
 fn practice(first: Memory?, positions: [Size], reviews: [Review]) -> Memory? {
+  claim result == after_reviews(first, positions, reviews)
+
   var memory = first
-  for position in positions {
+  for done, position in positions {
+    invariant memory == after_reviews(first, positions[..done], reviews)
+
     memory = answered(memory, reviews[position].grade, reviews[position].at.day)
   }
 
@@ -117,11 +178,10 @@ pub fn standing_at(
   // It has each studied card of that revision, with the progress that its course ended on.
   spec courses = follow(deck, start, reviews, revision)
   claim every at, version in deck.versions {
-    if version.is_in(revision) and courses[at].last is not none {
-      result.cards.has(version.face.card)
-    }
+    if version.is_in(revision) { result.cards.get(version.face.card) == courses[at].last }
   }
 
+  claim result.revision == revision
   claim every card, memory in result.cards {
     any at, version in deck.versions {
       version.is_in(revision) and version.face.card == card and courses[at].last == memory
