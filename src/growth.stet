@@ -1,0 +1,93 @@
+// Proofs that publishing more revisions changes nothing about the earlier ones.
+import ./changes { after_change, after_changes, versions_before, versions_of }
+import ./deck { Deck, RevisionNumber, Version }
+import ./deck_file { Change, Revision }
+
+// Whether `later` is the same version, apart from having been ended after this revision.
+spec fn is_same_until(earlier: Version, later: Version, revision: Int) -> Bool {
+  later.face == earlier.face
+    and later.sources == earlier.sources
+    and later.since == earlier.since
+    and (later.until == earlier.until
+      or (earlier.until is none and later.until is some(end) and end > revision))
+}
+
+// Whether `later` differs only in what happened after this revision.
+pub spec fn grows_into(earlier: [Version], later: [Version], revision: Int) -> Bool {
+  earlier.size <= later.size
+    and (every at in 0..earlier.size { is_same_until(earlier[at], later[at], revision) })
+    and every at in earlier.size..later.size { later[at].since > revision }
+}
+
+proof fn growth_adds_up(a: [Version], b: [Version], c: [Version], revision: Int, later: Int) {
+  require grows_into(a, b, revision), grows_into(b, c, later), revision <= later
+  claim grows_into(a, c, revision)
+}
+
+proof fn a_change_only_adds(versions: [Version], change: Change, revision: RevisionNumber) {
+  claim grows_into(versions, after_change(versions, change, revision), revision - 1)
+}
+
+proof fn changes_only_add(
+  versions: [Version],
+  changes: [Change],
+  count: Size,
+  revision: RevisionNumber,
+) {
+  require count <= changes.size
+  decreases changes.size
+  claim grows_into(
+    after_changes(versions, changes[..count], revision),
+    after_changes(versions, changes, revision),
+    revision - 1,
+  )
+
+  if count < changes.size {
+    but_last = changes[..changes.size - 1]
+    changes_only_add(versions, but_last, count, revision)
+    a_change_only_adds(
+      after_changes(versions, but_last, revision),
+      changes[changes.size - 1],
+      revision,
+    )
+    growth_adds_up(
+      after_changes(versions, changes[..count], revision),
+      after_changes(versions, but_last, revision),
+      after_changes(versions, changes, revision),
+      revision - 1,
+      revision - 1,
+    )
+  }
+}
+
+pub proof fn revisions_only_add(revisions: [Revision], count: Size) {
+  require count <= revisions.size
+  decreases revisions.size
+  claim grows_into(versions_of(revisions[..count]), versions_of(revisions), count)
+
+  if count < revisions.size {
+    but_last = revisions[..revisions.size - 1]
+    revisions_only_add(but_last, count)
+    changes_only_add(versions_of(but_last), revisions[but_last.size].changes, 0, revisions.size)
+    growth_adds_up(
+      versions_of(revisions[..count]),
+      versions_of(but_last),
+      versions_of(revisions),
+      count,
+      but_last.size,
+    )
+  }
+}
+
+// What a change made is still there, with the same sources, however much comes after it.
+pub proof fn a_change_lasts(revisions: [Revision], at: Size, index: Size) {
+  require at < revisions.size, index < revisions[at].changes.size
+
+  spec after =
+    after_change(versions_before(revisions, at, index), revisions[at].changes[index], at + 1)
+  claim grows_into(after, versions_of(revisions), at)
+
+  changes_only_add(versions_of(revisions[..at]), revisions[at].changes, index + 1, at + 1)
+  revisions_only_add(revisions, at + 1)
+  growth_adds_up(after, versions_of(revisions[..at + 1]), versions_of(revisions), at, at + 1)
+}
