@@ -7,14 +7,11 @@
 // log is retired by a rename and not removed, and why each update reads the retired log again.
 import file_changes
 import io
+import ./catching_up { LogFile, catch_up }
 import ./deck { Deck, RevisionNumber }
-import ./progress { Progress }
 import ./progress_file { Saved }
 import ./refusal { Refusal, refusal }
 import ./reviews { parse_log }
-
-// No time zone or ordinary drift puts one device's clock this far ahead of another's.
-const clock_allowance = 24h
 
 fn progress_path(folder: Path) -> Path { "{folder}/progress.json" }
 fn log_path(folder: Path) -> Path { "{folder}/reviews.jsonl" }
@@ -54,55 +51,37 @@ pub fn update(deck: Deck, folder: Path, revision: RevisionNumber, is_dry_run: Bo
   _lock = io.lock("{folder}/")
   path = progress_path(folder)
   snapshot = file_changes.snapshot(path)
-  var saved = parse_progress(deck, path, snapshot.bytes else fail io.error(path, :missing))
-  before = saved.progress.mark()
-  saved.progress.move_to(deck, revision)
+  found = parse_progress(deck, path, snapshot.bytes else fail io.error(path, :missing))
+  before = found.progress.mark()
 
   // The test has to come before the retired log is read. Apps don't open that by its name, so if
   // nobody has it open now, then what we read is all that it will ever hold.
   log = read_log(log_path(folder))
-  if log is not none and io.is_open_for_writing(retired_path(folder)) == true {
+  has_log = log is not none
+  if has_log and io.is_open_for_writing(retired_path(folder)) == true {
     fail RetiredLogInUse { path: retired_path(folder).display() }
   }
 
-  retired = read_log(retired_path(folder))
-  var warnings = List<Text>()
-  if retired is some(file) { fold_in(edit saved.progress, deck, file, edit warnings) }
-  if log is some(file) { fold_in(edit saved.progress, deck, file, edit warnings) }
-
-  has_changed = saved.progress.mark() != before
-  if has_changed { saved.before_last_update = before }
+  var logs = List<LogFile>()
+  if read_log(retired_path(folder)) is some(file) { logs.push(file) }
+  if take log is some(file) { logs.push(file) }
+  saved = catch_up(deck, found, revision, logs, Clock.now())
+  warnings = logs.filter_map(unfinished_warning)
   if not is_dry_run {
     // Save even if nothing changed: a run that was killed may not have got its save to the disk.
     snapshot.replace_if_unchanged(path, progress_file.encode(deck, saved))
-    if log is not none { io.rename(log_path(folder), retired_path(folder)) }
+    if has_log { io.rename(log_path(folder), retired_path(folder)) }
   }
 
-  Outcome { saved, has_changed, warnings }
+  Outcome { has_changed: saved.progress.mark() != before, saved, warnings }
 }
-
-data LogFile { name: Text, source: List<u8> }
 
 fn read_log(path: Path) -> LogFile? {
   source = io.read(path) catch io.Error { reason: :missing, .. } { return none }
-  LogFile { name: path.display(), source }
+  log = parse_log(source) catch e { fail refusal("{path.display()}: {e.reason}") }
+  LogFile { name: path.display(), log }
 }
 
-fn fold_in(edit progress: Progress, deck: Deck, file: LogFile, edit warnings: List<Text>) {
-  log = parse_log(file.source) catch e { fail refusal("{file.name}: {e.reason}") }
-  latest = Clock.now() + clock_allowance
-  for entry in log.entries {
-    is_new = progress.record(deck, entry.review) catch e {
-      fail refusal("{file.name}: line {entry.line_number}: {e.reason}")
-    }
-
-    // It would count after every real review until that date, and so would hide the card.
-    if is_new and entry.review.at.instant.moment() > latest {
-      fail refusal("{file.name}: line {entry.line_number}: {entry.review.at} is in the future")
-    }
-  }
-
-  if log.unfinished is some(line) {
-    warnings.push("{file.name}: its last line is unfinished, and wasn't counted: {line}")
-  }
+fn unfinished_warning(file: LogFile) -> Text? {
+  "{file.name}: its last line is unfinished, and wasn't counted: {try file.log.unfinished}"
 }
