@@ -17,6 +17,11 @@ pub type StudyTime {
   pub readonly day: StudyDay,
   offset: time.Offset,
 }
+  // The day is the date on the learner's own clock.
+  claim @day == time.date(@instant.moment() + 1m * @offset)
+
+  // That clock is within the years 0 to 9999, so the time can be written with its offset.
+  claim -62_167_219_200 <= @instant.to_parts().0 + @offset * 60 <= 253_402_300_799
 
 pub StudyTime is Shown {
   fn text(self) -> Text { @instant.format_with_offset(@offset) }
@@ -25,11 +30,46 @@ pub StudyTime is Shown {
 pub StudyTime is FromText {
   misfit = "must be a time such as 2026-09-01T18:30:00+01:00"
 
+  spec fn printed(self) -> List<u8> {
+    claim is_utf8(result) by {
+      time.fraction_digits_give_nanos(@instant.to_parts().1)
+      prove time.has_only_timestamp_bytes(result)
+      utf8_ascii(result)
+    }
+
+    (seconds, nanoseconds) = @instant.to_parts()
+    time.timestamp_text(seconds, time.without_trailing_zeros(zero_padded(nanoseconds, 9)), @offset)
+  }
+
   fn read(text: Str) -> StudyTime? {
+    // Otherwise a saved review would differ from its own line in the retired log, and be refused.
+    claim every at: StudyTime {
+      if text == at.printed() { result == at }
+    } by {
+      parses_back(at)
+    }
+
     (instant, offset) = Timestamp.parse_zoned(text) catch _ { return none }
     day = try StudyDay.of(time.date(instant.moment() + 1m * offset))
     StudyTime { instant, day, offset }
   }
+}
+
+proof fn parses_back(at: StudyTime) {
+  claim time.parsed_timestamp(at.printed())
+    == (at.instant.to_parts().0, at.instant.to_parts().1, at.offset)
+
+  (seconds, nanoseconds) = at.instant.to_parts()
+  time.fraction_digits_give_nanos(nanoseconds)
+  time.timestamp_round_trip(
+    seconds,
+    time.without_trailing_zeros(zero_padded(nanoseconds, 9)),
+    at.offset,
+  )
+}
+
+pub proof fn a_review_reads_back(review: Review) {
+  claim json.try_decode<Review>(json.encode(review)) == review
 }
 
 pub data Entry { line_number: Int, review: Review }
