@@ -52,4 +52,10 @@ pub proof fn each_change_carries_the_right_progress(
   }
 
   a_change_lasts(revisions, at, index)
+  prove if change is :merge(merge) and follow(deck, start, reviews, revision) returns courses {
+    identical(
+      deck.versions[made].sources.map(source => courses[source].last),
+      merge.cards.map(card => courses[current(before, card)].last),
+    )
+  }
 }

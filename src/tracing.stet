@@ -1,7 +1,10 @@
 // Follows a learner's progress from version to version of each card.
+part tracing_proofs
+
 import json { Json }
 import ./deck { Deck, RevisionNumber, Version }
 import ./deck_file { CardId }
+import ./growth { grows_into }
 import ./reviews { Review }
 import ./schedule { Memory, answered, weakest }
 
@@ -22,36 +25,13 @@ pub fn follow(
   revision: RevisionNumber,
 ) -> List<Course> {
   claim result.size == deck.versions.size
-
-  // A version that's made after the start begins with the weakest of what its sources ended with.
-  claim every at, version in deck.versions {
-    if version.since > start.revision {
-      result[at].first == weakest(version.sources.map(source => result[source].last))
-    }
-  }
-
-  // The cards that the learner started with begin with the progress that they had.
-  claim every at, version in deck.versions {
-    if version.is_in(start.revision) { result[at].first == start.cards.get(version.face.card) }
-  }
-
-  // Each review counts once for the version that was studied, and for no other.
-  claim every at, course in result {
-    every position, review in reviews {
-      course.reviews.count(each => each == position)
-        == if is_of(deck, review, at, revision) { 1 } else { 0 }
-    }
-  }
+  claim begin_right(result, deck, start)
+  claim have_own_reviews(result, deck, reviews, revision)
+  claim end_right(result, reviews)
 
   // A version with no sources is a new meaning, and nothing that was studied before reaches it.
   claim every at, version in deck.versions {
     if version.since > start.revision and version.sources.is_empty() { result[at].first is none }
-  }
-
-  // A version's reviews are applied in order of time, and ties in the order that they arrived.
-  claim every course in result { is_in_order(course.reviews, reviews) }
-  claim every course in result {
-    course.last == after_reviews(course.first, course.reviews, reviews)
   }
 
   reviews_by_version = sort_into_versions(deck, reviews, revision)
@@ -80,6 +60,55 @@ pub fn follow(
   }
 
   courses
+}
+
+// A version that's made after the start begins with the weakest of what its sources ended with, and
+// one that the learner started with begins with the progress that they had.
+spec fn begin_right(courses: [Course], deck: Deck, start: Standing) -> Bool {
+  courses.size == deck.versions.size and every at, version in deck.versions {
+    if version.since > start.revision {
+      courses[at].first == weakest(version.sources.map(source => courses[source].last))
+    } else if version.is_in(start.revision) {
+      courses[at].first == start.cards.get(version.face.card)
+    } else {
+      courses[at].first is none
+    }
+  }
+}
+
+// Each review counts once for the version that was studied, and for no other.
+spec fn have_own_reviews(
+  courses: [Course],
+  deck: Deck,
+  reviews: [Review],
+  revision: RevisionNumber,
+) -> Bool {
+  every at, course in courses {
+    every position, review in reviews {
+      course.reviews.count(each => each == position)
+        == if is_of(deck, review, at, revision) { 1 } else { 0 }
+    }
+  }
+}
+
+// A version's reviews are applied in order of time, and ties in the order that they arrived.
+spec fn end_right(courses: [Course], reviews: [Review]) -> Bool {
+  every course in courses {
+    is_in_order(course.reviews, reviews)
+      and course.last == after_reviews(course.first, course.reviews, reviews)
+  }
+}
+
+spec fn are_courses(
+  courses: [Course],
+  deck: Deck,
+  start: Standing,
+  reviews: [Review],
+  revision: RevisionNumber,
+) -> Bool {
+  begin_right(courses, deck, start)
+    and have_own_reviews(courses, deck, reviews, revision)
+    and end_right(courses, reviews)
 }
 
 spec fn is_of(deck: Deck, review: Review, at: Int, revision: RevisionNumber) -> Bool {
@@ -175,24 +204,59 @@ pub fn standing_at(
   reviews: [Review],
   revision: RevisionNumber,
 ) -> Standing {
-  // It has each studied card of that revision, with the progress that its course ended on.
-  spec courses = follow(deck, start, reviews, revision)
-  claim every at, version in deck.versions {
-    if version.is_in(revision) { result.cards.get(version.face.card) == courses[at].last }
-  }
-
   claim result.revision == revision
-  claim every card, memory in result.cards {
-    any at, version in deck.versions {
-      version.is_in(revision) and version.face.card == card and courses[at].last == memory
-    }
-  }
+  claim are_cards(result.cards, deck, start, reviews, revision)
 
+  courses = follow(deck, start, reviews, revision)
   var cards = Map<CardId, Memory>()
-  for at, course in follow(deck, start, reviews, revision) {
+  for at, course in courses {
+    invariant every done in 0..at {
+      if deck.versions[done].is_in(revision) {
+        cards.get(deck.versions[done].face.card) == courses[done].last
+      }
+    }
+
+    invariant every card, _ in cards {
+      any done in 0..at {
+        deck.versions[done].is_in(revision) and deck.versions[done].face.card == card
+      }
+    }
+
     version = deck.versions[at]
     if version.is_in(revision) and course.last is some(memory) { cards[version.face.card] = memory }
   }
 
+  prove are_ends_of(cards, courses, deck, revision)
+  prove are_courses(courses, deck, start, reviews, revision)
   Standing { revision, cards }
+}
+
+// Whether these are the cards that this start and these reviews come to in this revision.
+pub spec fn are_cards(
+  cards: Map<CardId, Memory>,
+  deck: Deck,
+  start: Standing,
+  reviews: [Review],
+  revision: RevisionNumber,
+) -> Bool {
+  any courses: List<Course> {
+    are_courses(courses, deck, start, reviews, revision)
+      and are_ends_of(cards, courses, deck, revision)
+  }
+}
+
+// Each card of that revision has the progress that its course ended on, and there are no others.
+spec fn are_ends_of(
+  cards: Map<CardId, Memory>,
+  courses: [Course],
+  deck: Deck,
+  revision: RevisionNumber,
+) -> Bool {
+  courses.size == deck.versions.size
+    and (every at, version in deck.versions {
+      if version.is_in(revision) { cards.get(version.face.card) == courses[at].last }
+    })
+    and every card, _ in cards {
+      any version in deck.versions { version.is_in(revision) and version.face.card == card }
+    }
 }
