@@ -19,6 +19,13 @@ pub spec fn grows_into(earlier: [Version], later: [Version], revision: Int) -> B
     and every at in earlier.size..later.size { later[at].since > revision }
 }
 
+// Whether `later` is the same deck, perhaps with more revisions.
+pub spec fn is_later_copy(later: Deck, earlier: Deck) -> Bool {
+  later.name == earlier.name
+    and later.latest() >= earlier.latest()
+    and grows_into(earlier.versions, later.versions, earlier.latest())
+}
+
 proof fn growth_adds_up(a: [Version], b: [Version], c: [Version], revision: Int, later: Int) {
   require grows_into(a, b, revision), grows_into(b, c, later), revision <= later
   claim grows_into(a, c, revision)

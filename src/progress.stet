@@ -46,6 +46,13 @@ pub spec fn can_count(deck: Deck, start: Standing, review: Review) -> Bool {
   }
 }
 
+// Whether this deck has every card and revision that the progress is about.
+pub spec fn Progress.fits(self, deck: Deck) -> Bool {
+  can_start(deck, @start)
+    and @revision <= deck.latest()
+    and every review in @reviews { can_count(deck, @start, review) }
+}
+
 pub fn Progress.new(deck: Deck, take start: Standing) -> Progress {
   claim succeeds == can_start(deck, start)
   claim if succeeds {

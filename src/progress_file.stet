@@ -2,11 +2,12 @@
 import json { Json }
 import ./deck { Deck, RevisionNumber }
 import ./deck_file { CardId, Line }
-import ./progress { Mark, Progress }
+import ./growth { is_later_copy }
+import ./progress { Mark, Progress, can_count, can_start }
 import ./refusal { bad_json, refusal }
 import ./reviews { Review }
 import ./schedule { Memory }
-import ./tracing { Standing }
+import ./tracing { Standing, are_cards, cards_agree }
 
 // A study app needs only `revision` and `cards`. A file that has never been updated has no history,
 // and so its cards are where the history starts.
@@ -25,7 +26,45 @@ data History { start: Standing, before_last_update: Mark, reviews: List<Review> 
 // it took effect.
 pub data Saved { progress: Progress, before_last_update: Mark }
 
+pub spec fn Saved.fits(self, deck: Deck) -> Bool {
+  @progress.fits(deck)
+    and @progress.start.revision <= @before_last_update.revision <= @progress.revision
+    and @before_last_update.reviews <= @progress.reviews.size
+}
+
+spec fn has_history(file: ProgressFile, saved: Saved) -> Bool {
+  file.revision == saved.progress.revision
+    and file.history is some(history)
+    and history.start == saved.progress.start
+    and history.reviews == saved.progress.reviews
+    and history.before_last_update == saved.before_last_update
+}
+
+// Whether the file has all of this progress, and the cards that it comes to in this deck.
+spec fn is_file_of(file: ProgressFile, deck: Deck, saved: Saved) -> Bool {
+  progress = saved.progress
+  file.deck == deck.name
+    and has_history(file, saved)
+    and are_cards(file.cards, deck, progress.start, progress.reviews, progress.revision)
+}
+
+// The same of the file's bytes.
+pub spec fn holds(source: [u8], deck: Deck, saved: Saved) -> Bool {
+  is_utf8(source) and json.unmarked(source) == source and any file: ProgressFile {
+    json.means_as_saved(source, file) and is_file_of(file, deck, saved)
+  }
+}
+
+pub spec fn is_same(one: Saved, other: Saved) -> Bool {
+  one.progress.start == other.progress.start
+    and one.progress.revision == other.progress.revision
+    and one.progress.reviews == other.progress.reviews
+    and one.before_last_update == other.before_last_update
+}
+
 pub fn encode(deck: Deck, saved: Saved) -> Text {
+  claim holds(result, deck, saved)
+
   progress = saved.progress
   file = ProgressFile {
     deck: deck.name,
@@ -42,7 +81,43 @@ pub fn encode(deck: Deck, saved: Saved) -> Text {
 }
 
 pub fn parse(deck: Deck, source: [u8]) -> Saved {
+  claim if succeeds { result.fits(deck) }
+
+  // What was saved is read back, however many revisions have been published since.
+  claim every earlier: Deck {
+    every saved: Saved {
+      if holds(source, earlier, saved) and saved.fits(earlier) and is_later_copy(deck, earlier) {
+        succeeds and is_same(result, saved)
+      }
+    }
+  }
+
   file = json.decode_saved<ProgressFile>(source) catch e { fail bad_json(source, e) }
+  restore(deck, file)
+}
+
+fn restore(deck: Deck, file: ProgressFile) -> Saved {
+  claim if succeeds { result.fits(deck) }
+  claim if succeeds and file.history is not none { has_history(file, result) }
+
+  // A file that has never been updated is where the history starts.
+  claim if file.history is none {
+    start = Standing { revision: file.revision, cards: file.cards }
+    succeeds == (file.deck == deck.name and can_start(deck, start))
+      and (fails
+        or (result.progress.start == start
+          and result.progress.revision == file.revision
+          and result.progress.reviews.is_empty()))
+  }
+
+  claim every earlier: Deck {
+    every saved: Saved {
+      if is_file_of(file, earlier, saved) and saved.fits(earlier) and is_later_copy(deck, earlier) {
+        succeeds
+      }
+    }
+  }
+
   if file.deck != deck.name {
     fail refusal("it's for the deck \"{file.deck}\", not \"{deck.name}\"")
   }
@@ -53,7 +128,21 @@ pub fn parse(deck: Deck, source: [u8]) -> Saved {
   }
 
   progress = replay(deck, history, file.revision)
-  if progress.standing(deck).cards != file.cards {
+  cards = progress.standing(deck).cards
+  prove every earlier: Deck {
+    every saved: Saved {
+      if is_file_of(file, earlier, saved) and saved.fits(earlier) and is_later_copy(deck, earlier) {
+        file.cards == cards
+      }
+    }
+  } by {
+    cards_agree(
+      file.cards, cards, earlier, deck, saved.progress.start, progress.start, progress.reviews,
+      progress.revision,
+    )
+  }
+
+  if cards != file.cards {
     fail refusal(
       "its cards don't follow from its history, so it or a published revision was edited"
     )
@@ -62,10 +151,32 @@ pub fn parse(deck: Deck, source: [u8]) -> Saved {
   Saved { progress, before_last_update: history.before_last_update }
 }
 
+spec fn is_sound(deck: Deck, history: History, revision: RevisionNumber) -> Bool {
+  before = history.before_last_update
+  can_start(deck, history.start)
+    and history.start.revision <= before.revision <= revision <= deck.latest()
+    and before.reviews <= history.reviews.size
+    and every at, review in history.reviews {
+      can_count(deck, history.start, review)
+        and every other in 0..at { history.reviews[other].id != review.id }
+    }
+}
+
 fn replay(deck: Deck, history: History, revision: RevisionNumber) -> Progress {
+  claim succeeds == is_sound(deck, history, revision)
+  claim if succeeds {
+    identical(result.start, history.start)
+      and result.revision == revision
+      and result.reviews == history.reviews
+  }
+
   var progress = Progress(deck, history.start)
   progress.move_to(deck, revision)
-  for review in history.reviews {
+  for done, review in history.reviews {
+    invariant identical(progress.start, history.start) and progress.revision == revision
+    invariant progress.reviews == history.reviews[..done]
+    invariant every at in 0..done { can_count(deck, history.start, history.reviews[at]) }
+
     if not progress.record(deck, review) { fail refusal("it has the review \"{review.id}\" twice") }
   }
 
