@@ -62,6 +62,13 @@ pub fn catch_up(
       and result.progress.reviews == with_new(was.reviews, reviews_in(files))
   }
 
+  // No review is left out.
+  claim if succeeds {
+    every file in files {
+      every entry in file.log.entries { result.progress.reviews.has(entry.review) }
+    }
+  }
+
   // `carry explain` goes on describing the last update that changed something.
   claim if succeeds {
     result.before_last_update

@@ -9,7 +9,7 @@ import file_changes
 import io
 import ./catching_up { LogFile, catch_up }
 import ./deck { Deck, RevisionNumber }
-import ./progress_file { Saved }
+import ./progress_file { Saved, holds }
 import ./refusal { Refusal, refusal }
 import ./reviews { parse_log }
 
@@ -35,6 +35,40 @@ pub data RetiredLogInUse { path: Text }
 pub fn update(deck: Deck, folder: Path, revision: RevisionNumber, is_dry_run: Bool) -> Outcome {
   // The log is retired only after the progress has been saved.
   claim before io.rename(_, _, _) { file_changes.Snapshot.replace_if_unchanged returned _ }
+
+  // What's saved is what was in the file, caught up with the retired log and then the log.
+  claim before file_changes.Snapshot.replace_if_unchanged(seen, path, bytes, _) {
+    path == progress_path(folder) and any catch_up(used, found, to, logs, _) returned saved {
+      identical(used, deck)
+        and to == revision
+        and was_read_from(seen, found)
+        and are_the_logs(logs, folder)
+        and holds(bytes, deck, saved)
+    }
+  }
+
+  // The rename loses no review. The saved file has all that was read from the log, and all that the
+  // retired log held once no app was found to be writing to it.
+  claim before io.rename(from, to, _) {
+    from == log_path(folder)
+      and to == retired_path(folder)
+      and io.is_open_for_writing(to) returned _
+      and any file_changes.Snapshot.replace_if_unchanged(_, path, bytes, _) returned _ {
+        path == progress_path(folder) and any saved: Saved {
+          holds(bytes, deck, saved)
+            and has_all_of(from, saved)
+            and after io.is_open_for_writing(_) returned is_open {
+              is_open != true and (is_missing(to) or has_all_of(to, saved))
+            }
+        }
+      }
+  }
+
+  // An update that succeeds has saved the progress, and has retired the log if there was one.
+  claim if succeeds and not is_dry_run {
+    file_changes.Snapshot.replace_if_unchanged returned _
+      and (io.rename returned _ or is_missing(log_path(folder)))
+  }
 
   // A dry run writes nothing, and nor does an update that's refused.
   claim if is_dry_run or fails Refusal(_) or fails RetiredLogInUse(_) {
@@ -84,4 +118,41 @@ fn read_log(path: Path) -> LogFile? {
 
 fn unfinished_warning(file: LogFile) -> Text? {
   "{file.name}: its last line is unfinished, and wasn't counted: {try file.log.unfinished}"
+}
+
+spec fn is_missing(path: Path) -> Bool {
+  any io.read(from, _) failed error { from == path and error.reason is :missing }
+}
+
+spec fn was_read_from(seen: file_changes.Snapshot, found: Saved) -> Bool {
+  any progress_file.parse(_, source) returned parsed {
+    seen.bytes == source and identical(parsed, found)
+  }
+}
+
+spec fn is_log_at(path: Path, file: LogFile) -> Bool {
+  any io.read(from, _) returned contents {
+    from == path and any parse_log(source) returned log { source == contents and log == file.log }
+  }
+}
+
+spec fn are_the_logs(logs: [LogFile], folder: Path) -> Bool {
+  retired = retired_path(folder)
+  newer = log_path(folder)
+  match logs {
+    [] => is_missing(retired) and is_missing(newer)
+    [only] => (is_log_at(retired, only) and is_missing(newer))
+      or (is_missing(retired) and is_log_at(newer, only))
+    [first, second] => is_log_at(retired, first) and is_log_at(newer, second)
+    else => false
+  }
+}
+
+// Whether the progress has every review that was read from this log.
+spec fn has_all_of(path: Path, saved: Saved) -> Bool {
+  any io.read(from, _) returned contents {
+    from == path and any parse_log(source) returned log {
+      source == contents and every entry in log.entries { saved.progress.reviews.has(entry.review) }
+    }
+  }
 }
