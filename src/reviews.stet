@@ -77,13 +77,45 @@ pub data Entry { line_number: Int, review: Review }
 // `unfinished` is a last line that the app was still writing, or died while writing.
 pub data ReviewLog { entries: List<Entry> = [], unfinished: Text? = none }
 
+// Whether the entries are the reviews on these lines, in order, and the other lines are blank.
+spec fn are_entries_of(entries: [Entry], lines: [List<u8>]) -> Bool {
+  (every at, entry in entries {
+    1 <= entry.line_number <= lines.size
+      and review_on(lines[entry.line_number - 1]) == entry.review
+      and (at == 0 or entries[at - 1].line_number < entry.line_number)
+  })
+    and every at, line in lines {
+      line.trim().is_empty() or any entry in entries { entry.line_number == at + 1 }
+    }
+}
+
+fn review_on(line: [u8]) -> Review? {
+  read_review(line) catch _ { none }
+}
+
+fn read_review(line: [u8]) -> Review {
+  json.decode_strict<Review>(line, ignores_unknown_names: true)
+}
+
 pub fn parse_log(source: [u8]) -> ReviewLog {
+  // No line is passed over, except for a last one that's reported as unfinished.
+  spec lines = source.parts('\n')
+  claim if succeeds {
+    are_entries_of(
+      result.entries,
+      if result.unfinished is none { lines } else { lines[..lines.size - 1] },
+    )
+  }
+
   var log = ReviewLog {}, line_number = 0
   last_line_number = source.count(byte => byte == '\n') + 1
   for line in source.split('\n') {
+    invariant 0 <= line_number <= lines.size and _rest.remaining() == lines[line_number..]
+    invariant log.unfinished is none and are_entries_of(log.entries, lines[..line_number])
+
     line_number += 1
     if line.trim().is_empty() { continue }
-    review = json.decode_strict<Review>(line, ignores_unknown_names: true) catch e {
+    review = read_review(line) catch e {
       if line_number == last_line_number and is_cut_short(line) {
         log.unfinished = line.utf8_lossy()
         break
