@@ -45,6 +45,17 @@ pub spec fn are_good(
   }
 }
 
+pub spec fn is_caught_up(
+  saved: Saved,
+  was: Saved,
+  revision: RevisionNumber,
+  files: [LogFile],
+) -> Bool {
+  identical(saved.progress.start, was.progress.start)
+    and saved.progress.revision == revision
+    and saved.progress.reviews == with_new(was.progress.reviews, reviews_in(files))
+}
+
 pub fn catch_up(
   deck: Deck,
   take saved: Saved,
@@ -56,11 +67,8 @@ pub fn catch_up(
   claim succeeds
     == (was.revision <= revision <= deck.latest()
       and are_good(deck, was.start, was.reviews, reviews_in(files), now))
-  claim if succeeds {
-    identical(result.progress.start, was.start)
-      and result.progress.revision == revision
-      and result.progress.reviews == with_new(was.reviews, reviews_in(files))
-  }
+  claim if succeeds { is_caught_up(result, old saved, revision, files) }
+  claim if succeeds and (old saved).fits(deck) { result.fits(deck) }
 
   // No review is left out.
   claim if succeeds {
@@ -86,7 +94,8 @@ pub fn catch_up(
     invariant saved.progress.reviews == with_new(was.reviews, reviews_in(files[..done]))
     invariant are_good(deck, was.start, was.reviews, reviews_in(files[..done]), now)
 
-    proof offered_in_turn(
+    proof added_in_turn(was.reviews, reviews_in(files[..done]), reviews_of(file.log.entries))
+    proof accepted_in_turn(
       deck,
       was.start,
       was.reviews,
@@ -125,7 +134,11 @@ fn fold_in(edit progress: Progress, deck: Deck, file: LogFile, now: Moment) {
 }
 
 // Offering two lots of reviews in turn is the same as offering them together.
-pub proof fn offered_in_turn(
+pub proof fn added_in_turn(history: [Review], first: [Review], second: [Review]) {
+  claim with_new(with_new(history, first), second) == with_new(history, first + second)
+}
+
+pub proof fn accepted_in_turn(
   deck: Deck,
   start: Standing,
   history: [Review],
@@ -133,8 +146,12 @@ pub proof fn offered_in_turn(
   second: [Review],
   now: Moment,
 ) {
-  claim with_new(with_new(history, first), second) == with_new(history, first + second)
   claim are_good(deck, start, history, first + second, now)
     == (are_good(deck, start, history, first, now)
       and are_good(deck, start, with_new(history, first), second, now))
+}
+
+// Repeats among the offered reviews make no difference.
+pub proof fn repeats_are_ignored(history: [Review], offered: [Review]) {
+  claim with_new(history, offered) == with_new(history, with_new([], offered))
 }

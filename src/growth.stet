@@ -98,3 +98,18 @@ pub proof fn a_change_lasts(revisions: [Revision], at: Size, index: Size) {
   revisions_only_add(revisions, at + 1)
   growth_adds_up(after, versions_of(revisions[..at + 1]), versions_of(revisions), at, at + 1)
 }
+
+// A deck file with more revisions at its end makes a later copy of the deck.
+pub proof fn publishing_makes_a_later_copy(
+  earlier: Deck,
+  later: Deck,
+  name: Text,
+  revisions: [Revision],
+  count: Size,
+) {
+  require count <= revisions.size
+  require earlier.is_made_of(name, revisions[..count]), later.is_made_of(name, revisions)
+  claim is_later_copy(later, earlier)
+
+  revisions_only_add(revisions, count)
+}

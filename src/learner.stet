@@ -12,6 +12,7 @@ import ./deck { Deck, RevisionNumber }
 import ./progress_file { Saved, holds }
 import ./refusal { Refusal, refusal }
 import ./reviews { parse_log }
+import ./skipping { is_update }
 
 fn progress_path(folder: Path) -> Path { "{folder}/progress.json" }
 fn log_path(folder: Path) -> Path { "{folder}/reviews.jsonl" }
@@ -38,13 +39,11 @@ pub fn update(deck: Deck, folder: Path, revision: RevisionNumber, is_dry_run: Bo
 
   // What's saved is what was in the file, caught up with the retired log and then the log.
   claim before file_changes.Snapshot.replace_if_unchanged(seen, path, bytes, _) {
-    path == progress_path(folder) and any catch_up(used, found, to, logs, _) returned saved {
-      identical(used, deck)
-        and to == revision
-        and was_read_from(seen, found)
-        and are_the_logs(logs, folder)
-        and holds(bytes, deck, saved)
-    }
+    path == progress_path(folder)
+      and seen.bytes is some(source)
+      and any catch_up(_, found, _, logs, _) returned saved {
+        are_the_logs(logs, folder) and is_update(source, bytes, deck, revision, logs, found, saved)
+      }
   }
 
   // The rename loses no review. The saved file has all that was read from the log, and all that the
@@ -122,12 +121,6 @@ fn unfinished_warning(file: LogFile) -> Text? {
 
 spec fn is_missing(path: Path) -> Bool {
   any io.read(from, _) failed error { from == path and error.reason is :missing }
-}
-
-spec fn was_read_from(seen: file_changes.Snapshot, found: Saved) -> Bool {
-  any progress_file.parse(_, source) returned parsed {
-    seen.bytes == source and identical(parsed, found)
-  }
 }
 
 spec fn is_log_at(path: Path, file: LogFile) -> Bool {

@@ -134,19 +134,3 @@ fn check_revision(deck: Deck, revision: RevisionNumber) {
 fn find_card(deck: Deck, card: Str, revision: RevisionNumber) -> Size {
   deck.find(card, revision) else fail refusal("revision {revision} has no card \"{card}\"")
 }
-
-// Stopping at any revisions on the way gives the same cards as going straight to the last.
-pub fn stops_make_no_difference(
-  deck: Deck,
-  progress: Progress,
-  stops: [RevisionNumber],
-  last: RevisionNumber,
-) -> Bool {
-  claim if succeeds { result }
-
-  var jumped = copy progress, stepped = copy progress
-  jumped.move_to(deck, last)
-  for stop in stops { stepped.move_to(deck, stop) }
-  stepped.move_to(deck, last)
-  stepped.standing(deck) == jumped.standing(deck)
-}

@@ -55,6 +55,27 @@ pub spec fn holds(source: [u8], deck: Deck, saved: Saved) -> Bool {
   }
 }
 
+// A file that has never been updated is where the history starts.
+spec fn is_restored(saved: Saved, file: ProgressFile) -> Bool {
+  progress = saved.progress
+  if file.history is not none {
+    has_history(file, saved)
+  } else {
+    progress.start == Standing { revision: file.revision, cards: file.cards }
+      and progress.revision == file.revision
+      and progress.reviews.is_empty()
+      and saved.before_last_update == Mark { revision: file.revision, reviews: 0 }
+  }
+}
+
+// Whether these bytes are a progress file, and this is the progress in it.
+pub spec fn reads_as(source: [u8], saved: Saved) -> Bool {
+  (any file: ProgressFile { json.means_as_saved(json.unmarked(source), file) })
+    and every file: ProgressFile {
+      if json.means_as_saved(json.unmarked(source), file) { is_restored(saved, file) }
+    }
+}
+
 pub spec fn is_same(one: Saved, other: Saved) -> Bool {
   one.progress.start == other.progress.start
     and one.progress.revision == other.progress.revision
@@ -81,7 +102,7 @@ pub fn encode(deck: Deck, saved: Saved) -> Text {
 }
 
 pub fn parse(deck: Deck, source: [u8]) -> Saved {
-  claim if succeeds { result.fits(deck) }
+  claim if succeeds { result.fits(deck) and reads_as(source, result) }
 
   // What was saved is read back, however many revisions have been published since.
   claim every earlier: Deck {
@@ -97,17 +118,11 @@ pub fn parse(deck: Deck, source: [u8]) -> Saved {
 }
 
 fn restore(deck: Deck, file: ProgressFile) -> Saved {
-  claim if succeeds { result.fits(deck) }
-  claim if succeeds and file.history is not none { has_history(file, result) }
-
-  // A file that has never been updated is where the history starts.
+  claim if succeeds { result.fits(deck) and is_restored(result, file) }
   claim if file.history is none {
-    start = Standing { revision: file.revision, cards: file.cards }
-    succeeds == (file.deck == deck.name and can_start(deck, start))
-      and (fails
-        or (result.progress.start == start
-          and result.progress.revision == file.revision
-          and result.progress.reviews.is_empty()))
+    succeeds
+      == (file.deck == deck.name
+        and can_start(deck, Standing { revision: file.revision, cards: file.cards }))
   }
 
   claim every earlier: Deck {
@@ -187,4 +202,31 @@ fn replay(deck: Deck, history: History, revision: RevisionNumber) -> Progress {
   }
 
   progress
+}
+
+proof fn restored_alike(file: ProgressFile, one: Saved, other: Saved) {
+  require is_restored(one, file), is_restored(other, file)
+  claim is_same(one, other)
+}
+
+pub proof fn has_one_reading(source: [u8], one: Saved, other: Saved) {
+  require reads_as(source, one), reads_as(source, other)
+  claim is_same(one, other)
+
+  prove every file: ProgressFile {
+    if json.means_as_saved(json.unmarked(source), file) { is_same(one, other) }
+  } by {
+    restored_alike(file, one, other)
+  }
+}
+
+pub proof fn reads_as_written(source: [u8], deck: Deck, saved: Saved, found: Saved) {
+  require holds(source, deck, saved), reads_as(source, found)
+  claim is_same(found, saved)
+
+  prove every file: ProgressFile {
+    if json.means_as_saved(source, file) and is_file_of(file, deck, saved) { is_same(found, saved) }
+  } by {
+    restored_alike(file, found, saved)
+  }
 }

@@ -1,0 +1,140 @@
+// Proofs that skipping revisions gives the same cards as taking them one by one.
+import ./catching_up {
+  LogFile, accepted_in_turn, added_in_turn, are_good, catch_up, is_caught_up, repeats_are_ignored,
+  reviews_in, with_new,
+}
+import ./deck { Deck, RevisionNumber }
+import ./growth { is_later_copy }
+import ./progress_file { Saved, encode, has_one_reading, holds, parse, reads_as, reads_as_written }
+import ./reviews { Review }
+import ./tracing { Standing, cards_agree }
+
+// What `learner.update` is proved to do: it finds progress in `source`, catches that up with the
+// logs, and saves the result as `written`.
+pub spec fn is_update(
+  source: [u8],
+  written: [u8],
+  deck: Deck,
+  revision: RevisionNumber,
+  logs: [LogFile],
+  found: Saved,
+  saved: Saved,
+) -> Bool {
+  reads_as(source, found)
+    and is_caught_up(saved, found, revision, logs)
+    and holds(written, deck, saved)
+}
+
+// One update, with the copy of the deck and the logs that it had.
+pub spec data Run {
+  deck: Deck,
+  revision: RevisionNumber,
+  logs: List<LogFile>,
+  found: Saved,
+  saved: Saved,
+  written: List<u8>,
+}
+
+spec fn Run.reads(self, source: [u8]) -> Bool {
+  is_update(source, @written, @deck, @revision, @logs, @found, @saved)
+}
+
+// Each run reads the file that the one before it wrote.
+spec fn follow_in_turn(runs: [Run], source: [u8]) -> Bool {
+  runs.size > 0
+    and runs[0].reads(source)
+    and every at in 1..runs.size { runs[at].reads(runs[at - 1].written) }
+}
+
+spec fn offered_to(runs: [Run]) -> [Review] { runs.flat_map(run => reviews_in(run.logs)) }
+
+// Any number of updates, each with its own copy of the deck, end with the same history and cards as
+// a single one, if the same reviews arrive in the same order. Those may be shared out among the
+// logs in any way, and repeated.
+pub proof fn stops_make_no_difference(source: [u8], steps: [Run], jump: Run) {
+  require follow_in_turn(steps, source), jump.reads(source)
+
+  spec last = steps[steps.size - 1]
+
+  require jump.revision == last.revision <= jump.deck.latest()
+  require with_new([], offered_to(steps)) == with_new([], reviews_in(jump.logs))
+
+  claim last.saved.progress.reviews == jump.saved.progress.reviews
+  claim if last.saved.progress.standing(jump.deck) returns stepped
+      and jump.saved.progress.standing(jump.deck) returns jumped {
+    stepped == jumped
+  }
+
+  first = steps[0].found
+  histories_add_up(source, steps)
+  has_one_reading(source, first, jump.found)
+  same_start(last.saved.progress.start, first.progress.start, jump.saved.progress.start)
+  repeats_are_ignored(first.progress.reviews, offered_to(steps))
+  repeats_are_ignored(first.progress.reviews, reviews_in(jump.logs))
+  if last.saved.progress.standing(jump.deck) returns stepped
+      and jump.saved.progress.standing(jump.deck) returns jumped {
+    cards_agree(
+      stepped.cards, jumped.cards, jump.deck, jump.deck, last.saved.progress.start,
+      jump.saved.progress.start, jump.saved.progress.reviews, jump.revision,
+    )
+  }
+}
+
+proof fn same_start(a: Standing, b: Standing, c: Standing) {
+  require a == b, b == c
+  claim c == a
+}
+
+proof fn histories_add_up(source: [u8], runs: [Run]) {
+  require follow_in_turn(runs, source)
+  decreases runs.size
+
+  spec first = runs[0].found.progress
+  spec last = runs[runs.size - 1]
+  claim last.saved.progress.start == first.start
+  claim last.saved.progress.reviews == with_new(first.reviews, offered_to(runs))
+
+  if runs.size > 1 {
+    earlier = runs[..runs.size - 1]
+    histories_add_up(source, earlier)
+    previous = earlier[earlier.size - 1]
+    reads_as_written(previous.written, previous.deck, previous.saved, last.found)
+    added_in_turn(first.reviews, offered_to(earlier), reviews_in(last.logs))
+  }
+}
+
+// Nor does a stop get a learner stuck. If a jump would be accepted, then the file that was saved at
+// a stop is accepted with the newer deck, and so are the rest of the reviews, and any repeats.
+pub proof fn a_stop_is_no_obstacle(
+  earlier: Deck,
+  deck: Deck,
+  found: Saved,
+  stop: RevisionNumber,
+  revision: RevisionNumber,
+  early: [LogFile],
+  late: [LogFile],
+  then: Moment,
+  now: Moment,
+) {
+  require is_later_copy(deck, earlier), found.fits(earlier), stop <= revision <= deck.latest()
+  require are_good(
+    deck,
+    found.progress.start,
+    found.progress.reviews,
+    reviews_in(early) + reviews_in(late),
+    now,
+  )
+  claim if catch_up(earlier, found, stop, early, then) returns halfway
+      and encode(earlier, halfway) returns written {
+    catch_up(deck, parse(deck, written), revision, late, now) succeeds
+  }
+
+  accepted_in_turn(
+    deck,
+    found.progress.start,
+    found.progress.reviews,
+    reviews_in(early),
+    reviews_in(late),
+    now,
+  )
+}
