@@ -142,6 +142,38 @@ test "a refused update changes no file" with scenarios {
   })
 }
 
+test "an update that's refused for its progress or its retired log changes no file" with scenarios {
+  with_two_logs(() => {
+    (name, right, wrong, reason) = each(
+      ("sian/progress.json", "Cymraeg", "Gaeilge", `it's for the deck "Gaeilge", not "Cymraeg"`),
+      (retired_name, `"grade":"good"}`, `"mark":"good"}`, "line 5: grade: is needed"),
+      (retired_name, `"card":"ysgol"`, `"card":"dwr"`, `line 5: revision 1 has no card "dwr"`),
+    )
+
+    write_file(name, (read_file(name) else "").replace(right, wrong))
+    files = learner_files()
+    expect run_update() == refused("{name}: {reason}")
+    expect learner_files() == files
+  })
+}
+
+test "of two reviews at one instant, the one in the retired log came first" with scenarios {
+  with_example(() => {
+    write_file(retired_name, review("z", 20, 3, "ci", "again"))
+    write_file(log_name, review("a", 20, 3, "ci", "good"))
+    expect run_update().exit_code == 0
+    expect dates().contains("2020-03-21  level 1  ci (dog)")
+  })
+}
+
+test "a review may be up to a day ahead of this machine's clock" with scenarios {
+  with_example(() => {
+    (ahead, exit_code) = each((24h - 1m, 0), (24h + 1m, 1))
+    write_file(log_name, samples.review_at("x", "{Clock.now() + ahead}", 1, "ci", "good"))
+    expect run_update().exit_code == exit_code
+  })
+}
+
 test "missing progress isn't taken for a new learner's" with scenarios {
   with_example(() => {
     write_file("huw/reviews.jsonl", example_log)
@@ -300,7 +332,12 @@ test "a learner who keeps coming back ends like one who comes back once" (visits
       logged = world.log.size
 
       revision = max(world.revisions.size - visit.stops_short_by, revision)
-      expect run_update("--to {revision}").exit_code == 0
+      said = run_update("--to {revision}")
+      expect said.exit_code == 0
+      if not said.stdout.starts_with("Nothing is new") {
+        expect run_command("explain deck.json sian") == said
+      }
+
       standing = json.decode<Standing>(read_file("sian/progress.json") else "")
       expect standing.revision == revision
       expect_same(world, standing)

@@ -61,3 +61,10 @@ test "a damaged line is refused, even if it's the last" {
 
   expect problem(good + bad).starts_with("line 2: ")
 }
+
+test "a last line of zeros is unfinished, and one that isn't UTF-8 is damaged" {
+  good = review("a", 1, 1, "ci", "good")
+  log = parse_log(concat([good, List.filled(8, u8(0))]))
+  expect log.entries.size == 1 and log.unfinished is not none
+  expect problem(concat([good, `{"id":"`, [u8(0xff)], "b"])).starts_with("line 2: ")
+}

@@ -22,3 +22,16 @@ diff example/explanation.txt out
 chmod 600 second/progress.json
 "$PROGRAM" update example/deck.json second > out
 [ "$(stat -c %a second/progress.json)" = 600 ]
+
+# A link in the learner's folder can't lead out of it, to be read or to be replaced.
+for name in progress.json reviews.jsonl; do
+  rm -rf linked
+  cp -R "$(dirname "$0")/../example/learner" linked
+  mv "linked/$name" outside
+  ln -s ../outside "linked/$name"
+  code=0
+  "$PROGRAM" update example/deck.json linked > out 2> err || code=$?
+  [ "$code" = 3 ]
+  [ -L "linked/$name" ]
+  diff "$(dirname "$0")/../example/learner/$name" outside
+done
