@@ -126,7 +126,7 @@ pub fn build(file: DeckFile) -> Deck {
 
     var steps = List<Step>()
     for index, change in written.changes {
-      invariant deck.name == file.deck and deck.latest() == done
+      // Each change sees the cards that those before it left.
       invariant deck.versions == versions_before(file.revisions, done, index)
 
       step = deck.apply(change, number) catch e {

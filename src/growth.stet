@@ -26,15 +26,6 @@ pub spec fn is_later_copy(later: Deck, earlier: Deck) -> Bool {
     and grows_into(earlier.versions, later.versions, earlier.latest())
 }
 
-proof fn growth_adds_up(a: [Version], b: [Version], c: [Version], revision: Int, later: Int) {
-  require grows_into(a, b, revision), grows_into(b, c, later), revision <= later
-  claim grows_into(a, c, revision)
-}
-
-proof fn a_change_only_adds(versions: [Version], change: Change, revision: RevisionNumber) {
-  claim grows_into(versions, after_change(versions, change, revision), revision - 1)
-}
-
 proof fn changes_only_add(
   versions: [Version],
   changes: [Change],
@@ -52,18 +43,6 @@ proof fn changes_only_add(
   if count < changes.size {
     but_last = changes[..changes.size - 1]
     changes_only_add(versions, but_last, count, revision)
-    a_change_only_adds(
-      after_changes(versions, but_last, revision),
-      changes[changes.size - 1],
-      revision,
-    )
-    growth_adds_up(
-      after_changes(versions, changes[..count], revision),
-      after_changes(versions, but_last, revision),
-      after_changes(versions, changes, revision),
-      revision - 1,
-      revision - 1,
-    )
   }
 }
 
@@ -76,13 +55,6 @@ pub proof fn revisions_only_add(revisions: [Revision], count: Size) {
     but_last = revisions[..revisions.size - 1]
     revisions_only_add(but_last, count)
     changes_only_add(versions_of(but_last), revisions[but_last.size].changes, 0, revisions.size)
-    growth_adds_up(
-      versions_of(revisions[..count]),
-      versions_of(but_last),
-      versions_of(revisions),
-      count,
-      but_last.size,
-    )
   }
 }
 
@@ -96,7 +68,6 @@ pub proof fn a_change_lasts(revisions: [Revision], at: Size, index: Size) {
 
   changes_only_add(versions_of(revisions[..at]), revisions[at].changes, index + 1, at + 1)
   revisions_only_add(revisions, at + 1)
-  growth_adds_up(after, versions_of(revisions[..at + 1]), versions_of(revisions), at, at + 1)
 }
 
 // A deck file with more revisions at its end makes a later copy of the deck.

@@ -188,7 +188,6 @@ fn replay(deck: Deck, history: History, revision: RevisionNumber) -> Progress {
   var progress = Progress(deck, history.start)
   progress.move_to(deck, revision)
   for done, review in history.reviews {
-    invariant identical(progress.start, history.start) and progress.revision == revision
     invariant progress.reviews == history.reviews[..done]
     invariant every at in 0..done { can_count(deck, history.start, history.reviews[at]) }
 

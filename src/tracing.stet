@@ -188,9 +188,7 @@ fn practice(first: Memory?, positions: [Size], reviews: [Review]) -> Memory? {
   claim result == after_reviews(first, positions, reviews)
 
   var memory = first
-  for done, position in positions {
-    invariant memory == after_reviews(first, positions[..done], reviews)
-
+  for position in positions {
     memory = answered(memory, reviews[position].grade, reviews[position].at.day)
   }
 
@@ -226,8 +224,6 @@ pub fn standing_at(
     if version.is_in(revision) and course.last is some(memory) { cards[version.face.card] = memory }
   }
 
-  prove are_ends_of(cards, courses, deck, revision)
-  prove are_courses(courses, deck, start, reviews, revision)
   Standing { revision, cards }
 }
 

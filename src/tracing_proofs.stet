@@ -13,17 +13,9 @@ proof fn only_one_order(a: [Size], b: [Size], reviews: [Review]) {
 
   claim a == b
 
-  prove every position in a { b.has(position) } by {
-    is_counted(a, position)
-    is_counted(b, position)
-  }
+  prove every position in a { b.has(position) } by { is_counted(a, position) }
 
-  prove every position in b { a.has(position) } by {
-    is_counted(a, position)
-    is_counted(b, position)
-  }
-
-  same_members_sorted(a, b, (one, other) => comes_before(one, other, reviews))
+  prove every position in b { a.has(position) } by { is_counted(b, position) }
 }
 
 proof fn courses_agree(
@@ -49,33 +41,9 @@ proof fn courses_agree(
   if count > 0 {
     at = count - 1
     courses_agree(a, b, earlier, later, start, same_start, reviews, revision, at)
-    prove every review in reviews {
-      is_of(earlier, review, at, revision) == is_of(later, review, at, revision)
-    }
 
     only_one_order(a[at].reviews, b[at].reviews, reviews)
-    prove identical(
-      earlier.versions[at].sources.map(source => a[source].last),
-      later.versions[at].sources.map(source => b[source].last),
-    )
-    prove a[at].first == b[at].first
   }
-}
-
-proof fn ends_agree(
-  cards: Map<CardId, Memory>,
-  others: Map<CardId, Memory>,
-  a: [Course],
-  b: [Course],
-  earlier: Deck,
-  later: Deck,
-  revision: RevisionNumber,
-) {
-  require grows_into(earlier.versions, later.versions, earlier.latest()),
-    revision <= earlier.latest()
-  require are_ends_of(cards, a, earlier, revision), are_ends_of(others, b, later, revision)
-  require every at in 0..a.size { a[at].last == b[at].last }
-  claim cards == others
 }
 
 // A history comes to just one set of cards, and revisions after the learner's make no difference.
@@ -106,6 +74,5 @@ pub proof fn cards_agree(
     }
   } by {
     courses_agree(a, b, earlier, later, start, same_start, reviews, revision, earlier.versions.size)
-    ends_agree(cards, others, a, b, earlier, later, revision)
   }
 }

@@ -1,4 +1,5 @@
-// The rules in NOTES.md that no one function keeps, proved of the functions that an update calls.
+// Proves the rules on merges and new meanings, which reading the deck and tracing keep between
+// them.
 import ./changes { current, is_valid, versions_before }
 import ./deck { Deck, RevisionNumber }
 import ./deck_file { Revision }
@@ -7,7 +8,7 @@ import ./reviews { Review }
 import ./schedule { is_no_stronger, weakest }
 import ./tracing { Standing, follow }
 
-// Rules 3 and 4, from a change as a volunteer wrote it to the progress that its cards begin with.
+// This goes from a change as a volunteer wrote it to the progress that its cards begin with.
 // It's about any change of any revision that comes after the learner's history starts.
 pub proof fn each_change_carries_the_right_progress(
   deck: Deck,
