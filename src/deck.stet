@@ -19,6 +19,9 @@ pub data Version {
 }
 
 pub fn Version.is_in(self, revision: RevisionNumber) -> Bool {
+  // It's in the revision that made it, and not in the one that ended it. Other claims rest on this.
+  claim result == (@since <= revision < (@until else Int.max_value()))
+
   @since <= revision and not (@until is some(end) and end <= revision)
 }
 

@@ -69,6 +69,15 @@ pub fn update(deck: Deck, folder: Path, revision: RevisionNumber, is_dry_run: Bo
       and (io.rename returned _ or is_missing(log_path(folder)))
   }
 
+  // It's refused only if a file's contents are, and reviews are judged by this machine's clock.
+  claim if fails Refusal(_) {
+    progress_file.parse failed _ or parse_log failed _ or catch_up failed _
+  }
+
+  claim before catch_up(_, _, _, _, now) {
+    any Clock.now() returned time { time == now }
+  }
+
   // A dry run writes nothing, and nor does an update that's refused.
   claim if is_dry_run or fails Refusal(_) or fails RetiredLogInUse(_) {
     file_changes.Snapshot.replace_if_unchanged never called
