@@ -24,8 +24,9 @@ SPEC.md is a short brief. These are the readings that the owner may want to over
 7. An update that is refused changes none of my files.
 
 ## Other rules that a user would notice
-- Reviews of one version of a card count in order of time, and ties in the order that they arrived.
-  Reviews of an older version count before those of a newer one, whatever their times.
+- Reviews of one version of a card count in order of time, and ties in the order that they arrived,
+  with the retired log's before the log's. Reviews of an older version count before those of a newer
+  one, whatever their times.
 - Every review moves the level, even a second one on the same day, or one before the card was due.
 - A review's day is the date in its own offset. The machine's time zone plays no part.
 - With `--to`, reviews of later revisions are kept in the progress, and count when it gets there.

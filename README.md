@@ -56,29 +56,53 @@ An unlearned card is answered from level 0. The next practice is this long after
 | Days | 0 | 1 | 3 | 7 | 14 | 30 | 60 | 120 | 240 | 365 |
 
 ## What's proved
-- A learner's history holds each review once. Offering one again changes nothing and is never an
-  error, and no review is dropped from it. That a good new review is accepted is only tested, and
-  so is reading the logs and the saved file.
-- Each review of a revision that the learner has reached is given to one version of a card, once,
-  and that version has the review's card id. Knowing which revisions a version was in, and applying
-  its reviews in order of time, are only tested.
-- A card that's merged after the history starts begins with the lowest level and the earliest date
-  of its sources, and is unlearned exactly if one of them is. One that's made with no sources begins
-  unlearned. Working out the sources from the deck, and so that a new meaning has none, is only
-  tested.
-- With the same deck and reviews, stopping at revisions on the way gives the same cards as one
-  jump. Saving in between, and a deck and a log that grow in between, are only tested.
-- A forgotten card is due the same day, and no review puts a card off for more than 365 days.
-- The log is retired only after the progress has been saved. A dry run and a refused update do
-  neither.
+The proofs are about runs that don't panic or run out of memory. That there are no panics is only
+tested.
+
+- **The deck.** A deck is accepted exactly if its revisions are numbered in order and each change
+  fits the cards that are there. Its cards, and where each came from, are then just what the changes
+  say ([src/changes.stet](src/changes.stet)). The spelling of the JSON is only tested.
+- **Each review counts once.** An update adds each review of the two logs that the history lacks, in
+  the order that they arrived, and drops none. A repeat is never an error. A new review is accepted
+  exactly if it has an id of its own, its revision had the card, that card didn't change before the
+  history began, and it's at most a day ahead of the clock. Reading a log passes over no line but a
+  blank one, or a last one that it reports as unfinished. What a line's JSON means, that a good line
+  is read without complaint, and telling an unfinished line from a damaged one are only tested.
+- **It counts for the card as it was.** Once the learner reaches a review's revision, it's applied
+  to the version of the card that was in that revision, and to no other. A version's reviews are
+  applied in order of time, and ties in order of arrival. A review's day is the date in its own
+  offset. The cards that a learner started with begin with the progress that they had.
+- **Merges and new meanings.** For each change after the history starts, a merged card begins with
+  the lowest level and the earliest date of all the cards that the merge names, and is unlearned
+  exactly if one of them is. An added card and a `new` part begin unlearned. A reworded card and a
+  `kept` part begin where the old card ended ([src/carrying.stet](src/carrying.stet)).
+- **Skipping revisions.** Any number of updates, each with its own copy of the deck and its own
+  logs, and each reading the file that the last one saved, end with the same history and cards as a
+  single update. That takes the same reviews in the same order of arrival. A saved file is still
+  accepted once more revisions are added to the deck, and so are the remaining reviews if a single
+  update would take them ([src/skipping.stet](src/skipping.stet)). Mending the wording of a
+  published revision is only tested.
+- **What's saved.** The saved bytes hold the whole history and the cards that it comes to, and read
+  back as that. The log is retired only after that save has succeeded, with every review that was
+  read from the log and from the retired log that it replaces. The retired log is read after asking
+  whether an app has it open, and isn't replaced if the answer is yes. An update that succeeds has
+  saved, and has retired the log if it found one. A dry run and a refused update do neither. These
+  are about the calls that an update makes. What a crash, a second update or a study app does in
+  between is only tested, and so is that an update with good files goes through.
+- **The schedule.** A forgotten card is due the same day, and no review puts a card off for more
+  than 365 days. The other levels and days are only tested.
 
 ## What's tested, or checked as it runs
-- Generated decks and logs are compared with a model that takes the revisions one by one.
+- Generated decks and logs are compared with a model that takes the revisions one by one. They have
+  merges and splits of up to five cards, times in three zones, ties, and late and repeated reviews.
+  One test runs the command on them, with the deck and the log growing between updates.
 - A kill, a power cut and a failing disk are simulated at each file operation of an update, and so
   are a second command and an app that adds a review. A script tries real kills and open files.
-- The schedule's table, the file formats and the explanation are tested by examples.
+- The command line, the exit codes, the file formats and all that's printed, including the
+  explanation, are tested by examples.
 - Whenever progress with a history is read, its cards are checked against that history.
-- With 20,000 cards, 1,000 revisions and a million reviews, a run takes about 2 s and 700 MB.
+- With 20,000 cards, 1,000 revisions and a million reviews, a run takes about 2 s and 800 MB. That
+  was measured by hand, and a script checks the answers for 200,000 reviews.
 
 An update won't replace a retired log that an app still has open. Linux can only tell that of your
 own files on a local disk, so elsewhere, close the study app before you update.
