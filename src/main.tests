@@ -2,7 +2,8 @@
 import json
 import sim
 import server/scenarios {
-  CommandResult, check_all_or_nothing, check_concurrent, read_file, run_command, write_file,
+  CommandResult, check_all_or_nothing, check_concurrent, main_host, read_file, run_command,
+  write_file,
 }
 import ./model { Event, Pick, expect_same, played }
 import ./samples { deck_json, example_deck, example_log, example_progress, retire, review }
@@ -95,6 +96,26 @@ test "a log that comes back after it was retired changes nothing" with scenarios
     write_file(log_name, example_log)
     expect run_update().stdout.starts_with("Nothing is new")
     expect learner_files() == files
+  })
+}
+
+test "progress that has lost its history doesn't count the retired log again" with scenarios {
+  with_example(() => {
+    write_file(log_name, review("r", 20, 3, "ci", "good"))
+    expect run_update().exit_code == 0
+    write_file(
+      "sian/progress.json",
+      `{"deck": "Cymraeg", "revision": 3, "cards": {"ci": {"level": 6, "due": "2020-05-19"}}}`,
+    )
+    files = learner_files()
+    expect run_update() == refused(
+      "{retired_name}: the progress has no history, so it may have counted these reviews already. Remove this file, or to count them, move its lines to {log_name}"
+    )
+    expect learner_files() == files
+
+    main_host().edit_disk(disk => { _ = disk.files.swap_remove(retired_name) })
+    expect run_update().exit_code == 0
+    expect dates().contains("2020-05-19  level 6  ci (dog)")
   })
 }
 
