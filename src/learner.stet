@@ -9,7 +9,7 @@ import file_changes
 import io
 import ./catching_up { LogFile, catch_up }
 import ./deck { Deck, RevisionNumber }
-import ./progress_file { Saved, holds }
+import ./progress_file { Saved, holds, keeps_history }
 import ./refusal { Refusal, refusal }
 import ./reviews { parse_log }
 import ./skipping { is_update }
@@ -44,6 +44,12 @@ pub fn update(deck: Deck, folder: Path, revision: RevisionNumber, is_dry_run: Bo
       and any catch_up(_, found, _, logs, _) returned saved {
         are_the_logs(logs, folder) and is_update(source, bytes, deck, revision, logs, found, saved)
       }
+  }
+
+  // The cards may already include a retired review, so one is only offered to progress that has a
+  // history to tell by.
+  claim before file_changes.Snapshot.replace_if_unchanged(seen, _, _, _) {
+    (seen.bytes is some(source) and keeps_history(source)) or has_no_reviews(retired_path(folder))
   }
 
   // The rename loses no review. The saved file has all that was read from the log, and all that the
@@ -135,6 +141,13 @@ spec fn is_missing(path: Path) -> Bool {
 spec fn is_log_at(path: Path, file: LogFile) -> Bool {
   any io.read(from, _) returned contents {
     from == path and any parse_log(source) returned log { source == contents and log == file.log }
+  }
+}
+
+spec fn has_no_reviews(path: Path) -> Bool {
+  is_missing(path) or any io.read(from, _) returned contents {
+    from == path
+      and any parse_log(source) returned log { source == contents and log.entries.is_empty() }
   }
 }
 

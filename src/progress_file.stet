@@ -76,6 +76,12 @@ pub spec fn reads_as(source: [u8], saved: Saved) -> Bool {
     }
 }
 
+pub spec fn keeps_history(source: [u8]) -> Bool {
+  every file: ProgressFile {
+    if json.means_as_saved(json.unmarked(source), file) { file.history is not none }
+  }
+}
+
 pub spec fn is_same(one: Saved, other: Saved) -> Bool {
   one.progress.start == other.progress.start
     and one.progress.revision == other.progress.revision
