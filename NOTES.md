@@ -40,7 +40,8 @@ SPEC.md is a short brief. These are the readings that the owner may want to over
 - An app's own fields in a review are ignored, and aren't kept in the history. An unknown field in
   the deck or the progress is refused.
 - A missing progress.json is an error, and never a new learner. A missing log means no new reviews.
-- To start a learner over, remove the retired log too, or its reviews are counted again.
+- Progress with no history is refused if the retired log has reviews, since it may have counted
+  them. So to start a learner over, remove the retired log too.
 - A split or a merge may reuse the id of a card that it ends. An id that's added again after it was
   retired is a new card, and starts unlearned.
 - Wording in a published revision may be mended. An edit that would alter a learner's saved cards

@@ -77,7 +77,10 @@ pub fn update(deck: Deck, folder: Path, revision: RevisionNumber, is_dry_run: Bo
 
   // It's refused only if a file's contents are, and reviews are judged by this machine's clock.
   claim if fails Refusal(_) {
-    progress_file.parse failed _ or parse_log failed _ or catch_up failed _
+    progress_file.parse failed _
+      or parse_log failed _
+      or check_retired failed _
+      or catch_up failed _
   }
 
   claim before catch_up(_, _, _, _, now) {
@@ -111,7 +114,11 @@ pub fn update(deck: Deck, folder: Path, revision: RevisionNumber, is_dry_run: Bo
   }
 
   var logs = List<LogFile>()
-  if read_log(retired_path(folder)) is some(file) { logs.push(file) }
+  if read_log(retired_path(folder)) is some(file) {
+    check_retired(file, found, folder)
+    logs.push(file)
+  }
+
   if take log is some(file) { logs.push(file) }
   saved = catch_up(deck, found, revision, logs, Clock.now())
   warnings = logs.filter_map(unfinished_warning)
@@ -128,6 +135,17 @@ fn read_log(path: Path) -> LogFile? {
   source = io.read(path) catch io.Error { reason: :missing, .. } { return none }
   log = parse_log(source) catch e { fail refusal("{path.display()}: {e.reason}") }
   LogFile { name: path.display(), log }
+}
+
+// A log is only retired once a history has been saved. If that's gone, there's no telling whether
+// the cards are from before these reviews or after them.
+fn check_retired(retired: LogFile, found: Saved, folder: Path) {
+  claim succeeds == (found.had_history or retired.log.entries.is_empty())
+
+  if found.had_history or retired.log.entries.is_empty() { return }
+  fail refusal(
+    "{retired.name}: the progress has no history, so it may have counted these reviews already. Remove this file, or to count them, move its lines to {log_path(folder).display()}"
+  )
 }
 
 fn unfinished_warning(file: LogFile) -> Text? {

@@ -119,6 +119,19 @@ test "progress that has lost its history doesn't count the retired log again" wi
   })
 }
 
+test "progress that's put back as it first was can be given the retired reviews" with scenarios {
+  with_example(() => {
+    expect run_update().exit_code == 0
+    write_file("sian/progress.json", example_progress)
+    expect run_update().exit_code == 1
+
+    write_file(retired_name, "")
+    write_file(log_name, example_log)
+    expect run_update().exit_code == 0
+    expect dates() == final_dates
+  })
+}
+
 test "taking the revisions one by one ends with the same dates" with scenarios {
   with_example(() => {
     for revision in 1..=3 {
@@ -180,6 +193,7 @@ test "an update that's refused for its progress or its retired log changes no fi
 
 test "of two reviews at one instant, the one in the retired log came first" with scenarios {
   with_example(() => {
+    expect run_update().exit_code == 0
     write_file(retired_name, review("z", 20, 3, "ci", "again"))
     write_file(log_name, review("a", 20, 3, "ci", "good"))
     expect run_update().exit_code == 0

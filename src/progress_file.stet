@@ -23,8 +23,8 @@ ProgressFile is Json { is_saved = true }
 data History { start: Standing, before_last_update: Mark, reviews: List<Review> }
 
 // `before_last_update` is saved so that an update can be explained even if it was killed just after
-// it took effect.
-pub data Saved { progress: Progress, before_last_update: Mark }
+// it took effect. `had_history` is about the file that the progress was read from.
+pub data Saved { progress: Progress, before_last_update: Mark, had_history: Bool }
 
 pub spec fn Saved.fits(self, deck: Deck) -> Bool {
   @progress.fits(deck)
@@ -109,12 +109,13 @@ pub fn encode(deck: Deck, saved: Saved) -> Text {
 
 pub fn parse(deck: Deck, source: [u8]) -> Saved {
   claim if succeeds { result.fits(deck) and reads_as(source, result) }
+  claim if succeeds { result.had_history == keeps_history(source) }
 
   // What was saved is read back, however many revisions have been published since.
   claim every earlier: Deck {
     every saved: Saved {
       if holds(source, earlier, saved) and saved.fits(earlier) and is_later_copy(deck, earlier) {
-        succeeds and is_same(result, saved)
+        succeeds and is_same(result, saved) and result.had_history
       }
     }
   }
@@ -125,6 +126,7 @@ pub fn parse(deck: Deck, source: [u8]) -> Saved {
 
 fn restore(deck: Deck, file: ProgressFile) -> Saved {
   claim if succeeds { result.fits(deck) and is_restored(result, file) }
+  claim if succeeds { result.had_history == (file.history is not none) }
   claim if file.history is none {
     succeeds
       == (file.deck == deck.name
@@ -145,7 +147,7 @@ fn restore(deck: Deck, file: ProgressFile) -> Saved {
 
   history = file.history else {
     progress = Progress(deck, Standing { revision: file.revision, cards: file.cards })
-    return Saved { before_last_update: progress.mark(), progress }
+    return Saved { before_last_update: progress.mark(), progress, had_history: false }
   }
 
   progress = replay(deck, history, file.revision)
@@ -169,7 +171,7 @@ fn restore(deck: Deck, file: ProgressFile) -> Saved {
     )
   }
 
-  Saved { progress, before_last_update: history.before_last_update }
+  Saved { progress, before_last_update: history.before_last_update, had_history: true }
 }
 
 spec fn is_sound(deck: Deck, history: History, revision: RevisionNumber) -> Bool {
