@@ -59,6 +59,21 @@ def an_app_keeps_the_log_open():
     assert counted() == ["before", "after", "last", "second app"]
 
 
+def an_app_keeps_open_a_log_that_linux_cannot_answer_for():
+    # A link gets the same "can't tell" as another user's file, or one on a network disk.
+    begin()
+    with open("sian/phone.jsonl", "ab", buffering=0) as log:
+        os.symlink("phone.jsonl", LOG)
+        log.write(line("before"))
+        update()
+        append("second app")
+        update()
+        log.write(line("after"))
+
+    update()
+    assert counted() == ["before", "second app", "after"], counted()
+
+
 def updates_race_and_are_killed_while_an_app_writes():
     begin()
     ids = [f"r{number}" for number in range(1000)]
@@ -83,4 +98,5 @@ def updates_race_and_are_killed_while_an_app_writes():
 
 
 an_app_keeps_the_log_open()
+an_app_keeps_open_a_log_that_linux_cannot_answer_for()
 updates_race_and_are_killed_while_an_app_writes()
