@@ -53,7 +53,7 @@ pub fn update(deck: Deck, folder: Path, revision: RevisionNumber, is_dry_run: Bo
   }
 
   // The rename loses no review. The saved file has all that was read from the log, and all that the
-  // retired log held once no app was found to be writing to it.
+  // retired log held once Linux had said that no app was writing to it.
   claim before io.rename(from, to, _) {
     from == log_path(folder)
       and to == retired_path(folder)
@@ -63,7 +63,7 @@ pub fn update(deck: Deck, folder: Path, revision: RevisionNumber, is_dry_run: Bo
           holds(bytes, deck, saved)
             and has_all_of(from, saved)
             and after io.is_open_for_writing(_) returned is_open {
-              is_open != true and (is_missing(to) or has_all_of(to, saved))
+              is_open == false and (is_missing(to) or has_all_of(to, saved))
             }
         }
       }
