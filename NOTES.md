@@ -11,6 +11,10 @@ SPEC.md is a short brief. These are the readings that the owner may want to over
 - **What about a review of an older revision that arrives after the learner has moved on,** as from
   a phone that was offline? It still counts for the card as it was, and is carried forward. For
   that, the progress file keeps every review, and grows with them.
+- **Should a log be retired where Linux can't tell whether the last one is still open?** That's so
+  for another user's file, a network disk or a link. Replacing it could lose reviews, so the log
+  stays and grows, with a warning, though the brief says to retire it. The alternative is to keep
+  each retired log under a name of its own, and read them all every time.
 - **Which schedule, and which file formats?** The brief gives none. README.md has the ones chosen.
 
 ## What must always hold

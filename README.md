@@ -48,6 +48,11 @@ their changes happen in order. Add a new revision, and leave the published ones 
 - **reviews.retired.jsonl** is the last log that was folded in. An update saves the progress and
   then renames the log to this. The next update reads it again, for reviews that came in between.
 
+An update won't replace a retired log that an app still has open. Linux can only tell that of your
+own files on a local disk, and not of a link. Otherwise the update counts the reviews, leaves both
+logs where they are, and says so. To clear them, close the study apps, update, remove the retired
+log, and update again.
+
 The grade `again` drops a card to level 0, `hard` keeps its level, `good` adds 1 and `easy` adds 2.
 An unlearned card is answered from level 0. The next practice is this long after the review's day:
 
@@ -85,10 +90,11 @@ tested.
 - **What's saved.** The saved bytes hold the whole history and the cards that it comes to, and read
   back as that. The log is retired only after that save has succeeded, with every review that was
   read from the log and from the retired log that it replaces. The retired log is read after asking
-  whether an app has it open, and isn't replaced if the answer is yes. An update that succeeds has
-  saved, and has retired the log if it found one. A dry run and a refused update do neither. These
-  are about the calls that an update makes. What a crash, a second update or a study app does in
-  between is only tested, and so is that an update with good files goes through.
+  whether an app has it open, and is only replaced if the answer is no. An update that succeeds has
+  saved, and has retired the log if it found one, unless Linux couldn't answer. A dry run and a
+  refused update do neither. These are about the calls that an update makes. What a crash, a second
+  update or a study app does in between is only tested, and so is that an update with good files
+  goes through.
 - **The schedule.** A forgotten card is due the same day, and no review puts a card off for more
   than 365 days. The other levels and days are only tested.
 
@@ -103,6 +109,3 @@ tested.
 - Whenever progress with a history is read, its cards are checked against that history.
 - With 20,000 cards, 1,000 revisions and a million reviews, a run takes about 2 s and 800 MB. That
   was measured by hand, and a script checks the answers for 200,000 reviews.
-
-An update won't replace a retired log that an app still has open. Linux can only tell that of your
-own files on a local disk, so elsewhere, close the study app before you update.

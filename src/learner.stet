@@ -69,10 +69,13 @@ pub fn update(deck: Deck, folder: Path, revision: RevisionNumber, is_dry_run: Bo
       }
   }
 
-  // An update that succeeds has saved the progress, and has retired the log if there was one.
+  // An update that succeeds has saved the progress, and has retired the log if there was one and
+  // Linux could tell that it was safe to.
   claim if succeeds and not is_dry_run {
     file_changes.Snapshot.replace_if_unchanged returned _
-      and (io.rename returned _ or is_missing(log_path(folder)))
+      and (io.rename returned _
+        or is_missing(log_path(folder))
+        or io.is_open_for_writing(retired_path(folder)) returned none)
   }
 
   // It's refused only if a file's contents are, and reviews are judged by this machine's clock.
@@ -109,9 +112,7 @@ pub fn update(deck: Deck, folder: Path, revision: RevisionNumber, is_dry_run: Bo
   // nobody has it open now, then what we read is all that it will ever hold.
   log = read_log(log_path(folder))
   has_log = log is not none
-  if has_log and io.is_open_for_writing(retired_path(folder)) == true {
-    fail RetiredLogInUse { path: retired_path(folder).display() }
-  }
+  will_retire = has_log and can_replace(retired_path(folder))
 
   var logs = List<LogFile>()
   if read_log(retired_path(folder)) is some(file) {
@@ -121,14 +122,23 @@ pub fn update(deck: Deck, folder: Path, revision: RevisionNumber, is_dry_run: Bo
 
   if take log is some(file) { logs.push(file) }
   saved = catch_up(deck, found, revision, logs, Clock.now())
-  warnings = logs.filter_map(unfinished_warning)
+  var warnings = logs.filter_map(unfinished_warning)
+  if has_log and not will_retire { warnings.push(unretired_warning(folder)) }
   if not is_dry_run {
     // Save even if nothing changed: a run that was killed may not have got its save to the disk.
     snapshot.replace_if_unchanged(path, progress_file.encode(deck, saved))
-    if has_log { io.rename(log_path(folder), retired_path(folder)) }
+    if will_retire { io.rename(log_path(folder), retired_path(folder)) }
   }
 
   Outcome { has_changed: saved.progress.mark() != before, saved, warnings }
+}
+
+// It's false where Linux can't tell whether the file is open. The log then stays where it is, which
+// does no harm, since the history knows which of its reviews have been counted.
+fn can_replace(retired: Path) -> Bool {
+  is_open = io.is_open_for_writing(retired) else return false
+  if is_open { fail RetiredLogInUse { path: retired.display() } }
+  true
 }
 
 fn read_log(path: Path) -> LogFile? {
@@ -150,6 +160,10 @@ fn check_retired(retired: LogFile, found: Saved, folder: Path) {
 
 fn unfinished_warning(file: LogFile) -> Text? {
   "{file.name}: its last line is unfinished, and wasn't counted: {try file.log.unfinished}"
+}
+
+fn unretired_warning(folder: Path) -> Text {
+  "{log_path(folder).display()}: it stays where it is, since Linux can't tell whether an app is still writing to {retired_path(folder).display()}"
 }
 
 spec fn is_missing(path: Path) -> Bool {

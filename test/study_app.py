@@ -67,11 +67,16 @@ def an_app_keeps_open_a_log_that_linux_cannot_answer_for():
         log.write(line("before"))
         update()
         append("second app")
-        update()
+        assert "can't tell" in update().stderr
         log.write(line("after"))
 
     update()
     assert counted() == ["before", "second app", "after"], counted()
+
+    # This is how README.md says to clear the logs.
+    os.remove("sian/reviews.retired.jsonl")
+    assert update().stderr == "" and not os.path.exists(LOG)
+    assert counted() == ["before", "second app", "after"]
 
 
 def updates_race_and_are_killed_while_an_app_writes():
