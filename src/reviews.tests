@@ -68,3 +68,13 @@ test "a last line of zeros is unfinished, and one that isn't UTF-8 is damaged" {
   expect log.entries.size == 1 and log.unfinished is not none
   expect problem(concat([good, `{"id":"`, [u8(0xff)], "b"])).starts_with("line 2: ")
 }
+
+test "a whole review counts if a power cut left zeros in place of its line's end" {
+  log = parse_log(concat([review("a", 1, 1, "ci", "good").trim(), List.filled(3, u8(0))]))
+  expect log.entries.size == 1 and log.unfinished is not none
+}
+
+test "a first line may be unfinished after a byte-order mark" {
+  log = parse_log("\u{feff}\{\"id\":")
+  expect log.entries.is_empty() and log.unfinished is not none
+}
