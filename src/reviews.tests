@@ -78,3 +78,38 @@ test "a first line may be unfinished after a byte-order mark" {
   log = parse_log("\u{feff}\{\"id\":")
   expect log.entries.is_empty() and log.unfinished is not none
 }
+
+table LineEnd | written: Str {
+  lf          | "\n"
+  cr_lf       | "\r\n"
+  blank_line  | "\n \n"
+}
+
+type LineEnds = List<LineEnd> where 1 <= it.size <= 3
+
+test "wherever a good log is cut, it has just the reviews that were written in full" (
+  line_ends: LineEnds,
+  has_mark: Bool,
+  has_zeros: Bool,
+) {
+  var source = if has_mark { "\u{feff}" } else { "" }, spans = List<(Int, Int)>()
+  for index, line_end in line_ends {
+    start = source.size
+    source.add(review("r{index}", 1, 1, "dŵr", "good").trim())
+    spans.push((start, source.size))
+    source.add(line_end.written)
+  }
+
+  for size in 0..=source.size {
+    log = parse_log(concat([
+      source.bytes[..size],
+      List.filled(if has_zeros { 3 } else { 0 }, u8(0)),
+    ]))
+    whole = spans.count(((_, end)) => end <= size)
+    expect log.entries.map(entry => "{entry.review.id}") == List.filled_by(whole, at => "r{at}")
+
+    is_in_review = spans.any(((start, end)) => start < size < end)
+    is_in_mark = has_mark and 0 < size < 3
+    expect (log.unfinished is not none) == (is_in_review or is_in_mark or has_zeros)
+  }
+}
