@@ -41,6 +41,7 @@ SPEC.md is a short brief. These are the readings that the owner may want to over
 - So is a review of a card that changed before the progress's history begins, since the progress
   that it would apply to isn't known.
 - A last line that's only the start of a review isn't counted, and gets a warning on standard error.
+  So do zeros at the end of a log, which a power cut may leave. A whole review before them counts.
 - An app's own fields in a review are ignored, and aren't kept in the history. An unknown field in
   the deck or the progress is refused.
 - A missing progress.json is an error, and never a new learner. A missing log means no new reviews.

@@ -71,8 +71,9 @@ tested.
   the order that they arrived, and drops none. A repeat is never an error. A new review is accepted
   exactly if it has an id of its own, its revision had the card, that card didn't change before the
   history began, and it's at most a day ahead of the clock. Reading a log passes over no line but a
-  blank one, or a last one that it reports as unfinished. What a line's JSON means, that a good line
-  is read without complaint, and telling an unfinished line from a damaged one are only tested.
+  blank one, or a last one that isn't a review and that it marks as unfinished. What a line's JSON
+  means, that a good line is read without complaint, and telling an unfinished line from a damaged
+  one are only tested.
 - **It counts for the card as it was.** Once the learner reaches a review's revision, it's applied
   to the version of the card that was in that revision, and to no other. A version's reviews are
   applied in order of time, and ties in order of arrival. A review's day is the date in its own

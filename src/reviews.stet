@@ -6,6 +6,8 @@ import ./deck_file { CardId, Line }
 import ./refusal { describe, refusal }
 import ./schedule { Grade, StudyDay }
 
+const byte_order_mark: [u8] = "\u{feff}"
+
 // `revision` is the one that the app was showing, so it says which version of `card` was studied.
 pub data Review { id: Line, at: StudyTime, revision: RevisionNumber, card: CardId, grade: Grade }
 pub Review is Json
@@ -98,20 +100,24 @@ fn read_review(line: [u8]) -> Review {
 }
 
 pub fn parse_log(source: [u8]) -> ReviewLog {
-  // No line is passed over, except for a last one that's reported as unfinished.
-  spec lines = source.parts('\n')
+  // No line is passed over, except for a last one that's no review, and is reported as unfinished.
+  spec lines = without_last_zeros(json.unmarked(source)).parts('\n')
   claim if succeeds {
-    are_entries_of(
-      result.entries,
-      if result.unfinished is none { lines } else { lines[..lines.size - 1] },
-    )
+    are_entries_of(result.entries, lines)
+      or (result.unfinished is not none
+        and review_on(lines[lines.size - 1]) is none
+        and are_entries_of(result.entries, lines[..lines.size - 1]))
   }
 
+  contents = source.strip_prefix(byte_order_mark) else source
+  written = without_last_zeros(contents)
   var log = ReviewLog {}, line_number = 0
-  last_line_number = source.count(byte => byte == '\n') + 1
-  for line in source.split('\n') {
+  if written.size < contents.size { log.unfinished = contents[written.size..].utf8_lossy() }
+
+  last_line_number = written.count(byte => byte == '\n') + 1
+  for line in written.split('\n') {
     invariant 0 <= line_number <= lines.size and _rest.remaining() == lines[line_number..]
-    invariant log.unfinished is none and are_entries_of(log.entries, lines[..line_number])
+    invariant are_entries_of(log.entries, lines[..line_number])
 
     line_number += 1
     if line.trim().is_empty() { continue }
@@ -130,10 +136,18 @@ pub fn parse_log(source: [u8]) -> ReviewLog {
   log
 }
 
-// Whether the line is only the start of a JSON value. A whole line with a mistake in it isn't, and
-// has to be refused. A power cut may leave zeros in place of the end.
+// A power cut may leave zeros in place of the end of a file.
+fn without_last_zeros(contents: [u8]) -> [u8] {
+  claim contents.starts_with(result) and every byte in contents[result.size..] { byte == 0 }
+
+  last_byte = contents.find_last_where(byte => byte != 0) else return contents[..0]
+  contents[..last_byte + 1]
+}
+
+// Whether the line is only the start of a JSON value, or of a byte-order mark. A whole line with a
+// mistake in it isn't, and has to be refused.
 fn is_cut_short(line: [u8]) -> Bool {
-  last_byte = line.find_last_where(byte => byte != 0) else return true
-  written = line[..last_byte + 1].trim_partial_char().utf8() else return false
-  json.find_error(written, false) is not none and json.complete_partial(written) is not none
+  if byte_order_mark.starts_with(line) { return true }
+  text = line.trim_partial_char().utf8() else return false
+  json.find_error(text, false) is not none and json.complete_partial(text) is not none
 }
