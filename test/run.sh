@@ -35,3 +35,15 @@ for name in progress.json reviews.jsonl; do
   [ -L "linked/$name" ]
   diff "$(dirname "$0")/../example/learner/$name" outside
 done
+
+# A named pipe in place of one of the learner's files is an error, and isn't waited for.
+for name in progress.json reviews.jsonl reviews.retired.jsonl; do
+  rm -rf piped
+  cp -R "$(dirname "$0")/../example/learner" piped
+  rm -f "piped/$name"
+  mkfifo "piped/$name"
+  code=0
+  timeout 10 "$PROGRAM" update example/deck.json piped > out 2> err || code=$?
+  [ "$code" = 3 ]
+  grep -q "piped/$name" err
+done
