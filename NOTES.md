@@ -52,4 +52,4 @@ SPEC.md is a short brief. These are the readings that the owner may want to over
 - Wording in a published revision may be mended. An edit that would alter a learner's saved cards
   is refused for that learner, and so are saved cards that were edited by hand.
 - Updates of one learner take turns, by a lock on the folder.
-- A link inside the learner's folder can't lead out of it.
+- A link inside the learner's folder can't lead out of it, and a pipe there isn't read.

@@ -18,9 +18,16 @@ fn progress_path(folder: Path) -> Path { "{folder}/progress.json" }
 fn log_path(folder: Path) -> Path { "{folder}/reviews.jsonl" }
 fn retired_path(folder: Path) -> Path { "{folder}/reviews.retired.jsonl" }
 
+// Reading a named pipe could wait forever. A folder or a missing file is left for the read to find.
+fn check_not_special(path: Path) {
+  stat = io.stat(path) else return
+  if stat.kind is not :file and stat.kind is not :folder { fail io.error(path, :not_file) }
+}
+
 // A save replaces the whole file at once, so a reader needs no lock.
 pub fn read_progress(deck: Deck, folder: Path) -> Saved {
   path = progress_path(folder)
+  check_not_special(path)
   parse_progress(deck, path, io.read(path))
 }
 
@@ -104,6 +111,7 @@ pub fn update(deck: Deck, folder: Path, revision: RevisionNumber, is_dry_run: Bo
 
   _lock = io.lock("{folder}/")
   path = progress_path(folder)
+  check_not_special(path)
   snapshot = file_changes.snapshot(path)
   found = parse_progress(deck, path, snapshot.bytes else fail io.error(path, :missing))
   before = found.progress.mark()
@@ -142,6 +150,7 @@ fn can_replace(retired: Path) -> Bool {
 }
 
 fn read_log(path: Path) -> LogFile? {
+  check_not_special(path)
   source = io.read(path) catch io.Error { reason: :missing, .. } { return none }
   log = parse_log(source) catch e { fail refusal("{path.display()}: {e.reason}") }
   LogFile { name: path.display(), log }

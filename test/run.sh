@@ -47,3 +47,9 @@ for name in progress.json reviews.jsonl reviews.retired.jsonl; do
   [ "$code" = 3 ]
   grep -q "piped/$name" err
 done
+
+rm piped/progress.json
+mkfifo piped/progress.json
+code=0
+timeout 10 "$PROGRAM" show example/deck.json piped > out 2> err || code=$?
+[ "$code" = 3 ]
