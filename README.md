@@ -96,6 +96,8 @@ tested.
   refused update do neither. These are about the calls that an update makes. What a crash, a second
   update or a study app does in between is only tested, and so is that an update with good files
   goes through.
+- **The commands.** Only `update` can change a file, and it passes on `--dry-run` and `--to` as they
+  were read. Reading the command line is only tested.
 - **The schedule.** A forgotten card is due the same day, and no review puts a card off for more
   than 365 days. The other levels and days are only tested.
 

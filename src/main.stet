@@ -24,6 +24,7 @@ Command is cli.Cli
 Update is cli.Cli { to as "--to REVISION", dry_run as "-n --dry-run" }
 
 claim never uses files except [files.read, learner.update]
+claim never uses learner.update except [run]
 
 const exit_refused: u8 = 1
 const exit_try_again: u8 = 3
@@ -60,6 +61,13 @@ fn check(cards: Deck) -> Text {
 
 // Returns what to print.
 fn run(command: Command) -> Text {
+  // Only `update` can change a learner's files, and only as its options say.
+  claim before learner.update(cards, _, revision, is_dry_run) {
+    command is :update(_, _, options)
+      and is_dry_run == options.dry_run
+      and revision == (options.to else cards.latest())
+  }
+
   match command {
     :update(deck_file, folder, options) => update(read_deck(deck_file), folder.path(), options)
     :explain(deck_file, folder) => {

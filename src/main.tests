@@ -147,9 +147,10 @@ test "taking the revisions one by one ends with the same dates" with scenarios {
 test "a dry run says what the update will, and changes no file" with scenarios {
   with_example(() => {
     files = learner_files()
-    preview = run_update("--dry-run").stdout
+    stop = each("", "--to 2")
+    preview = run_update("--dry-run {stop}").stdout
     expect learner_files() == files
-    expect preview == "This is a dry run, so nothing was saved.\n{run_update().stdout}"
+    expect preview == "This is a dry run, so nothing was saved.\n{run_update(stop).stdout}"
   })
 }
 
