@@ -108,7 +108,8 @@ tested.
 - A kill, a power cut and a failing disk are simulated at each file operation of an update, and so
   are a second command and an app that adds a review. A script tries real kills and open files.
 - The command line, the exit codes, the file formats and all that's printed, including the
-  explanation, are tested by examples.
+  explanation, are tested by examples. On generated decks, the explanation's practice dates are
+  compared with the saved ones.
 - Whenever progress with a history is read, its cards are checked against that history.
 - With 20,000 cards, 1,000 revisions and a million reviews, a run takes about 2 s and 800 MB. That
   was measured by hand, and a script checks the answers for 200,000 reviews.

@@ -238,6 +238,17 @@ test "an unfinished line is reported, and counts once the app has finished it" w
   })
 }
 
+test "an unfinished line is reported before the retired log that has it is replaced"
+    with scenarios {
+  with_two_logs(() => {
+    append(retired_name, [`{"id":"older`])
+    append(log_name, [`{"id":"newer`])
+    warning = "its last line is unfinished, and wasn't counted: \{\"id\":"
+    expect run_update().stderr
+      == "carry: {retired_name}: {warning}\"older\ncarry: {log_name}: {warning}\"newer\n"
+  })
+}
+
 test "an update explains what changed, and explain repeats that" with scenarios {
   with_example(() => {
     expect run_command("explain deck.json sian").stdout == "No update has changed anything yet.\n"
@@ -352,6 +363,11 @@ fn append(name: Str, lines: [Text]) {
   }
 }
 
+// The lines of this output that give a card's practice date.
+fn date_lines(output: Str) -> List<Text> {
+  output.lines().filter(line => line.starts_with("  2")).map(line => "{line}")
+}
+
 test "a learner who keeps coming back ends like one who comes back once" (visits: Visits)
     with scenarios {
   with_example(() => {
@@ -368,8 +384,15 @@ test "a learner who keeps coming back ends like one who comes back once" (visits
       logged = world.log.size
 
       revision = max(world.revisions.size - visit.stops_short_by, revision)
+      before = date_lines(dates())
       said = run_update("--to {revision}")
       expect said.exit_code == 0
+
+      // The learner is told of each date or level that has changed, and of no wrong one.
+      told = date_lines(said.stdout)
+      after = date_lines(dates())
+      expect after.all(line => before.has(line) or told.has(line))
+      expect told.all(line => after.has(line))
       if not said.stdout.starts_with("Nothing is new") {
         expect run_command("explain deck.json sian") == said
       }
