@@ -15,6 +15,19 @@ SPEC.md is a short brief. These are the readings that the owner may want to over
   for another user's file, a network disk or a link. Replacing it could lose reviews, so the log
   stays and grows, with a warning, though the brief says to retire it. The alternative is to keep
   each retired log under a name of its own, and read them all every time.
+- **Should a review of an old version count after earlier reviews of a new one?** It counts before
+  them, as it would if the revisions were taken one by one. So a learner who last answered `again`,
+  on a phone that still showed the old wording, may not see that card for weeks. The alternative is
+  to order a reworded card's reviews by time alone.
+- **Should one bad review stop the update?** It does, until someone mends the log by hand. That
+  includes a line that a crash cut short and that the app then wrote after. The alternative is to
+  set such lines aside with a warning, and risk leaving a review out.
+- **Should every edit to a published revision be refused?** It's only noticed if it alters the saved
+  cards. If it gives an id another meaning, a review that's still in the log counts for that one.
+  The alternative is to save a fingerprint of each revision's changes with the progress.
+- **Should an explanation that was never printed be kept?** `carry explain` has only the last
+  update. If one is interrupted after its save, and the learner studies and updates again, they
+  aren't told of the first one's splits and merges. The alternative is to record what was printed.
 - **Which schedule, and which file formats?** The brief gives none. README.md has the ones chosen.
 
 ## What must always hold
@@ -46,7 +59,7 @@ SPEC.md is a short brief. These are the readings that the owner may want to over
   the deck or the progress is refused.
 - A missing progress.json is an error, and never a new learner. A missing log means no new reviews.
 - Progress with no history is refused if the retired log has reviews, since it may have counted
-  them. So to start a learner over, remove the retired log too.
+  them. So to start a learner over, remove the retired log too. The log's reviews are taken as new.
 - A split or a merge may reuse the id of a card that it ends. An id that's added again after it was
   retired is a new card, and starts unlearned.
 - Wording in a published revision may be mended. An edit that would alter a learner's saved cards

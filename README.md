@@ -70,10 +70,11 @@ tested.
 - **Each review counts once.** An update adds each review of the two logs that the history lacks, in
   the order that they arrived, and drops none. A repeat is never an error. A new review is accepted
   exactly if it has an id of its own, its revision had the card, that card didn't change before the
-  history began, and it's at most a day ahead of the clock. Reading a log passes over no line but a
-  blank one, or a last one that isn't a review and that it marks as unfinished. What a line's JSON
-  means, that a good line is read without complaint, and telling an unfinished line from a damaged
-  one are only tested.
+  history began, and it's at most a day ahead of the clock. The retired log's reviews are never
+  added to progress that has no history. Reading a log passes over no line but a blank one, or a
+  last one that isn't a review and that it marks as unfinished. What a line's JSON means, that a
+  good line is read without complaint, telling an unfinished line from a damaged one, and the
+  warning are only tested.
 - **It counts for the card as it was.** Once the learner reaches a review's revision, it's applied
   to the version of the card that was in that revision, and to no other. A version's reviews are
   applied in order of time, and ties in order of arrival. A review's day is the date in its own
@@ -98,8 +99,8 @@ tested.
   goes through.
 - **The commands.** Only `update` can change a file, and it passes on `--dry-run` and `--to` as they
   were read. Reading the command line is only tested.
-- **The schedule.** A forgotten card is due the same day, and no review puts a card off for more
-  than 365 days. The other levels and days are only tested.
+- **The schedule.** The grade `again` makes that version of the card due the same day, and no review
+  puts a card off for more than 365 days. The other levels and days are only tested.
 
 ## What's tested, or checked as it runs
 - Generated decks and logs are compared with a model that takes the revisions one by one. They have
