@@ -249,6 +249,64 @@ test "an unfinished line is reported before the retired log that has it is repla
   })
 }
 
+// "de" is split in revision 2, which also adds "dwr".
+const small_deck = """
+  \{"deck": "Cymraeg", "revisions": [
+    \{"revision": 1, "changes": [
+      \{"type": "add", "card": "ci", "welsh": "ci", "english": "dog"},
+      \{"type": "add", "card": "de", "welsh": "de", "english": "south"}]},
+    \{"revision": 2, "changes": [
+      \{"type": "split", "card": "de", "into": [
+        \{"card": "de", "welsh": "de", "english": "south", "meaning": "kept"},
+        \{"card": "de-right", "welsh": "de", "english": "right", "meaning": "new"}]},
+      \{"type": "add", "card": "dwr", "welsh": "dwr", "english": "water"}]}]}
+  """
+
+fn with_small_deck(revision: Int, log: Str, scene: fn()) {
+  with_example(() => {
+    write_file("deck.json", small_deck)
+    write_file(
+      "sian/progress.json",
+      `{"deck": "Cymraeg", "revision": N, "cards": {}}`.replace("N", "{revision}"),
+    )
+    write_file(log_name, log)
+    scene()
+  })
+}
+
+test "a review that's written straight after a cut one counts once" with scenarios {
+  cut = `{"id": "p2", "at": "2020-03-0`
+  log = review("p1", 1, 1, "ci", "good") + cut + review("p3", 3, 1, "de", "easy")
+  with_small_deck(1, log, () => {
+    expected = """
+      Cymraeg: moved from revision 1 to 2 and applied 2 reviews.
+
+      Reviews
+        ci (dog): 1 review, from unlearned to level 1
+        de (south), as it was before revision 2: 1 review, from unlearned to level 2
+
+      Revision 2
+        Split de (south)
+          into de (south): still level 2
+          into de (right): a new meaning, so unlearned
+        Added dwr (water): unlearned
+
+      New practice dates
+        2020-03-02  level 1  ci (dog)
+        2020-03-06  level 2  de (south)
+
+      """
+
+    warning = "line 2: this is unfinished, and wasn't counted: {cut}\n"
+    expect run_update()
+      == CommandResult { stdout: expected, stderr: "carry: {log_name}: {warning}" }
+    expect run_update() == CommandResult {
+      stdout: "Nothing is new at revision 2. `carry explain` repeats the last update.\n",
+      stderr: "carry: {retired_name}: {warning}",
+    }
+  })
+}
+
 test "an update explains what changed, and explain repeats that" with scenarios {
   with_example(() => {
     expect run_command("explain deck.json sian").stdout == "No update has changed anything yet.\n"
