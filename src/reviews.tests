@@ -113,3 +113,60 @@ test "wherever a good log is cut, it has just the reviews that were written in f
     expect (log.unfinished is not none) == (is_in_review or is_in_mark or has_zeros)
   }
 }
+
+// Ways that an app may spell a review, with ID for its id and REST for the other four fields.
+table Spelling | pattern: Str {
+  plain        | `{"id":"ID",REST}`
+  spaced       | ` { "id" : "ID" , REST }`
+  marked       | "\u{feff}\{\"id\":\"ID\",REST}"
+  unicode      | `{"id":"ID","note":"ŵ€🐉 \u0175\ud83d\udc09\n\\",REST}`
+  scalars      | `{"a":-10.5e+3,"b":true,"c":false,"d":null,"id":"ID",REST,"e":0}`
+  nested       | `{"app":{"id":{},"tags":[{"a":[]},1]},"id":"ID",REST,"last":{"a":1}}`
+  braces       | `{"id":"ID","a":"{}{\"id\":1}}","b":"{",REST,"c":"{"}`
+  odd_names    | `{",":":","{a":1,"":"{ ","id":"ID",REST}`
+}
+
+fn Spelling.of(self, id: Str) -> Text {
+  rest = `"at":"2020-03-01T12:00:00Z","revision":1,"card":"ci","grade":"good"`
+  @pattern.replace("ID", id).replace("REST", rest)
+}
+
+type Write = whole(Spelling) | cut(Spelling, u8) | zeros(u8) | end_line(LineEnd)
+
+fn expect_read_back(writes: [Write]) {
+  var source = List<u8>(), whole = List<(Int, Text)>()
+  for index, write in writes {
+    line_number = source.count(byte => byte == '\n') + 1
+    match write {
+      :whole(spelling) => {
+        source.extend(spelling.of("r{index}"))
+        whole.push((line_number, "r{index}"))
+      }
+      :cut(spelling, at) => {
+        text = spelling.of("r{index}")
+        source.extend(text.bytes[..1 + Int(at) % (text.size - 1)])
+      }
+      :zeros(more) => source.grow_by(1 + Int(more), 0)
+      :end_line(line_end) => source.extend(line_end.written)
+    }
+  }
+
+  log = parse_log(source)
+  expect log.entries.map(entry => (entry.line_number, "{entry.review.id}")) == whole
+}
+
+test "however an app crashes and carries on, the log has just the reviews that it wrote whole" (
+  writes: List<Write>,
+) {
+  expect_read_back(writes)
+}
+
+test "a review may be cut at any byte, whatever comes before and after it" (
+  before: Write,
+  after: Write,
+  spelling: Spelling,
+) {
+  for at in 0..spelling.of("r1").size - 1 {
+    expect_read_back([before, :cut(spelling, u8(at)), after])
+  }
+}
