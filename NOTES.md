@@ -19,9 +19,6 @@ SPEC.md is a short brief. These are the readings that the owner may want to over
   them, as it would if the revisions were taken one by one. So a learner who last answered `again`,
   on a phone that still showed the old wording, may not see that card for weeks. The alternative is
   to order a reworded card's reviews by time alone.
-- **Should one bad review stop the update?** It does, until someone mends the log by hand. That
-  includes a line that a crash cut short and that the app then wrote after. The alternative is to
-  set such lines aside with a warning, and risk leaving a review out.
 - **Should every edit to a published revision be refused?** It's only noticed if it alters the saved
   cards. If it gives an id another meaning, a review that's still in the log counts for that one.
   The alternative is to save a fingerprint of each revision's changes with the progress.
@@ -39,6 +36,8 @@ SPEC.md is a short brief. These are the readings that the owner may want to over
 6. If an update is interrupted, I have my old progress or my new progress, no review is lost, and
    running it again finishes the job.
 7. An update that is refused changes none of my files.
+8. However often my app crashes and carries on, each review that it wrote whole counts exactly once,
+   and one that it cut short never counts or blocks an update.
 
 ## Other rules that a user would notice
 - Reviews of one version of a card count in order of time, and ties in the order that they arrived,
@@ -48,13 +47,16 @@ SPEC.md is a short brief. These are the readings that the owner may want to over
 - A review's day is the date in its own offset. The machine's time zone plays no part.
 - With `--to`, reviews of later revisions are kept in the progress, and count when it gets there.
   Progress never goes back to an earlier revision.
-- One bad review refuses the whole update, and the message names its line. That's a damaged line,
-  an id that a different review has, a card or a revision that the deck doesn't have, or a time
-  more than a day ahead of this machine's clock.
+- One bad review refuses the whole update, and the message names its line. That's damage that no
+  crash leaves, an id that a different review has, a card or a revision that the deck doesn't have,
+  or a time more than a day ahead of this machine's clock.
 - So is a review of a card that changed before the progress's history begins, since the progress
   that it would apply to isn't known.
-- A last line that's only the start of a review isn't counted, and gets a warning on standard error.
-  So do zeros at the end of a log, which a power cut may leave. A whole review before them counts.
+- The start of a review is any start of a JSON object in which none of a review's five fields is an
+  object or an array. Its values aren't judged otherwise, and it may end inside a character or a
+  byte-order mark. Spaces may come between the pieces of a line.
+- A line has one warning for all its cut reviews and zeros, which gives the zeros as a count. Each
+  update repeats it while either log has that line.
 - An app's own fields in a review are ignored, and aren't kept in the history. An unknown field in
   the deck or the progress is refused.
 - A missing progress.json is an error, and never a new learner. A missing log means no new reviews.

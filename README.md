@@ -48,6 +48,10 @@ their changes happen in order. Add a new revision, and leave the published ones 
 - **reviews.retired.jsonl** is the last log that was folded in. An update saves the progress and
   then renames the log to this. The next update reads it again, for reviews that came in between.
 
+After crashes, a line of either log may be any run of whole reviews, starts of reviews and zero
+bytes. Each whole review is treated as if it had its own line. The rest doesn't count, and gets a
+warning with the log's name, the line's number and the cut text. Any other damage is refused.
+
 An update won't replace a retired log that an app still has open. Linux can only tell that of your
 own files on a local disk, and not of a link. Otherwise the update counts the reviews, leaves both
 logs where they are, and says so. To clear them, close the study apps, update, remove the retired
@@ -60,6 +64,11 @@ An unlearned card is answered from level 0. The next practice is this long after
 |-|-|-|-|-|-|-|-|-|-|-|
 | Days | 0 | 1 | 3 | 7 | 14 | 30 | 60 | 120 | 240 | 365 |
 
+## Limits
+- A line that's whole JSON is read as one review. In any other, a whole review that could also be
+  read as part of a cut one counts. So if an app keeps a copy of a review in a field of its own, and
+  dies just after writing that copy, the copy counts.
+
 ## What's proved
 The proofs are about runs that don't panic or run out of memory. That there are no panics is only
 tested.
@@ -71,10 +80,12 @@ tested.
   the order that they arrived, and drops none. A repeat is never an error. A new review is accepted
   exactly if it has an id of its own, its revision had the card, that card didn't change before the
   history began, and it's at most a day ahead of the clock. The retired log's reviews are never
-  added to progress that has no history. Reading a log passes over no line but a blank one, or a
-  last one that isn't a review and that it marks as unfinished. What a line's JSON means, that a
-  good line is read without complaint, telling an unfinished line from a damaged one, and the
-  warning are only tested.
+  added to progress that has no history.
+- **Reading a log.** In a log that's accepted, a line that's just a review is read as that review.
+  Any other line is divided into parts, with no byte left out. The parts that are reviews are read
+  in order, and the others are marked as unfinished unless they're blank. That it's divided in the
+  right places, so that each whole review is found after a crash, is only tested. So are what a
+  review's JSON means, telling a crash from other damage, and the warning.
 - **It counts for the card as it was.** Once the learner reaches a review's revision, it's applied
   to the version of the card that was in that revision, and to no other. A version's reviews are
   applied in order of time, and ties in order of arrival. A review's day is the date in its own
@@ -106,6 +117,8 @@ tested.
 - Generated decks and logs are compared with a model that takes the revisions one by one. They have
   merges and splits of up to five cards, times in three zones, ties, and late and repeated reviews.
   One test runs the command on them, with the deck and the log growing between updates.
+- Logs are generated from whole reviews, reviews cut at any byte, zeros and line ends, in any order,
+  and have to read back as just the whole reviews.
 - A kill, a power cut and a failing disk are simulated at each file operation of an update, and so
   are a second command and an app that adds a review. A script tries real kills and open files.
 - The command line, the exit codes, the file formats and all that's printed, including the

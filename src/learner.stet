@@ -130,7 +130,7 @@ pub fn update(deck: Deck, folder: Path, revision: RevisionNumber, is_dry_run: Bo
 
   if take log is some(file) { logs.push(file) }
   saved = catch_up(deck, found, revision, logs, Clock.now())
-  var warnings = logs.filter_map(unfinished_warning)
+  var warnings = logs.flat_map(unfinished_warnings)
   if has_log and not will_retire { warnings.push(unretired_warning(folder)) }
   if not is_dry_run {
     // Save even if nothing changed: a run that was killed may not have got its save to the disk.
@@ -167,8 +167,18 @@ fn check_retired(retired: LogFile, found: Saved, folder: Path) {
   )
 }
 
-fn unfinished_warning(file: LogFile) -> Text? {
-  "{file.name}: its last line is unfinished, and wasn't counted: {try file.log.unfinished}"
+fn unfinished_warnings(file: LogFile) -> List<Text> {
+  file.log.unfinished.map(line => {
+    text = line.parts.flat_map(part => with_zeros_counted(part)).join(" ... ")
+    "{file.name}: line {line.line_number}: this is unfinished, and wasn't counted: {text}"
+  })
+}
+
+// A power cut may leave thousands of zeros, which would bury the text beside them.
+fn with_zeros_counted(bytes: [u8]) -> List<Text> {
+  bytes.chunks_by(byte => byte == 0).map(run => {
+    if run[0] == 0 { "({run.size.with_noun("zero byte")})" } else { run.utf8_lossy() }
+  })
 }
 
 fn unretired_warning(folder: Path) -> Text {

@@ -1,8 +1,9 @@
-// The log that a study app writes, with one review on each line.
+// The log that a study app writes, with one review on each line unless the app crashed.
 import json { Json }
 import time { Timestamp }
 import ./deck { RevisionNumber }
 import ./deck_file { CardId, Line }
+import ./json_prefix { read_object, spaces }
 import ./refusal { describe, refusal }
 import ./schedule { Grade, StudyDay }
 
@@ -11,6 +12,8 @@ const byte_order_mark: [u8] = "\u{feff}"
 // `revision` is the one that the app was showing, so it says which version of `card` was studied.
 pub data Review { id: Line, at: StudyTime, revision: RevisionNumber, card: CardId, grade: Grade }
 pub Review is Json
+
+const field_names: List<Text> = ["id", "at", "revision", "card", "grade"]
 
 // When a review happened. The instant puts reviews in order, and practice dates count from the
 // learner's own day, so neither depends on the time zone of the machine that runs the update.
@@ -76,19 +79,46 @@ pub proof fn a_review_reads_back(review: Review) {
 
 pub data Entry { line_number: Int, review: Review }
 
-// `unfinished` is a last line that the app was still writing, or died while writing.
-pub data ReviewLog { entries: List<Entry> = [], unfinished: Text? = none }
+// The parts of a line that don't count: reviews that were cut short, and a power cut's zeros.
+pub data Unfinished { line_number: Int, parts: List<List<u8>> }
 
-// Whether the entries are the reviews on these lines, in order, and the other lines are blank.
-spec fn are_entries_of(entries: [Entry], lines: [List<u8>]) -> Bool {
-  (every at, entry in entries {
-    1 <= entry.line_number <= lines.size
-      and review_on(lines[entry.line_number - 1]) == entry.review
-      and (at == 0 or entries[at - 1].line_number < entry.line_number)
-  })
-    and every at, line in lines {
-      line.trim().is_empty() or any entry in entries { entry.line_number == at + 1 }
-    }
+pub data ReviewLog { entries: List<Entry> = [], unfinished: List<Unfinished> = [] }
+
+// What one line holds.
+data Reading { reviews: List<Review> = [], unfinished: List<List<u8>> = [] }
+
+// Whether every byte of the line is in one of these reviews, is reported as unfinished, or is a
+// space. A line that's just a review has to be read as that.
+spec fn is_reading_of(line: [u8], reviews: [Review], unfinished: [List<u8>]) -> Bool {
+  if line.trim().is_empty() { return reviews.is_empty() and unfinished.is_empty() }
+  if review_on(line) is some(review) { return reviews == [review] and unfinished.is_empty() }
+  any parts: List<List<u8>> {
+    parts.flat_map(part => part) == line
+      and reviews == parts.filter_map(review_on)
+      and unfinished == parts.filter(is_unfinished)
+  }
+}
+
+// Whether the log has what each of these lines holds, in order and under that line's number.
+spec fn is_log_of(log: ReviewLog, lines: [List<u8>]) -> Bool {
+  log.is_numbered_to(lines.size) and every at, line in lines {
+    is_reading_of(line, log.reviews_at(at + 1), log.unfinished_at(at + 1))
+  }
+}
+
+spec fn ReviewLog.is_numbered_to(self, last: Int) -> Bool {
+  (every at, entry in @entries {
+    1 <= entry.line_number <= last
+      and (at == 0 or @entries[at - 1].line_number <= entry.line_number)
+  }) and every line in @unfinished { 1 <= line.line_number <= last }
+}
+
+spec fn ReviewLog.reviews_at(self, line_number: Int) -> [Review] {
+  @entries.filter(entry => entry.line_number == line_number).map(entry => entry.review)
+}
+
+spec fn ReviewLog.unfinished_at(self, line_number: Int) -> [List<u8>] {
+  @unfinished.filter(line => line.line_number == line_number).flat_map(line => line.parts)
 }
 
 fn review_on(line: [u8]) -> Review? {
@@ -100,54 +130,89 @@ fn read_review(line: [u8]) -> Review {
 }
 
 pub fn parse_log(source: [u8]) -> ReviewLog {
-  // No line is passed over, except for a last one that's no review, and is reported as unfinished.
-  spec lines = without_last_zeros(json.unmarked(source)).parts('\n')
-  claim if succeeds {
-    are_entries_of(result.entries, lines)
-      or (result.unfinished is not none
-        and review_on(lines[lines.size - 1]) is none
-        and are_entries_of(result.entries, lines[..lines.size - 1]))
-  }
+  spec lines = json.unmarked(source).parts('\n')
+  claim if succeeds { is_log_of(result, lines) }
 
   contents = source.strip_prefix(byte_order_mark) else source
-  written = without_last_zeros(contents)
   var log = ReviewLog {}, line_number = 0
-  if written.size < contents.size { log.unfinished = contents[written.size..].utf8_lossy() }
-
-  last_line_number = written.count(byte => byte == '\n') + 1
-  for line in written.split('\n') {
+  for line in contents.split('\n') {
     invariant 0 <= line_number <= lines.size and _rest.remaining() == lines[line_number..]
-    invariant are_entries_of(log.entries, lines[..line_number])
+    invariant is_log_of(log, lines[..line_number])
 
     line_number += 1
-    if line.trim().is_empty() { continue }
-    review = read_review(line) catch e {
-      if line_number == last_line_number and is_cut_short(line) {
-        log.unfinished = line.utf8_lossy()
-        break
-      }
-
-      fail refusal("line {line_number}: {describe(e)}")
-    }
-
-    log.entries.push(Entry { line_number, review })
+    reading = read_line(line) catch e { fail refusal("line {line_number}: {describe(e)}") }
+    log.add(line_number, reading)
   }
 
   log
 }
 
-// A power cut may leave zeros in place of the end of a file.
-fn without_last_zeros(contents: [u8]) -> [u8] {
-  claim contents.starts_with(result) and every byte in contents[result.size..] { byte == 0 }
+fn ReviewLog.add(edit self, line_number: Int, reading: Reading) {
+  proved require @is_numbered_to(line_number - 1), line_number >= 1
+  claim @is_numbered_to(line_number)
+  claim @reviews_at(line_number) == reading.reviews
+  claim @unfinished_at(line_number) == reading.unfinished
+  claim every earlier in 1..line_number {
+    @reviews_at(earlier) == (old self).reviews_at(earlier)
+      and @unfinished_at(earlier) == (old self).unfinished_at(earlier)
+  }
 
-  last_byte = contents.find_last_where(byte => byte != 0) else return contents[..0]
-  contents[..last_byte + 1]
+  @entries.append(reading.reviews.map(review => Entry { line_number, review }))
+  if not reading.unfinished.is_empty() {
+    @unfinished.push(Unfinished { line_number, parts: reading.unfinished })
+  }
 }
 
-// Whether the line is only the start of a JSON value, or of a byte-order mark. A whole line with a
-// mistake in it isn't, and has to be refused.
-fn is_cut_short(line: [u8]) -> Bool {
-  if byte_order_mark.starts_with(line) { return true }
-  text = line.trim_partial_char().utf8() else return false
-  json.find_error(text, false) is not none and json.complete_partial(text) is not none
+fn read_line(line: [u8]) -> Reading {
+  claim if succeeds { is_reading_of(line, result.reviews, result.unfinished) }
+
+  if line.trim().is_empty() { return Reading {} }
+  review = read_review(line) catch e {
+    parts = split_at_reviews(line) else fail e
+    return Reading { reviews: parts.filter_map(review_on), unfinished: parts.filter(is_unfinished) }
+  }
+
+  Reading { reviews: [review] }
+}
+
+fn is_unfinished(part: [u8]) -> Bool { not part.trim().is_empty() and review_on(part) is none }
+
+// Splits a line into its whole reviews and what's between them. Returns none unless all of that is
+// zeros, spaces and starts of reviews, and fails if it has a whole object that's no review.
+//
+// A cut review can seem to go on into the next one, so each brace is tried as a new start.
+fn split_at_reviews(line: [u8]) -> List<List<u8>>? {
+  claim if succeeds and result is some(parts) { parts.flat_map(part => part) == line }
+
+  var parts = List<List<u8>>(), part_start = 0, at = 0
+  var cut_end = 0         // The furthest that a review which has started could go on.
+  var tried = Set<Int>()  // Trying a nested object again would take quadratic time.
+  while at < line.size {
+    invariant 0 <= part_start <= line.size and parts.flat_map(part => part) == line[..part_start]
+
+    if line[at] == '{' and not tried.has(at) {
+      prefix = read_object(line, at, field_names)
+      tried.extend(prefix.objects)
+      if prefix.last_object is some(brace) and review_on(line[brace..prefix.end]) is not none {
+        before = line[part_start..brace]
+        start = part_start + (before.strip_suffix(byte_order_mark) else before).size
+        parts.push(copy line[part_start..start])
+        parts.push(copy line[start..prefix.end])
+        part_start = prefix.end
+        at = prefix.end
+        continue
+      }
+
+      // Unless it's just text inside a cut review, this fails with what's wrong with the object.
+      if prefix.is_whole and prefix.end > cut_end { _ = read_review(line[at..prefix.end]) }
+      cut_end = max(cut_end, prefix.end)
+    }
+
+    cut_end = max(cut_end, at + byte_order_mark.common_prefix(line[at..]).size)
+    if at >= cut_end and line[at] != 0 and not spaces.has(line[at]) { return none }
+    at += 1
+  }
+
+  parts.push(copy line[part_start..])
+  parts
 }

@@ -12,7 +12,7 @@ test "blank lines, CR LF and an app's own fields are allowed" {
   log = parse_log(review("a", 1, 1, "ci", "good").replace("\n", "\r\n") + "\n" + second)
   expect log.entries.map(entry => (entry.line_number, entry.review.grade))
     == [(1, :good), (3, :easy)]
-  expect log.unfinished is none
+  expect log.unfinished.is_empty()
 }
 
 test "a review belongs to the learner's day, and is ordered by its instant" {
@@ -44,7 +44,7 @@ test "a last line that's cut anywhere is unfinished, and the lines before it cou
   zeros = List.filled(each(0, 3), u8(0))
   for size in 1..line.size {
     log = parse_log(concat([review("a", 1, 1, "ci", "good"), line.bytes[..size], zeros]))
-    expect log.entries.size == 1 and log.unfinished is not none
+    expect log.entries.size == 1 and log.unfinished.size == 1
   }
 }
 
@@ -54,9 +54,6 @@ test "a damaged line is refused, even if it's the last" {
     review("b", 2, 1, "ci", "great").trim(),
     review("b", 2, -1, "ci", "good").trim(),
     good.replace(`,"card"`, `"card"`).trim(),
-    good.first_bytes(20) + "\n",
-    good.first_bytes(20) + good.trim(),
-    good.first_bytes(20) + "\u{0}" + good.trim(),
   )
 
   expect problem(good + bad).starts_with("line 2: ")
@@ -65,18 +62,18 @@ test "a damaged line is refused, even if it's the last" {
 test "a last line of zeros is unfinished, and one that isn't UTF-8 is damaged" {
   good = review("a", 1, 1, "ci", "good")
   log = parse_log(concat([good, List.filled(8, u8(0))]))
-  expect log.entries.size == 1 and log.unfinished is not none
+  expect log.entries.size == 1 and log.unfinished.size == 1
   expect problem(concat([good, `{"id":"`, [u8(0xff)], "b"])).starts_with("line 2: ")
 }
 
 test "a whole review counts if a power cut left zeros in place of its line's end" {
   log = parse_log(concat([review("a", 1, 1, "ci", "good").trim(), List.filled(3, u8(0))]))
-  expect log.entries.size == 1 and log.unfinished is not none
+  expect log.entries.size == 1 and log.unfinished.size == 1
 }
 
 test "a first line may be unfinished after a byte-order mark" {
   log = parse_log("\u{feff}\{\"id\":")
-  expect log.entries.is_empty() and log.unfinished is not none
+  expect log.entries.is_empty() and log.unfinished.size == 1
 }
 
 table LineEnd | written: Str {
@@ -110,7 +107,7 @@ test "wherever a good log is cut, it has just the reviews that were written in f
 
     is_in_review = spans.any(((start, end)) => start < size < end)
     is_in_mark = has_mark and 0 < size < 3
-    expect (log.unfinished is not none) == (is_in_review or is_in_mark or has_zeros)
+    expect (not log.unfinished.is_empty()) == (is_in_review or is_in_mark or has_zeros)
   }
 }
 
@@ -134,9 +131,10 @@ fn Spelling.of(self, id: Str) -> Text {
 type Write = whole(Spelling) | cut(Spelling, u8) | zeros(u8) | end_line(LineEnd)
 
 fn expect_read_back(writes: [Write]) {
-  var source = List<u8>(), whole = List<(Int, Text)>()
+  var source = List<u8>(), whole = List<(Int, Text)>(), lost = List<(Int, List<u8>)>()
   for index, write in writes {
     line_number = source.count(byte => byte == '\n') + 1
+    start = source.size
     match write {
       :whole(spelling) => {
         source.extend(spelling.of("r{index}"))
@@ -149,10 +147,23 @@ fn expect_read_back(writes: [Write]) {
       :zeros(more) => source.grow_by(1 + Int(more), 0)
       :end_line(line_end) => source.extend(line_end.written)
     }
+
+    // Spaces and a whole byte-order mark are no loss.
+    written = (source[start..].strip_prefix("\u{feff}") else source[start..]).trim()
+    if write is :cut(_, _) | :zeros(_) and not written.is_empty() {
+      lost.push((line_number, copy written))
+    }
   }
 
   log = parse_log(source)
   expect log.entries.map(entry => (entry.line_number, "{entry.review.id}")) == whole
+  for (line_number, written) in lost {
+    expect log.unfinished.any(line => {
+      line.line_number == line_number and line.parts.any(part => part.contains(written))
+    })
+  }
+
+  if writes.all(write => write is :whole(_) | :end_line(_)) { expect log.unfinished.is_empty() }
 }
 
 test "however an app crashes and carries on, the log has just the reviews that it wrote whole" (
@@ -169,4 +180,37 @@ test "a review may be cut at any byte, whatever comes before and after it" (
   for at in 0..spelling.of("r1").size - 1 {
     expect_read_back([before, :cut(spelling, u8(at)), after])
   }
+}
+
+test "other damage is refused, wherever it is among the pieces that crashes leave" {
+  good = review("a", 1, 1, "ci", "good").trim()
+  before = each("", "{good}", "\u{0}", "\{\"i\u{0}")
+  damage = each("oops", "}", ",", "[1,", `"id`, "7", `{}`, `{"id" 1`, `{"id":[`, `{"id":"\x`)
+  after = each("", "\n", "{good}", "\u{0}", `{"i`)
+  expect problem("{good}\n{before}{damage}{after}").starts_with("line 2: ")
+}
+
+test "a whole review with a mistake is refused as if it had its own line" {
+  good = review("a", 1, 1, "ci", "good").trim()
+  bad = each(
+    good.replace("good", "great"),
+    good.replace("grade", "mark"),
+    good.replace("}", `,"id":"b"}`),
+    good.replace("good", `{`),
+  )
+  before = each("", "{good}", "\u{0}", `{"id":"x`, `{"id":`, `{"id":"x","revision": `)
+  after = each("", "{good}", "\u{0}", `{"i`)
+  expect problem(bad) != "none" and problem("{before}{bad}{after}") == problem(bad)
+}
+
+fn ids(source: Str) -> List<Text> { parse_log(source).entries.map(entry => "{entry.review.id}") }
+
+test "a review in an app's own field counts only if a crash could have put it there" {
+  inner = review("inner", 1, 1, "ci", "good").trim()
+  cut = review("outer", 2, 1, "ci", "good").replace("}\n", `,"previous":`) + inner
+  expect ids(cut + "}") == ["outer"]
+  expect ids(`{"i` + cut + "}") == ["outer"]
+  expect ids(cut + `,"sec`).is_empty()
+  expect ids(cut) == ["inner"]
+  expect ids(cut + cut + "}") == ["inner", "outer"]
 }

@@ -1,5 +1,5 @@
 #!/usr/bin/env python3
-"""Updates a heavy learner of a large deck, in one jump and in stages, and compares the two.
+"""Updates a heavy learner of a large deck, in one jump, in stages and after crashes, and compares.
 
 The optional argument is the number of reviews.
 """
@@ -67,11 +67,19 @@ with open("jump/progress.json", "w") as file:
     json.dump({"deck": "Cymraeg", "revision": 0, "cards": {}}, file)
 shutil.copytree("jump", "stages")
 
+# The same reviews on one line, each after a cut one, and after many cuts that seem to nest.
+shutil.copytree("jump", "crashes")
+with open("jump/reviews.jsonl") as lines, open("crashes/reviews.jsonl", "w") as log:
+    log.write('{"app": ' * REVIEWS)
+    for line in map(str.strip, lines):
+        log.write(line[:rng.randrange(len(line))] + line)
+
 heading = carry("update", "deck.json", "jump").splitlines()[0]
 assert heading == f"Cymraeg: moved from revision 0 to {REVISIONS} and applied {REVIEWS:,} reviews.", heading
 for revision in (1, REVISIONS // 2, REVISIONS):
     carry("update", "deck.json", "stages", "--to", str(revision))
+assert carry("update", "deck.json", "crashes").splitlines()[0] == heading
 
 dates = carry("show", "deck.json", "jump")
-assert dates == carry("show", "deck.json", "stages")
+assert dates == carry("show", "deck.json", "stages") == carry("show", "deck.json", "crashes")
 assert len(dates.splitlines()) == 1 + len(live)
