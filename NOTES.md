@@ -1,31 +1,7 @@
 # Notes
 
 ## Open questions
-SPEC.md is a short brief. These are the readings that the owner may want to overrule.
-
-- **What is the "weakest" progress when the sources disagree?** One source may have the lower level
-  and another the earlier practice date. The merged card takes both, so that a merge never puts off
-  a practice that was due. If any source is unlearned, so is the merged card.
-- **Which part of a split is "a new meaning"?** Only the volunteer knows, so each part has to say
-  `kept` or `new`. There is no default.
-- **What about a review of an older revision that arrives after the learner has moved on,** as from
-  a phone that was offline? It still counts for the card as it was, and is carried forward. For
-  that, the progress file keeps every review, and grows with them.
-- **Should a log be retired where Linux can't tell whether the last one is still open?** That's so
-  for another user's file, a network disk or a link. Replacing it could lose reviews, so the log
-  stays and grows, with a warning, though the brief says to retire it. The alternative is to keep
-  each retired log under a name of its own, and read them all every time.
-- **Should a review of an old version count after earlier reviews of a new one?** It counts before
-  them, as it would if the revisions were taken one by one. So a learner who last answered `again`,
-  on a phone that still showed the old wording, may not see that card for weeks. The alternative is
-  to order a reworded card's reviews by time alone.
-- **Should every edit to a published revision be refused?** It's only noticed if it alters the saved
-  cards. If it gives an id another meaning, a review that's still in the log counts for that one.
-  The alternative is to save a fingerprint of each revision's changes with the progress.
-- **Should an explanation that was never printed be kept?** `carry explain` has only the last
-  update. If one is interrupted after its save, and the learner studies and updates again, they
-  aren't told of the first one's splits and merges. The alternative is to record what was printed.
-- **Which schedule, and which file formats?** The brief gives none. README.md has the ones chosen.
+None.
 
 ## What must always hold
 1. Each of my reviews counts exactly once, however often it turns up in a log.
@@ -38,8 +14,13 @@ SPEC.md is a short brief. These are the readings that the owner may want to over
 7. An update that is refused changes none of my files.
 8. However often my app crashes and carries on, each review that it wrote whole counts exactly once,
    and one that it cut short never counts or blocks an update.
+9. A deck that passes `check --against` gives every learner the same levels and dates, at each
+   published revision, as the published deck does.
 
 ## Other rules that a user would notice
+- Each part of a split has to say `kept` or `new`. There is no default.
+- A review of an older revision that arrives after the learner has moved on still counts for the
+  card as it was, and is carried forward. For that, the progress keeps every review, and grows.
 - Reviews of one version of a card count in order of time, and ties in the order that they arrived,
   with the retired log's before the log's. Reviews of an older version count before those of a newer
   one, whatever their times.
@@ -64,7 +45,10 @@ SPEC.md is a short brief. These are the readings that the owner may want to over
   them. So to start a learner over, remove the retired log too. The log's reviews are taken as new.
 - A split or a merge may reuse the id of a card that it ends. An id that's added again after it was
   retired is a new card, and starts unlearned.
-- Wording in a published revision may be mended. An edit that would alter a learner's saved cards
-  is refused for that learner, and so are saved cards that were edited by hand.
+- Wording in a published revision may be mended. `update` only refuses an edit that would alter that
+  learner's saved cards, and saved cards that were edited by hand.
+- `check DECK --against PUBLISHED` refuses another name, or else the first published revision that's
+  missing or differs in more than `welsh`, `english` and `note`. Even a harmless change of order is
+  refused. Before that, each has to be a good deck, and DECK's fault is reported first.
 - Updates of one learner take turns, by a lock on the folder.
 - A link inside the learner's folder can't lead out of it, and a pipe there isn't read.
