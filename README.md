@@ -17,7 +17,7 @@ That update prints [example/explanation.txt](example/explanation.txt).
 | `update DECK LEARNER` | Applies new reviews and revisions. `--dry-run` saves nothing, and `--to N` stops at revision N |
 | `explain DECK LEARNER` | Says again what the last update changed |
 | `show DECK LEARNER` | Lists the saved practice dates |
-| `check DECK` | Checks a deck before it's published |
+| `check DECK` | Checks a deck before it's published. `--against PUBLISHED` also catches edits to published revisions |
 
 It exits with 1 if it refuses what's in the files or the revision asked for, with 2 for a wrong
 command line, and with 3 if a file is missing, in use, or can't be read or written. After a 3, a
@@ -35,6 +35,15 @@ their changes happen in order. Add a new revision, and leave the published ones 
 | `split` | Is kept by each part whose `meaning` is `kept`. A part that's `new` starts unlearned |
 | `merge` | The lowest level and the earliest date of the sources, or unlearned if any of them is |
 | `retire` | Ends with the card |
+
+**Before you publish a deck, check it against the one that learners have:**
+
+    carry check deck.json --against published.json
+
+It must keep the name and every published revision, in which only `welsh`, `english` and `note` may
+differ. `update` only notices an edit that alters the learner's saved cards, so another could make a
+waiting review count for the wrong card. The check can't tell mended wording from a changed meaning:
+it passes an edit of "water" to "tower". For that, retire the card and add one in a new revision.
 
 ## The learner's folder
 [example/learner](example/learner) is one.

@@ -109,8 +109,11 @@ pub fn parse(source: [u8]) -> Deck {
     succeeds == is_valid(file.revisions) and (fails or result.is_made_of(file.deck, file.revisions))
   }
 
-  file = json.decode_strict<DeckFile>(source) catch e { fail bad_json(source, e) }
-  build(file)
+  build(decode(source))
+}
+
+pub fn decode(source: [u8]) -> DeckFile {
+  json.decode_strict<DeckFile>(source) catch e { fail bad_json(source, e) }
 }
 
 pub fn build(file: DeckFile) -> Deck {

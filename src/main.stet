@@ -5,6 +5,7 @@ import system
 import ./deck { Deck, RevisionNumber }
 import ./learner { RetiredLogInUse }
 import ./progress_file { Saved }
+import ./publishing
 import ./refusal { Refusal, refusal }
 import ./report
 
@@ -13,14 +14,19 @@ type Command =
   | update(deck: cli.File, learner: cli.File, Update)  // apply new reviews and revisions
   | explain(deck: cli.File, learner: cli.File)         // say what the last update changed
   | show(deck: cli.File, learner: cli.File)            // list a learner's practice dates
-  | check(deck: cli.File)                              // check a deck before it's published
+  | check(deck: cli.File, Check)                       // check a deck before it's published
 
 data Update {
   to: RevisionNumber?,  // stop at this revision
   dry_run: Bool,        // say what would change, and change nothing
 }
 
+data Check {
+  against: cli.File?,  // also refuse edits to this deck's revisions, except to their wording
+}
+
 Command is cli.Cli
+Check is cli.Cli { against as "--against PUBLISHED" }
 Update is cli.Cli { to as "--to REVISION", dry_run as "-n --dry-run" }
 
 claim never uses files except [files.read, learner.update]
@@ -29,8 +35,9 @@ claim never uses learner.update except [run]
 const exit_refused: u8 = 1
 const exit_try_again: u8 = 3
 
-fn read_deck(file: cli.File) -> Deck {
-  source = io.read(file.path())
+fn read_deck(file: cli.File) -> Deck { parse_deck(file, io.read(file.path())) }
+
+fn parse_deck(file: cli.File, source: [u8]) -> Deck {
   deck.parse(source) catch e { fail refusal("{file.text()}: {e.reason}") }
 }
 
@@ -54,7 +61,15 @@ fn explain(cards: Deck, saved: Saved) -> Text {
   report.explanation(cards, saved.progress, saved.before_last_update)
 }
 
-fn check(cards: Deck) -> Text {
+fn check(file: cli.File, options: Check) -> Text {
+  draft = io.read(file.path())
+  cards = parse_deck(file, draft)
+  if options.against is some(against) {
+    published = io.read(against.path())
+    _ = parse_deck(against, published)
+    publishing.check_against(deck.decode(draft), deck.decode(published))
+  }
+
   count = cards.card_count(cards.latest()).with_noun("card")
   "{cards.name} is at revision {cards.latest()}, with {count}.\n"
 }
@@ -78,7 +93,7 @@ fn run(command: Command) -> Text {
       cards = read_deck(deck_file)
       report.practice_dates(cards, learner.read_progress(cards, folder.path()).progress)
     }
-    :check(deck_file) => check(read_deck(deck_file))
+    :check(deck_file, options) => check(deck_file, options)
   }
 }
 

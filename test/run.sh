@@ -6,6 +6,13 @@ cp -R "$(dirname "$0")/../example" .
 "$PROGRAM" check example/deck.json > out
 echo 'Cymraeg is at revision 3, with 7 cards.' | diff - out
 
+# The limits let it read the published deck too, wherever the option stands.
+sed 's/"dog"/"hound"/' example/deck.json > published.json
+"$PROGRAM" check example/deck.json --against published.json > against
+diff out against
+"$PROGRAM" check --against published.json example/deck.json > against
+diff out against
+
 "$PROGRAM" update example/deck.json example/learner > out
 diff example/explanation.txt out
 
