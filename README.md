@@ -107,8 +107,13 @@ tested.
   logs, and each reading the file that the last one saved, end with the same history and cards as a
   single update. That takes the same reviews in the same order of arrival. A saved file is still
   accepted once more revisions are added to the deck, and so are the remaining reviews if a single
-  update would take them ([src/skipping.stet](src/skipping.stet)). Mending the wording of a
-  published revision is only tested.
+  update would take them ([src/skipping.stet](src/skipping.stet)).
+- **Published revisions.** Of two good decks, one passes the comparison of `--against` exactly if it
+  has the other's name and revisions, apart from their wording. The same history then comes to the
+  same levels and dates in both, at each published revision. Both have a card for the same reviews
+  of those revisions, and progress that was saved with the published deck is still accepted
+  ([src/wording.stet](src/wording.stet)). That the command compares the two files that it was given,
+  and which revision it names, are only tested.
 - **What's saved.** The saved bytes hold the whole history and the cards that it comes to, and read
   back as that. The log is retired only after that save has succeeded, with every review that was
   read from the log and from the retired log that it replaces. The retired log is read after asking

@@ -3,27 +3,33 @@ import ./changes { after_change, after_changes, versions_before, versions_of }
 import ./deck { Deck, RevisionNumber, Version }
 import ./deck_file { Change, Revision }
 
-// Whether `later` is the same version, apart from having been ended after this revision.
+// Whether `later` is the same version, apart from its wording and an end after this revision.
 spec fn is_same_until(earlier: Version, later: Version, revision: Int) -> Bool {
-  later.face == earlier.face
+  later.face.card == earlier.face.card
     and later.sources == earlier.sources
     and later.since == earlier.since
     and (later.until == earlier.until
       or (earlier.until is none and later.until is some(end) and end > revision))
 }
 
-// Whether `later` differs only in what happened after this revision.
-pub spec fn grows_into(earlier: [Version], later: [Version], revision: Int) -> Bool {
+// Whether `later` differs only in its wording, and in what happened after this revision.
+pub spec fn keeps_cards(earlier: [Version], later: [Version], revision: Int) -> Bool {
   earlier.size <= later.size
     and (every at in 0..earlier.size { is_same_until(earlier[at], later[at], revision) })
     and every at in earlier.size..later.size { later[at].since > revision }
 }
 
-// Whether `later` is the same deck, perhaps with more revisions.
+// The same, with the wording unchanged too.
+pub spec fn grows_into(earlier: [Version], later: [Version], revision: Int) -> Bool {
+  keeps_cards(earlier, later, revision)
+    and every at in 0..earlier.size { later[at].face == earlier[at].face }
+}
+
+// Whether `later` is the same deck, perhaps with more revisions or mended wording.
 pub spec fn is_later_copy(later: Deck, earlier: Deck) -> Bool {
   later.name == earlier.name
     and later.latest() >= earlier.latest()
-    and grows_into(earlier.versions, later.versions, earlier.latest())
+    and keeps_cards(earlier.versions, later.versions, earlier.latest())
 }
 
 proof fn changes_only_add(

@@ -62,6 +62,8 @@ fn explain(cards: Deck, saved: Saved) -> Text {
 }
 
 fn check(file: cli.File, options: Check) -> Text {
+  claim if succeeds and options.against is not none { publishing.check_against returned _ }
+
   draft = io.read(file.path())
   cards = parse_deck(file, draft)
   if options.against is some(against) {

@@ -1,8 +1,11 @@
 // Checks that a deck leaves its published revisions as they were, apart from their wording.
 import ./deck_file { CardId, Change, DeckFile, Meaning }
 import ./refusal { refusal }
+import ./wording { keeps_published }
 
 pub fn check_against(draft: DeckFile, published: DeckFile) {
+  claim succeeds == keeps_published(draft, published)
+
   if draft.deck != published.deck {
     fail refusal(
       "the names differ: the deck is \"{draft.deck}\", but was published as \"{published.deck}\""

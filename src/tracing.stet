@@ -4,7 +4,7 @@ part tracing_proofs
 import json { Json }
 import ./deck { Deck, RevisionNumber, Version }
 import ./deck_file { CardId }
-import ./growth { grows_into }
+import ./growth { keeps_cards }
 import ./reviews { Review }
 import ./schedule { Memory, answered, weakest }
 

@@ -29,7 +29,7 @@ proof fn courses_agree(
   revision: RevisionNumber,
   count: Size,
 ) {
-  require grows_into(earlier.versions, later.versions, earlier.latest())
+  require keeps_cards(earlier.versions, later.versions, earlier.latest())
   require same_start == start,
     start.revision <= revision <= earlier.latest(),
     count <= earlier.versions.size
@@ -46,7 +46,7 @@ proof fn courses_agree(
   }
 }
 
-// A history comes to just one set of cards, and revisions after the learner's make no difference.
+// A history comes to just one set of cards, whatever the wording and the later revisions.
 pub proof fn cards_agree(
   cards: Map<CardId, Memory>,
   others: Map<CardId, Memory>,
@@ -57,7 +57,7 @@ pub proof fn cards_agree(
   reviews: [Review],
   revision: RevisionNumber,
 ) {
-  require grows_into(earlier.versions, later.versions, earlier.latest())
+  require keeps_cards(earlier.versions, later.versions, earlier.latest())
   require same_start == start, start.revision <= revision <= earlier.latest()
   require are_cards(cards, earlier, start, reviews, revision),
     are_cards(others, later, same_start, reviews, revision)
