@@ -77,6 +77,11 @@ An unlearned card is answered from level 0. The next practice is this long after
 - A line that's whole JSON is read as one review. In any other, a whole review that could also be
   read as part of a cut one counts. So if an app keeps a copy of a review in a field of its own, and
   dies just after writing that copy, the copy counts.
+- A late review of an old version of a card counts before any review of a newer one, whatever their
+  times. So an `again` from a phone that still showed the old wording may not bring the card back.
+- `explain` has only the last update. An explanation that was never printed is lost once a later
+  update changes something.
+- Removing the `history` while a counted log is unretired can count that log twice.
 
 ## What's proved
 The proofs are about runs that don't panic or run out of memory. That there are no panics is only
