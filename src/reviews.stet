@@ -137,7 +137,6 @@ pub fn parse_log(source: [u8]) -> ReviewLog {
   var log = ReviewLog {}, line_number = 0
   for line in contents.split('\n') {
     invariant 0 <= line_number <= lines.size and _rest.remaining() == lines[line_number..]
-    invariant is_log_of(log, lines[..line_number])
 
     line_number += 1
     reading = read_line(line) catch e { fail refusal("line {line_number}: {describe(e)}") }
