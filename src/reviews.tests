@@ -214,3 +214,16 @@ test "a review in an app's own field counts only if a crash could have put it th
   expect ids(cut) == ["inner"]
   expect ids(cut + cut + "}") == ["inner", "outer"]
 }
+
+test "a name that begins with a brace doesn't close the cut review before it" {
+  whole = `{"}a":1,` + review("whole", 1, 1, "ci", "good").trim_prefix(`{`)
+  cut = each(`{"id":"cut","at":"2020-`, review("cut", 2, 1, "ci", "good").replace("}\n", `,"b":"`))
+  expect ids(cut + whole) == ["whole"]
+  expect ids(cut + whole.first_bytes(12)).is_empty()
+}
+
+test "a line that's whole JSON is never taken for cut reviews" {
+  expect problem(`{"id":"a{"}`) == "line 1: at: is needed"
+  expect problem(`{"id":{"a":"{"}}`) == "line 1: id: must be a string"
+  expect problem(`{"a":1,"a":"{"}`).starts_with("line 1: ")
+}
