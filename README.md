@@ -76,7 +76,8 @@ An unlearned card is answered from level 0. The next practice is this long after
 ## Limits
 - A line that's whole JSON is read as one review. In any other, a whole review that could also be
   read as part of a cut one counts. So if an app keeps a copy of a review in a field of its own, and
-  dies just after writing that copy, the copy counts.
+  dies just after writing that copy, the copy counts. So do two cut reviews that happen to spell a
+  whole one, which takes a field with a name such as `}`.
 - A late review of an old version of a card counts before any review of a newer one, whatever their
   times. So an `again` from a phone that still showed the old wording may not bring the card back.
 - `explain` has only the last update. An explanation that was never printed is lost once a later

@@ -167,6 +167,7 @@ fn read_line(line: [u8]) -> Reading {
 
   if line.trim().is_empty() { return Reading {} }
   review = read_review(line) catch e {
+    if is_whole_json(line) { fail e }
     parts = split_at_reviews(line) else fail e
     return Reading { reviews: parts.filter_map(review_on), unfinished: parts.filter(is_unfinished) }
   }
@@ -174,20 +175,33 @@ fn read_line(line: [u8]) -> Reading {
   Reading { reviews: [review] }
 }
 
+fn is_whole_json(line: [u8]) -> Bool {
+  options = json.Options { allow_duplicates: true, keep_deeper_raw: true }
+  _ = json.parse_with(line, options) catch _ { return false }
+  true
+}
+
 fn is_unfinished(part: [u8]) -> Bool { not part.trim().is_empty() and review_on(part) is none }
 
 // Splits a line into its whole reviews and what's between them. Returns none unless all of that is
-// zeros, spaces and starts of reviews, and fails if it has a whole object that's no review.
+// zeros, spaces and starts of reviews, or fails if the damage is a whole object that's no review.
 //
 // A cut review can seem to go on into the next one, so each brace is tried as a new start.
 fn split_at_reviews(line: [u8]) -> List<List<u8>>? {
   claim if succeeds and result is some(parts) { parts.flat_map(part => part) == line }
 
   var parts = List<List<u8>>(), part_start = 0, at = 0
-  var cut_end = 0         // The furthest that a review which has started could go on.
-  var tried = Set<Int>()  // Trying a nested object again would take quadratic time.
+  var cut_end = 0                      // The furthest that a review which has started could go on.
+  var tried = Set<Int>()               // Trying a nested object again would take quadratic time.
+  var starts_by_end = Map<Int, Int>()  // The whole objects that weren't taken as reviews.
+  var before_last: (Int, Int)? = none  // `part_start` and `at` when the last review was found.
   while at < line.size {
     invariant 0 <= part_start <= line.size and parts.flat_map(part => part) == line[..part_start]
+    invariant if before_last is some((start, _)) {
+      0 <= start <= line.size
+        and parts.size >= 2
+        and parts[..parts.size - 2].flat_map(part => part) == line[..start]
+    }
 
     if line[at] == '{' and not tried.has(at) {
       prefix = read_object(line, at, field_names)
@@ -197,19 +211,30 @@ fn split_at_reviews(line: [u8]) -> List<List<u8>>? {
         start = part_start + (before.strip_suffix(byte_order_mark) else before).size
         parts.push(copy line[part_start..start])
         parts.push(copy line[start..prefix.end])
+        before_last = (part_start, at)
         part_start = prefix.end
         at = prefix.end
         continue
       }
 
-      // Unless it's just text inside a cut review, this fails with what's wrong with the object.
-      if prefix.is_whole and prefix.end > cut_end { _ = read_review(line[at..prefix.end]) }
-      cut_end = max(cut_end, prefix.end)
+      if prefix.is_whole { starts_by_end[prefix.end] = at }
+      cut_end = max(cut_end, if prefix.is_whole { prefix.end - 1 } else { prefix.end })
     }
 
     cut_end = max(cut_end, at + byte_order_mark.common_prefix(line[at..]).size)
-    if at >= cut_end and line[at] != 0 and not spaces.has(line[at]) { return none }
-    at += 1
+    if at < cut_end or line[at] == 0 or spaces.has(line[at]) {
+      at += 1
+    } else if before_last.take() is some(earlier) {
+      // The last review may only have seemed whole, if its closing brace is in the next one's first
+      // name. So take it back, and try the braces in its strings.
+      parts.truncate(parts.size - 2)
+      cut_end = at
+      part_start = earlier.0
+      at = earlier.1
+    } else {
+      if starts_by_end.get(at + 1) is some(start) { _ = read_review(line[start..at + 1]) }
+      return none
+    }
   }
 
   parts.push(copy line[part_start..])

@@ -196,7 +196,7 @@ test "a whole review with a mistake is refused as if it had its own line" {
     good.replace("good", "great"),
     good.replace("grade", "mark"),
     good.replace("}", `,"id":"b"}`),
-    good.replace("good", `{`),
+    good.replace("good", `{a`),
   )
   before = each("", "{good}", "\u{0}", `{"id":"x`, `{"id":`, `{"id":"x","revision": `)
   after = each("", "{good}", "\u{0}", `{"i`)
@@ -216,10 +216,11 @@ test "a review in an app's own field counts only if a crash could have put it th
 }
 
 test "a name that begins with a brace doesn't close the cut review before it" {
-  whole = `{"}a":1,` + review("whole", 1, 1, "ci", "good").trim_prefix(`{`)
+  whole = each(`{"}a":1,`, `{"}{":1,`) + review("whole", 1, 1, "ci", "good").trim_prefix(`{`)
   cut = each(`{"id":"cut","at":"2020-`, review("cut", 2, 1, "ci", "good").replace("}\n", `,"b":"`))
   expect ids(cut + whole) == ["whole"]
   expect ids(cut + whole.first_bytes(12)).is_empty()
+  expect ids(`{"id":"cut` + whole.first_bytes(3) + whole) == ["whole"]
 }
 
 test "a line that's whole JSON is never taken for cut reviews" {
