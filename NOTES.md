@@ -8,7 +8,8 @@ None.
 2. A review counts for the card as it was when I studied it.
 3. A merged card takes the weakest progress of its sources.
 4. A meaning that I have never studied starts unlearned.
-5. Skipping revisions leaves me with the same cards and dates as taking them one by one.
+5. Skipping revisions leaves me with the same cards and dates as taking them one by one. With a
+   daily limit, that's for the same limit and the same today.
 6. If an update is interrupted, I have my old progress or my new progress, no review is lost, and
    running it again finishes the job.
 7. An update that is refused changes none of my files.
@@ -16,6 +17,11 @@ None.
    and one that it cut short never counts or blocks an update.
 9. A deck that passes `check --against` gives every learner the same levels and dates, at each
    published revision, as the published deck does.
+10. With a daily limit, no day gets more cards than it has places, apart from cards just forgotten.
+    Every studied card gets a day, never before its earned date, and none waits past a day that had
+    room for it.
+11. Earlier plans leave no trace. The same history, revision, limit and today give the same dates,
+    and `--per-day off` gives the levels and dates that I'd have had with no limit ever.
 
 ## Other rules that a user would notice
 - Each part of a split has to say `kept` or `new`. There is no default.
@@ -25,7 +31,7 @@ None.
   with the retired log's before the log's. Reviews of an older version count before those of a newer
   one, whatever their times.
 - Every review moves the level, even a second one on the same day, or one before the card was due.
-- A review's day is the date in its own offset. The machine's time zone plays no part.
+- A review's day is the date in its own offset. The machine's time zone only gives a plan its today.
 - With `--to`, reviews of later revisions are kept in the progress, and count when it gets there.
   Progress never goes back to an earlier revision.
 - One bad review refuses the whole update, and the message names its line. That's damage that no
@@ -46,9 +52,16 @@ None.
 - A split or a merge may reuse the id of a card that it ends. An id that's added again after it was
   retired is a new card, and starts unlearned.
 - Wording in a published revision may be mended. `update` only refuses an edit that would alter that
-  learner's saved cards, and saved cards that were edited by hand.
+  learner's levels or earned dates, even where a plan would hide it, and saved cards that were edited
+  by hand.
 - `check DECK --against PUBLISHED` refuses another name, or else the first published revision that's
   missing or differs in more than `welsh`, `english` and `note`. Even a harmless change of order is
   refused. Before that, each has to be a good deck, and DECK's fault is reported first.
+- `--today` may be any date, even one before the last plan's. It has no effect without a limit, and
+  a review's time is still judged by this machine's clock.
+- If a plan needs the local date and the machine's time zone is unknown, the update changes nothing
+  and exits with 3. It doesn't guess UTC. No other run looks at the time zone.
+- `--per-day off` says that there's no daily limit even if there was none before.
+- A dry run is refused if its plan would run past 9999-12-31, as the update would be.
 - Updates of one learner take turns, by a lock on the folder.
 - A link inside the learner's folder can't lead out of it, and a pipe there isn't read.
