@@ -1,8 +1,10 @@
 // The saved form of a learner's progress.
 import json { Json }
+import time { Date }
 import ./deck { Deck, RevisionNumber }
 import ./deck_file { CardId, Line }
 import ./growth { is_later_copy }
+import ./planning { Limit, PerDay, Plan }
 import ./progress { Mark, Progress, can_count, can_start }
 import ./refusal { bad_json, refusal }
 import ./reviews { Review }
@@ -20,11 +22,22 @@ data ProgressFile {
 
 ProgressFile is Json { is_saved = true }
 
-data History { start: Standing, before_last_update: Mark, reviews: List<Review> }
+data History { start: Standing, before_last_update: Mark, plan: SavedPlan?, reviews: List<Review> }
+
+// With a daily limit, the file's `cards` have planned dates. A plan can hide a change to an earned
+// date, so those are kept too, and an edit of a published revision is still noticed.
+data SavedPlan { per_day: PerDay, today: Date, earned: Map<CardId, Memory> }
+
+fn SavedPlan.limit(self) -> Limit { Limit { per_day: @per_day, today: @today } }
 
 // `before_last_update` is saved so that an update can be explained even if it was killed just after
 // it took effect. `had_history` is about the file that the progress was read from.
-pub data Saved { progress: Progress, before_last_update: Mark, had_history: Bool }
+pub data Saved { progress: Progress, before_last_update: Mark, limit: Limit?, had_history: Bool }
+
+pub fn Saved.plan(self, deck: Deck) -> Plan? {
+  limit = try @limit
+  planning.plan(@progress.standing(deck).cards, @progress.reviews, limit)
+}
 
 pub spec fn Saved.fits(self, deck: Deck) -> Bool {
   @progress.fits(deck)
@@ -90,16 +103,23 @@ pub spec fn is_same(one: Saved, other: Saved) -> Bool {
 }
 
 pub fn encode(deck: Deck, saved: Saved) -> Text {
-  claim holds(result, deck, saved)
+  claim if succeeds { holds(result, deck, saved) }
+  claim if saved.limit is none { succeeds }
 
   progress = saved.progress
+  plan = saved.plan(deck)
   file = ProgressFile {
     deck: deck.name,
     revision: progress.revision,
-    cards: progress.standing(deck).cards,
+    cards: plan?.planned else progress.standing(deck).cards,
     history: History {
       start: progress.start,
       before_last_update: saved.before_last_update,
+      plan: plan.map(made => SavedPlan {
+        per_day: made.limit.per_day,
+        today: made.limit.today,
+        earned: made.earned,
+      }),
       reviews: progress.reviews,
     },
   }
@@ -147,7 +167,7 @@ fn restore(deck: Deck, file: ProgressFile) -> Saved {
 
   history = file.history else {
     progress = Progress(deck, Standing { revision: file.revision, cards: file.cards })
-    return Saved { before_last_update: progress.mark(), progress, had_history: false }
+    return Saved { before_last_update: progress.mark(), progress, limit: none, had_history: false }
   }
 
   progress = replay(deck, history, file.revision)
@@ -165,13 +185,21 @@ fn restore(deck: Deck, file: ProgressFile) -> Saved {
     )
   }
 
-  if cards != file.cards {
+  if not has_cards(file, history, cards) {
     fail refusal(
       "its cards don't follow from its history, so it or a published revision was edited"
     )
   }
 
-  Saved { progress, before_last_update: history.before_last_update, had_history: true }
+  limit = history.plan.map(plan => plan.limit())
+  Saved { progress, before_last_update: history.before_last_update, limit, had_history: true }
+}
+
+// Whether the file has these cards, and the dates that any plan gives them.
+fn has_cards(file: ProgressFile, history: History, earned: Map<CardId, Memory>) -> Bool {
+  plan = history.plan else return file.cards == earned
+  plan.earned == earned
+    and file.cards == planning.plan(earned, history.reviews, plan.limit()).planned
 }
 
 spec fn is_sound(deck: Deck, history: History, revision: RevisionNumber) -> Bool {

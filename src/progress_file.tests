@@ -1,6 +1,6 @@
 import ./deck as decks
 import ./reviews { parse_log }
-import ./samples { example_deck, example_progress, review }
+import ./samples { add, deck_json, example_deck, example_progress, retire, review, split }
 
 fn text_of(bytes: [u8]) -> Text { bytes.utf8_lossy() }
 
@@ -11,7 +11,7 @@ fn problem(deck_source: [u8], source: [u8]) -> Text {
 }
 
 // The example's progress, saved at revision 3 after two reviews.
-fn updated() -> Text {
+fn updated(limit: Limit? = none) -> Text {
   deck = decks.parse(example_deck)
   var saved = parse(deck, example_progress)
   for entry in parse_log(
@@ -21,6 +21,7 @@ fn updated() -> Text {
   }
 
   saved.progress.move_to(deck, 3)
+  saved.limit = limit
   encode(deck, saved)
 }
 
@@ -66,4 +67,46 @@ test "a published revision may have its spelling mended, but not its effect" {
   deck = text_of(example_deck)
   expect problem(deck.replace("right-hand side", "the right"), updated()) == "none"
   expect problem(deck.replace(`"new"`, `"kept"`), updated()).contains("don't follow")
+}
+
+fn one_a_day() -> Limit {
+  Limit { per_day: 1, today: Date { year: 2020, month: 6, day: 1 } }
+}
+
+test "a limit reads back, and the cards have their planned dates" {
+  deck = decks.parse(example_deck)
+  saved = parse(deck, updated(one_a_day()))
+  expect saved.limit == one_a_day()
+  expect encode(deck, saved) == updated(one_a_day())
+  expect "{json.decode<Standing>(updated(one_a_day())).cards["ci"].due}" == "2020-06-05"
+}
+
+test "without its limit, the file is as if it never had one" {
+  deck = decks.parse(example_deck)
+  expect encode(deck, Saved { ..parse(deck, updated(one_a_day())), limit: none }) == updated()
+  expect not updated().contains("plan")
+}
+
+test "planned cards that were edited by hand are refused" {
+  (right, wrong) = each(
+    (`"due": "2020-06-05"`, `"due": "2020-06-06"`),
+    (`"due": "2020-06-05"`, `"due": "2020-03-20"`),  // That's its earned date.
+    (`"per_day": 1`, `"per_day": 2`),
+    (`"today": "2020-06-01"`, `"today": "2020-06-02"`),
+  )
+  expect problem(example_deck, updated(one_a_day()).replace(right, wrong)).contains("don't follow")
+}
+
+test "an edit of a published revision is refused even if the plan comes out the same" {
+  start = `{"deck": "Cymraeg", "revision": 1, "cards": {`
+    + `"a": {"level": 1, "due": "2020-01-01"}, "b": {"level": 1, "due": "2020-02-01"}}}`
+  added = "{add("a")},{add("b")}"
+  parts: [(Str, Str)] = [("c", "kept"), ("d", "new")]
+  deck = decks.parse(deck_json([added, "{split("a", parts)},{retire("b")}"]))
+  var saved = parse(deck, start)
+  saved.progress.move_to(deck, 2)
+  saved.limit = one_a_day()
+  edited = deck_json([added, "{split("b", parts)},{retire("a")}"])
+  expect saved.plan(decks.parse(edited))?.planned == saved.plan(deck)?.planned
+  expect problem(edited, encode(deck, saved)).contains("don't follow")
 }
