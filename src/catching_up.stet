@@ -1,5 +1,6 @@
 // What an update does to a learner's progress, between reading their files and writing them.
 import ./deck { Deck, RevisionNumber }
+import ./planning { Limit }
 import ./progress { Progress, can_count }
 import ./progress_file { Saved }
 import ./refusal { refusal }
@@ -62,12 +63,14 @@ pub fn catch_up(
   revision: RevisionNumber,
   files: [LogFile],
   now: Moment,
+  limit: Limit?,
 ) -> Saved {
   spec was = (old saved).progress
   claim succeeds
     == (was.revision <= revision <= deck.latest()
       and are_good(deck, was.start, was.reviews, reviews_in(files), now))
   claim if succeeds { is_caught_up(result, old saved, revision, files) }
+  claim if succeeds { result.limit == limit }
   claim if succeeds and (old saved).fits(deck) { result.fits(deck) }
 
   // No review is left out.
@@ -107,6 +110,7 @@ pub fn catch_up(
   }
 
   if saved.progress.mark() != before { saved.before_last_update = before }
+  saved.limit = limit
   saved
 }
 

@@ -7,8 +7,12 @@
 // log is retired by a rename and not removed, and why each update reads the retired log again.
 import file_changes
 import io
+import system
+import time { Date }
+import zone
 import ./catching_up { LogFile, catch_up }
 import ./deck { Deck, RevisionNumber }
+import ./planning { Limit, LimitChange, Plan }
 import ./progress_file { Saved, holds, keeps_history }
 import ./refusal { Refusal, refusal }
 import ./reviews { parse_log }
@@ -35,12 +39,21 @@ fn parse_progress(deck: Deck, path: Path, source: [u8]) -> Saved {
   progress_file.parse(deck, source) catch e { fail refusal("{path.display()}: {e.reason}") }
 }
 
-pub data Outcome { saved: Saved, has_changed: Bool, warnings: List<Text> }
+// What the command line says of the daily limit.
+pub data LimitOptions { per_day: LimitChange?, today: Date? }
+
+pub data Outcome { saved: Saved, plan: Plan?, has_changed: Bool, warnings: List<Text> }
 
 // Another program could still add to the retired log, so it can't be replaced yet.
 pub data RetiredLogInUse { path: Text }
 
-pub fn update(deck: Deck, folder: Path, revision: RevisionNumber, is_dry_run: Bool) -> Outcome {
+pub fn update(
+  deck: Deck,
+  folder: Path,
+  revision: RevisionNumber,
+  is_dry_run: Bool,
+  options: LimitOptions,
+) -> Outcome {
   // The log is retired only after the progress has been saved.
   claim before io.rename(_, _, _) { file_changes.Snapshot.replace_if_unchanged returned _ }
 
@@ -48,7 +61,7 @@ pub fn update(deck: Deck, folder: Path, revision: RevisionNumber, is_dry_run: Bo
   claim before file_changes.Snapshot.replace_if_unchanged(seen, path, bytes, _) {
     path == progress_path(folder)
       and seen.bytes is some(source)
-      and any catch_up(_, found, _, logs, _) returned saved {
+      and any catch_up(_, found, _, logs, _, _) returned saved {
         are_the_logs(logs, folder) and is_update(source, bytes, deck, revision, logs, found, saved)
       }
   }
@@ -85,20 +98,22 @@ pub fn update(deck: Deck, folder: Path, revision: RevisionNumber, is_dry_run: Bo
         or io.is_open_for_writing(retired_path(folder)) returned none)
   }
 
-  // It's refused only if a file's contents are, and reviews are judged by this machine's clock.
+  // It's refused only if a file's contents or the plan are, and reviews are judged by this
+  // machine's clock.
   claim if fails Refusal(_) {
     progress_file.parse failed _
       or parse_log failed _
       or check_retired failed _
       or catch_up failed _
+      or planning.plan failed _
   }
 
-  claim before catch_up(_, _, _, _, now) {
+  claim before catch_up(_, _, _, _, now, _) {
     any Clock.now() returned time { time == now }
   }
 
   // A dry run writes nothing, and nor does an update that's refused.
-  claim if is_dry_run or fails Refusal(_) or fails RetiredLogInUse(_) {
+  claim if is_dry_run or fails Refusal(_) or fails RetiredLogInUse(_) or fails zone.UnknownZone(_) {
     file_changes.Snapshot.replace_if_unchanged never called
   }
 
@@ -129,7 +144,10 @@ pub fn update(deck: Deck, folder: Path, revision: RevisionNumber, is_dry_run: Bo
   }
 
   if take log is some(file) { logs.push(file) }
-  saved = catch_up(deck, found, revision, logs, Clock.now())
+  now = Clock.now()
+  limit = next_limit(found.limit, options, now)
+  saved = catch_up(deck, found, revision, logs, now, limit)
+  plan = saved.plan(deck)
   var warnings = logs.flat_map(unfinished_warnings)
   if has_log and not will_retire { warnings.push(unretired_warning(folder)) }
   if not is_dry_run {
@@ -138,7 +156,18 @@ pub fn update(deck: Deck, folder: Path, revision: RevisionNumber, is_dry_run: Bo
     if will_retire { io.rename(log_path(folder), retired_path(folder)) }
   }
 
-  Outcome { has_changed: saved.progress.mark() != before, saved, warnings }
+  Outcome { has_changed: saved.progress.mark() != before, saved, plan, warnings }
+}
+
+// The number is remembered, and the day never is. The time zone is only read if it's needed.
+fn next_limit(saved: Limit?, options: LimitOptions, now: Moment) -> Limit? {
+  per_day = match options.per_day {
+    none => try saved?.per_day
+    some(:off) => return none
+    some(:at_most(number)) => number
+  }
+
+  Limit { per_day, today: options.today else zone.local(system.time_zone()).to_local(now).date }
 }
 
 // It's false where Linux can't tell whether the file is open. The log then stays where it is, which

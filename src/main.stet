@@ -2,8 +2,11 @@
 import cli
 import io
 import system
+import time { Date }
+import zone
 import ./deck { Deck, RevisionNumber }
-import ./learner { RetiredLogInUse }
+import ./learner { LimitOptions, RetiredLogInUse }
+import ./planning { LimitChange, Plan }
 import ./progress_file { Saved }
 import ./publishing
 import ./refusal { Refusal, refusal }
@@ -17,8 +20,10 @@ type Command =
   | check(deck: cli.File, Check)                       // check a deck before it's published
 
 data Update {
-  to: RevisionNumber?,  // stop at this revision
-  dry_run: Bool,        // say what would change, and change nothing
+  to: RevisionNumber?,    // stop at this revision
+  dry_run: Bool,          // say what would change, and change nothing
+  per_day: LimitChange?,  // plan at most N cards a day from now on, or `off` for no limit
+  today: Date?,           // plan from this date, and not from this machine's
 }
 
 data Check {
@@ -27,7 +32,13 @@ data Check {
 
 Command is cli.Cli
 Check is cli.Cli { against as "--against PUBLISHED" }
-Update is cli.Cli { to as "--to REVISION", dry_run as "-n --dry-run" }
+
+Update is cli.Cli {
+  to as "--to REVISION",
+  dry_run as "-n --dry-run",
+  per_day as "--per-day N",
+  today as "--today DATE"
+}
 
 claim never uses files except [files.read, learner.update]
 claim never uses learner.update except [run]
@@ -42,23 +53,33 @@ fn parse_deck(file: cli.File, source: [u8]) -> Deck {
 }
 
 fn update(cards: Deck, folder: Path, options: Update) -> Text {
-  outcome = learner.update(cards, folder, options.to else cards.latest(), options.dry_run)
+  limit = LimitOptions { per_day: options.per_day, today: options.today }
+  outcome = learner.update(cards, folder, options.to else cards.latest(), options.dry_run, limit)
   for warning in outcome.warnings { Log.line("carry: {system.unquoted_line(warning)}") }
-  if not outcome.has_changed {
+  changes = if outcome.has_changed {
+    explain(cards, outcome.saved, outcome.plan)
+  } else {
     revision = outcome.saved.progress.revision
-    return "Nothing is new at revision {revision}. `carry explain` repeats the last update.\n"
+    "Nothing is new at revision {revision}. `carry explain` repeats the last update.\n"
   }
 
-  heading = if options.dry_run { "This is a dry run, so nothing was saved.\n" } else { "" }
-  heading + explain(cards, outcome.saved)
+  ending = if options.per_day is some(:off) {
+    "\nThere's no daily limit.\n"
+  } else {
+    report.plan_ending(outcome.plan)
+  }
+
+  could_seem_saved = options.dry_run and (outcome.has_changed or not ending.is_empty())
+  heading = if could_seem_saved { "This is a dry run, so nothing was saved.\n" } else { "" }
+  heading + changes + ending
 }
 
-fn explain(cards: Deck, saved: Saved) -> Text {
+fn explain(cards: Deck, saved: Saved, plan: Plan?) -> Text {
   if saved.before_last_update == saved.progress.mark() {
     return "No update has changed anything yet.\n"
   }
 
-  report.explanation(cards, saved.progress, saved.before_last_update)
+  report.explanation(cards, saved.progress, saved.before_last_update, plan)
 }
 
 fn check(file: cli.File, options: Check) -> Text {
@@ -79,21 +100,27 @@ fn check(file: cli.File, options: Check) -> Text {
 // Returns what to print.
 fn run(command: Command) -> Text {
   // Only `update` can change a learner's files, and only as its options say.
-  claim before learner.update(cards, _, revision, is_dry_run) {
+  claim before learner.update(cards, _, revision, is_dry_run, limit) {
     command is :update(_, _, options)
       and is_dry_run == options.dry_run
       and revision == (options.to else cards.latest())
+      and limit.per_day == options.per_day
+      and limit.today == options.today
   }
 
   match command {
     :update(deck_file, folder, options) => update(read_deck(deck_file), folder.path(), options)
     :explain(deck_file, folder) => {
       cards = read_deck(deck_file)
-      explain(cards, learner.read_progress(cards, folder.path()))
+      saved = learner.read_progress(cards, folder.path())
+      plan = saved.plan(cards)
+      explain(cards, saved, plan) + report.plan_ending(plan)
     }
     :show(deck_file, folder) => {
       cards = read_deck(deck_file)
-      report.practice_dates(cards, learner.read_progress(cards, folder.path()).progress)
+      saved = learner.read_progress(cards, folder.path())
+      plan = saved.plan(cards)
+      report.practice_dates(cards, saved.progress, plan) + report.plan_ending(plan)
     }
     :check(deck_file, options) => check(deck_file, options)
   }
@@ -112,6 +139,8 @@ fn main() -> u8 {
         exit_try_again,
         "{log.path}: a study app is still writing to it, so close that app and try again",
       )
+      zone.UnknownZone(unknown) =>
+        complain(exit_try_again, "{unknown}. Or give the date with --today")
       io.Error(error) => complain(exit_try_again, error.unquoted())
     }
   }

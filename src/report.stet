@@ -1,6 +1,7 @@
 // What the learner is told.
 import ./deck { Deck, Step, Version }
 import ./deck_file { Face }
+import ./planning { Plan }
 import ./progress { Mark, Progress }
 import ./schedule { Memory }
 import ./tracing { Course, follow }
@@ -8,6 +9,11 @@ import ./tracing { Course, follow }
 fn name(face: Face) -> Text { "{face.welsh} ({face.english})" }
 
 data Dated { face: Face, memory: Memory }
+
+// The card with its planned date if there's a plan, and otherwise the one that it earned.
+fn with_date(face: Face, earned: Memory, plan: Plan?) -> Dated {
+  Dated { face, memory: if plan is some(made) { made.planned[face.card] } else { earned } }
+}
 
 // A line for each card, soonest first.
 fn date_lines(cards: [Dated]) -> Text {
@@ -20,13 +26,13 @@ fn date_lines(cards: [Dated]) -> Text {
 }
 
 // Every card of the learner's revision, with its practice date if it has one.
-pub fn practice_dates(deck: Deck, progress: Progress) -> Text {
+pub fn practice_dates(deck: Deck, progress: Progress, plan: Plan?) -> Text {
   standing = progress.standing(deck)
   var dated = List<Dated>(), unlearned = ""
   for version in deck.versions {
     if not version.is_in(progress.revision) { continue }
     if standing.cards.get(version.face.card) is some(memory) {
-      dated.push(Dated { face: version.face, memory })
+      dated.push(with_date(version.face, memory, plan))
     } else {
       unlearned.add("  unlearned            {name(version.face)}\n")
     }
@@ -36,7 +42,7 @@ pub fn practice_dates(deck: Deck, progress: Progress) -> Text {
 }
 
 // Says what has changed since the learner stood at `mark`.
-pub fn explanation(deck: Deck, progress: Progress, mark: Mark) -> Text {
+pub fn explanation(deck: Deck, progress: Progress, mark: Mark, plan: Plan?) -> Text {
   before = follow(deck, progress.start, progress.reviews[..mark.reviews], mark.revision)
   after = follow(deck, progress.start, progress.reviews, progress.revision)
   var applied = 0, reviewed = "", changed = List<Dated>()
@@ -54,7 +60,7 @@ pub fn explanation(deck: Deck, progress: Progress, mark: Mark) -> Text {
 
     memory = course.last else continue
     if version.is_in(progress.revision) and (is_new or was != memory) {
-      changed.push(Dated { face: version.face, memory })
+      changed.push(with_date(version.face, memory, plan))
     }
   }
 
@@ -66,6 +72,21 @@ pub fn explanation(deck: Deck, progress: Progress, mark: Mark) -> Text {
   }
 
   text + section("New practice dates", date_lines(changed))
+}
+
+// The blank line and the summary that end the output while there's a limit.
+pub fn plan_ending(plan: Plan?) -> Text {
+  made = plan else return ""
+  today = made.limit.today
+  count = made.planned.count((_, memory) => memory.due == today).with_commas()
+  put_off = made.put_off()
+  waiting = if put_off.max() is some(last) {
+    "{put_off.size.with_commas()} put off, the last to {last}"
+  } else {
+    "none put off"
+  }
+
+  "\nAt most {made.limit.per_day.with_commas()} a day: {count} to practise on {today}, and {waiting}.\n"
 }
 
 // A card's name, which for a card that has changed since also says which version is meant.

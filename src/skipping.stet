@@ -5,6 +5,7 @@ import ./catching_up {
 }
 import ./deck { Deck, RevisionNumber }
 import ./growth { is_later_copy }
+import ./planning { Limit }
 import ./progress_file { Saved, encode, has_one_reading, holds, parse, reads_as, reads_as_written }
 import ./reviews { Review }
 import ./tracing { Standing, cards_agree }
@@ -115,6 +116,8 @@ pub proof fn a_stop_is_no_obstacle(
   late: [LogFile],
   then: Moment,
   now: Moment,
+  early_limit: Limit?,
+  limit: Limit?,
 ) {
   require is_later_copy(deck, earlier), found.fits(earlier), stop <= revision <= deck.latest()
   require are_good(
@@ -124,9 +127,9 @@ pub proof fn a_stop_is_no_obstacle(
     reviews_in(early) + reviews_in(late),
     now,
   )
-  claim if catch_up(earlier, found, stop, early, then) returns halfway
+  claim if catch_up(earlier, found, stop, early, then, early_limit) returns halfway
       and encode(earlier, halfway) returns written {
-    catch_up(deck, parse(deck, written), revision, late, now) succeeds
+    catch_up(deck, parse(deck, written), revision, late, now, limit) succeeds
   }
 
   accepted_in_turn(

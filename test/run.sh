@@ -60,3 +60,30 @@ mkfifo piped/progress.json
 code=0
 timeout 10 "$PROGRAM" show example/deck.json piped > out 2> err || code=$?
 [ "$code" = 3 ]
+
+# A plan begins on this machine's local date. These zones are 26 hours apart, so never on one date.
+deck=example/deck.json
+cp -R "$(dirname "$0")/../example/learner" limited
+"$PROGRAM" update $deck limited --per-day 2 --today 2020-06-01 > out
+plans_from_local_date() {
+  before=$(date +%F)
+  "$PROGRAM" update $deck limited > out
+  grep -Eq "^At most 2 a day: 2 to practise on ($before|$(date +%F))," out
+}
+plans_from_local_date
+for zone in EAST-14 WEST12; do (export TZ=$zone; plans_from_local_date); done
+
+# An unknown time zone stops only an update that needs the local date.
+export TZ=Nowhere/Special
+cp limited/progress.json planned.json
+code=0
+"$PROGRAM" update $deck limited > out 2> err || code=$?
+[ "$code" = 3 ]
+grep -q -e '--today' err
+diff planned.json limited/progress.json
+"$PROGRAM" show $deck limited > out
+"$PROGRAM" explain $deck limited > out
+"$PROGRAM" update $deck limited --today 2020-06-01 > out
+"$PROGRAM" update $deck limited --per-day off > out
+"$PROGRAM" update $deck limited > out
+diff example/learner/progress.json limited/progress.json
