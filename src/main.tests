@@ -6,6 +6,7 @@ import server/scenarios {
   write_file,
 }
 import ./model { Event, Pick, expect_same, played }
+import ./planning { Limit, model_plan }
 import ./samples {
   deck_json, example_deck, example_log, example_progress, retire, review, review_at,
 }
@@ -466,6 +467,8 @@ table Concurrent      | arguments: Str {
   update              | "update deck.json sian"
   update_reviews_only | "update deck.json sian --to 2"
   dry_run             | "update deck.json sian --dry-run"
+  set_limit           | "update deck.json sian --per-day 1 --today 2020-06-01"
+  plan_afresh         | "update deck.json sian --today 2020-06-05"
   show                | "show deck.json sian"
 }
 
@@ -784,3 +787,71 @@ test "--today doesn't change which reviews are in the future" with scenarios {
     expect run_update("--today 2999-01-01").stderr.ends_with("is in the future\n")
   })
 }
+
+test "whatever fails, a limit and its plan are saved with the update or not at all" with scenarios {
+  with_two_logs(() => {
+    expect run_update("--to 2 {two_a_day}").exit_code == 0
+    write_file(log_name, review("newer", 11, 2, "ci", "again"))
+    options = each("--per-day 1 --today 2020-06-05", "--per-day off")
+    check_all_or_nothing("update deck.json sian {options}", reads: state_commands)
+  })
+}
+
+// A visit by a learner who may set, keep or remove a limit.
+data LimitedVisit { events: List<Event>, stops_short_by: Pick, choice: Choice, today: MarchDay }
+type Choice = one | two | keep | off
+type MarchDay = Int where 1 <= it <= 28
+type LimitedVisits = List<LimitedVisit> where it.size <= 4
+
+fn saved_cards(learner: Str) -> Standing {
+  json.decode<Standing>(read_file("{learner}/progress.json") else "")
+}
+
+test "a learner with limits has the plan for the cards of one who never had any" (
+  visits: LimitedVisits,
+) with scenarios {
+  with_example(() => {
+    for learner in ["sian", "huw"] {
+      write_file("{learner}/progress.json", `{"deck": "Cymraeg", "revision": 0, "cards": {}}`)
+    }
+
+    write_file(log_name, "")
+    var world = played([]), logged = 0, revision = 0, per_day: Int? = none
+    for visit in visits {
+      for event in visit.events { world.play(event) }
+      world.publish()
+      write_file("deck.json", world.deck_json())
+      for name in [log_name, "huw/reviews.jsonl"] { append(name, world.log[logged..]) }
+      logged = world.log.size
+      revision = max(world.revisions.size - visit.stops_short_by, revision)
+
+      (option, limited_to): (Str, Int?) = match visit.choice {
+        :one => ("--per-day 1", 1)
+        :two => ("--per-day 2", 2)
+        :keep => ("", per_day)
+        :off => ("--per-day off", none)
+      }
+
+      per_day = limited_to
+      today = Date { year: 2020, month: 3, day: visit.today }
+      said = run_update("--to {revision} --today {today} {option}")
+      unlimited = run_command("update deck.json huw --to {revision}")
+      expect said.exit_code == 0 and unlimited.exit_code == 0
+      if per_day is some(number) {
+        limit = Limit { per_day: number, today }
+        expect saved_cards("sian").cards
+          == model_plan(saved_cards("huw").cards, world.studied_on(visit.today), limit)
+      } else {
+        expect read_file("sian/progress.json") == read_file("huw/progress.json")
+      }
+
+      // The same cards are listed, at the same levels, and each with the date that `show` gives it.
+      told = date_lines(said.stdout)
+      expect told.map(line => line[..12]).is_sorted()
+        and told.all(line => date_lines(dates()).has(line))
+      expect without_dates(told) == without_dates(date_lines(unlimited.stdout))
+    }
+  })
+}
+
+fn without_dates(lines: [Text]) -> List<Text> { lines.map(line => "{line[12..]}").sorted() }

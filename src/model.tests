@@ -217,6 +217,11 @@ pub fn played(events: [Event]) -> Model {
   model
 }
 
+// The card of each review on this day of March 2020, by the learner's own clock.
+pub fn Model.studied_on(self, day: Int) -> List<Text> {
+  @studies.filter(study => study.when.day == day).map(study => "{study.name.name}")
+}
+
 pub fn expect_same(model: Model, standing: Standing) {
   day_zero = time.Date.parse("2020-02-29") else panic("not a date")
   var expected = Map<Text, Known>(), real = Map<Text, Known>()

@@ -1,8 +1,10 @@
 #!/usr/bin/env python3
 """Updates a heavy learner of a large deck, in one jump, in stages and after crashes, and compares.
+Then gives them daily limits.
 
 The optional argument is the number of reviews.
 """
+import collections
 import datetime
 import json
 import os
@@ -83,3 +85,31 @@ assert carry("update", "deck.json", "crashes").splitlines()[0] == heading
 dates = carry("show", "deck.json", "jump")
 assert dates == carry("show", "deck.json", "stages") == carry("show", "deck.json", "crashes")
 assert len(dates.splitlines()) == 1 + len(live)
+
+
+def saved_cards(learner):
+    with open(f"{learner}/progress.json") as file:
+        return json.load(file)["cards"]
+
+
+# On the day of the last review, most cards are overdue, and some have been studied.
+today, earned = now.date(), saved_cards("jump")
+with open("jump/reviews.retired.jsonl") as lines:
+    studied = {review["card"] for review in map(json.loads, lines) if review["at"].startswith(str(today))}
+for per_day in (1, 10_000):
+    ending = carry("update", "deck.json", "stages", "--per-day", str(per_day), "--today", str(today)).splitlines()[-1]
+    planned = saved_cards("stages")
+    assert planned.keys() == earned.keys()
+    taken, put_off = collections.Counter({str(today): min(len(studied), per_day)}), []
+    for card, memory in earned.items():
+        due, first = planned[card]["due"], max(memory["due"], str(today))
+        assert due >= first and planned[card]["level"] == memory["level"]
+        taken[due] += memory != {"level": 0, "due": str(today)}
+        if due > first:
+            put_off.append(due)
+    assert max(taken.values()) == per_day
+    assert ending.startswith(f"At most {per_day:,} a day: ")
+    assert ending.endswith(f"and {len(put_off):,} put off, the last to {max(put_off)}."), ending
+
+carry("update", "deck.json", "stages", "--per-day", "off")
+assert carry("show", "deck.json", "stages") == dates
