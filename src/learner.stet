@@ -61,8 +61,10 @@ pub fn update(
   claim before file_changes.Snapshot.replace_if_unchanged(seen, path, bytes, _) {
     path == progress_path(folder)
       and seen.bytes is some(source)
-      and any catch_up(_, found, _, logs, _, _) returned saved {
-        are_the_logs(logs, folder) and is_update(source, bytes, deck, revision, logs, found, saved)
+      and any catch_up(_, found, _, logs, _, limit) returned saved {
+        saved.limit == limit
+          and are_the_logs(logs, folder)
+          and is_update(source, bytes, deck, revision, logs, found, saved)
       }
   }
 
@@ -105,11 +107,19 @@ pub fn update(
       or parse_log failed _
       or check_retired failed _
       or catch_up failed _
-      or planning.plan failed _
+      or Saved.plan failed _
+      or progress_file.encode failed _
   }
 
   claim before catch_up(_, _, _, _, now, _) {
     any Clock.now() returned time { time == now }
+  }
+
+  // The limit is the one that was asked for, or else the saved one.
+  claim before catch_up(_, found, _, _, now, limit) {
+    any next_limit(remembered, asked, time) returned next {
+      remembered == found.limit and asked == options and time == now and next == limit
+    }
   }
 
   // A dry run writes nothing, and nor does an update that's refused.
@@ -161,6 +171,18 @@ pub fn update(
 
 // The number is remembered, and the day never is. The time zone is only read if it's needed.
 fn next_limit(saved: Limit?, options: LimitOptions, now: Moment) -> Limit? {
+  claim if succeeds {
+    match options.per_day {
+      none => result?.per_day == saved?.per_day
+      some(:off) => result is none
+      some(:at_most(number)) => result?.per_day == number
+    }
+  }
+
+  claim if succeeds and result is some(limit) and options.today is some(today) {
+    limit.today == today
+  }
+
   per_day = match options.per_day {
     none => try saved?.per_day
     some(:off) => return none

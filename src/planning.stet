@@ -118,10 +118,12 @@ fn queue_of(earned: Map<CardId, Memory>, today: Date) -> List<Waiting> {
   })
 
   spec unsorted = queue
+  prove every card, memory in earned { is_just_forgotten(memory, today) or cards.has(card) }
+  prove every at, card in cards { unsorted[at].card == card }
+  prove are_waiting(unsorted, earned, today)
   queue.sort_by(waiting => (waiting.level, waiting.earned, waiting.card))
-  prove identical(cards, to_place(earned, today))
-  prove identical(unsorted.map(waiting => waiting.card), cards)
-  proof permutation_map(queue, unsorted, waiting => waiting.card)
+  proof permutation_has_same_items(queue, unsorted)
+  prove are_waiting(queue, earned, today)
   queue
 }
 

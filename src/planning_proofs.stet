@@ -42,20 +42,21 @@ spec fn is_in_order(queue: [Waiting]) -> Bool {
   }
 }
 
-// The cards that need a place.
-spec fn to_place(earned: Map<CardId, Memory>, today: Date) -> [CardId] {
-  earned.keys()
-    .filter(card => earned.get(card) is some(memory) and not is_just_forgotten(memory, today))
-}
-
-spec fn is_queue(queue: [Waiting], earned: Map<CardId, Memory>, today: Date) -> Bool {
-  is_in_order(queue)
-    and is_permutation(queue.map(waiting => waiting.card), to_place(earned, today))
+// Whether these are just the cards that need a place.
+spec fn are_waiting(queue: [Waiting], earned: Map<CardId, Memory>, today: Date) -> Bool {
+  (every card, memory in earned {
+    is_just_forgotten(memory, today) or any waiting in queue { waiting.card == card }
+  })
     and every waiting in queue {
       earned.get(waiting.card) is some(memory)
+        and not is_just_forgotten(memory, today)
         and waiting.level == memory.level
         and waiting.earned == memory.due.day_number()
     }
+}
+
+spec fn is_queue(queue: [Waiting], earned: Map<CardId, Memory>, today: Date) -> Bool {
+  is_in_order(queue) and are_waiting(queue, earned, today)
 }
 
 spec fn times(day: Int, days: [Int]) -> Int { days.count(each => each == day) }
@@ -108,22 +109,19 @@ pub spec fn is_plan(
   }
 }
 
-proof fn has_each_card(queue: [Waiting], earned: Map<CardId, Memory>, today: Date) {
-  require is_queue(queue, earned, today)
-  claim every waiting in queue { not is_just_forgotten(earned[waiting.card], today) }
-  claim every card, memory in earned {
-    is_just_forgotten(memory, today) or any waiting in queue { waiting.card == card }
-  }
+proof fn is_in_both(
+  waiting: Waiting,
+  a: [Waiting],
+  b: [Waiting],
+  earned: Map<CardId, Memory>,
+  same: Map<CardId, Memory>,
+  today: Date,
+) {
+  require same == earned, are_waiting(a, earned, today), are_waiting(b, same, today), a.has(waiting)
+  claim b.has(waiting)
 
-  cards = queue.map(waiting => waiting.card)
-  permutation_has_same_items(cards, to_place(earned, today))
-  prove every at, waiting in queue {
-    cards[at] == waiting.card and to_place(earned, today).has(cards[at])
-  }
-
-  prove every card, memory in earned {
-    is_just_forgotten(memory, today) or to_place(earned, today).has(card)
-  }
+  prove same.get(waiting.card) is some(memory) and not is_just_forgotten(memory, today)
+  prove any other in b { other.card == waiting.card }
 }
 
 proof fn only_one_queue(
@@ -136,10 +134,9 @@ proof fn only_one_queue(
   require same == earned, is_queue(a, earned, today), is_queue(b, same, today)
   claim a == b
 
-  has_each_card(a, earned, today)
-  has_each_card(b, same, today)
-  prove every waiting in a { b.has(waiting) }
-  prove every waiting in b { a.has(waiting) }
+  prove every waiting in a { b.has(waiting) } by { is_in_both(waiting, a, b, earned, same, today) }
+  prove every waiting in b { a.has(waiting) } by { is_in_both(waiting, b, a, same, earned, today) }
+
   same_order(a, b)
 }
 
@@ -191,6 +188,31 @@ proof fn has_these_days(
   }
 }
 
+// The order of a map's cards makes no difference, so a plan is still one when it's read back.
+pub proof fn order_is_no_matter(
+  planned: Map<CardId, Memory>,
+  same_planned: Map<CardId, Memory>,
+  earned: Map<CardId, Memory>,
+  same: Map<CardId, Memory>,
+  reviews: [Review],
+  limit: Limit,
+) {
+  claim if same_planned == planned and same == earned and is_plan(planned, earned, reviews, limit) {
+    is_plan(same_planned, same, reviews, limit)
+  }
+
+  prove every queue: List<Waiting> {
+    every days: List<Int> {
+      if same_planned == planned
+          and same == earned
+          and is_queue(queue, earned, limit.today)
+          and has_days(planned, earned, queue, days) {
+        is_queue(queue, same, limit.today) and has_days(same_planned, same, queue, days)
+      }
+    }
+  }
+}
+
 // The same earned cards, reviews, limit and today have just one plan.
 pub proof fn plans_agree(
   one: Map<CardId, Memory>,
@@ -214,6 +236,12 @@ pub proof fn plans_agree(
   } by {
     has_these_days(other, same, earned, reviews, limit, queue, days)
   }
+}
+
+// The cards that need a place.
+spec fn to_place(earned: Map<CardId, Memory>, today: Date) -> [CardId] {
+  earned.keys()
+    .filter(card => earned.get(card) is some(memory) and not is_just_forgotten(memory, today))
 }
 
 // How many cards the plan gives this day, apart from those just forgotten.
@@ -264,6 +292,11 @@ proof fn days_are_filled_in_turn(days: [Int], queue: [Waiting], places: Places) 
   }
 }
 
+proof fn is_there_once(cards: [CardId], card: CardId) {
+  require cards.all_distinct(each => each)
+  claim cards.count_of(card) == Int(cards.has(card))
+}
+
 proof fn given_is_times(
   day: Int,
   planned: Map<CardId, Memory>,
@@ -276,6 +309,21 @@ proof fn given_is_times(
   claim given(day, planned, earned, today) == times(day, days)
 
   cards = queue.map(waiting => waiting.card)
+  needed = to_place(earned, today)
+  prove every at, waiting in queue { cards[at] == waiting.card and needed.has(cards[at]) }
+  prove every card in needed { cards.has(card) }
+  prove every j in 0..queue.size {
+    every i in 0..j { queue[i].card != queue[j].card }
+  }
+
+  prove cards.all_distinct(each => each)
+  prove needed.all_distinct(each => each)
+  prove every card in cards + needed { cards.count_of(card) == needed.count_of(card) } by {
+    is_there_once(cards, card)
+    is_there_once(needed, card)
+  }
+
+  prove is_permutation(cards, needed)
   prove cards.count(card => planned.get(card) is some(memory) and memory.due.day_number() == day)
     == times(day, days)
 }
@@ -300,7 +348,6 @@ pub proof fn a_plan_is_fair(
       }
     }
   } by {
-    has_each_card(queue, earned, limit.today)
     days_are_filled_in_turn(days, queue, places)
     prove every day: Int { given(day, planned, earned, limit.today) == times(day, days) } by {
       given_is_times(day, planned, earned, limit.today, queue, days)

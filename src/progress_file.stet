@@ -4,7 +4,7 @@ import time { Date }
 import ./deck { Deck, RevisionNumber }
 import ./deck_file { CardId, Line }
 import ./growth { is_later_copy }
-import ./planning { Limit, PerDay, Plan }
+import ./planning { Limit, PerDay, Plan, is_plan, order_is_no_matter, plans_agree }
 import ./progress { Mark, Progress, can_count, can_start }
 import ./refusal { bad_json, refusal }
 import ./reviews { Review }
@@ -35,6 +35,13 @@ fn SavedPlan.limit(self) -> Limit { Limit { per_day: @per_day, today: @today } }
 pub data Saved { progress: Progress, before_last_update: Mark, limit: Limit?, had_history: Bool }
 
 pub fn Saved.plan(self, deck: Deck) -> Plan? {
+  claim if succeeds { result?.limit == @limit }
+  claim if @limit is none { succeeds }
+  claim if succeeds and result is some(plan) {
+    are_cards(plan.earned, deck, @progress.start, @progress.reviews, @progress.revision)
+      and is_plan(plan.planned, plan.earned, @progress.reviews, plan.limit)
+  }
+
   limit = try @limit
   planning.plan(@progress.standing(deck).cards, @progress.reviews, limit)
 }
@@ -51,14 +58,35 @@ spec fn has_history(file: ProgressFile, saved: Saved) -> Bool {
     and history.start == saved.progress.start
     and history.reviews == saved.progress.reviews
     and history.before_last_update == saved.before_last_update
+    and history.plan?.per_day == saved.limit?.per_day
+    and history.plan?.today == saved.limit?.today
 }
 
-// Whether the file has all of this progress, and the cards that it comes to in this deck.
+spec fn earned_in(file: ProgressFile) -> Map<CardId, Memory> {
+  if file.history is some(history) and history.plan is some(plan) {
+    plan.earned
+  } else {
+    file.cards
+  }
+}
+
+// Whether the cards have their planned dates, if there's a limit.
+spec fn follows_plan(file: ProgressFile) -> Bool {
+  if file.history is some(history) and history.plan is some(plan) {
+    is_plan(file.cards, plan.earned, history.reviews, plan.limit())
+  } else {
+    true
+  }
+}
+
+// Whether the file has all of this progress, the cards that it comes to in this deck, and their
+// plan.
 spec fn is_file_of(file: ProgressFile, deck: Deck, saved: Saved) -> Bool {
   progress = saved.progress
   file.deck == deck.name
     and has_history(file, saved)
-    and are_cards(file.cards, deck, progress.start, progress.reviews, progress.revision)
+    and are_cards(earned_in(file), deck, progress.start, progress.reviews, progress.revision)
+    and follows_plan(file)
 }
 
 // The same of the file's bytes.
@@ -78,6 +106,7 @@ spec fn is_restored(saved: Saved, file: ProgressFile) -> Bool {
       and progress.revision == file.revision
       and progress.reviews.is_empty()
       and saved.before_last_update == Mark { revision: file.revision, reviews: 0 }
+      and saved.limit is none
   }
 }
 
@@ -100,6 +129,7 @@ pub spec fn is_same(one: Saved, other: Saved) -> Bool {
     and one.progress.revision == other.progress.revision
     and one.progress.reviews == other.progress.reviews
     and one.before_last_update == other.before_last_update
+    and one.limit == other.limit
 }
 
 pub fn encode(deck: Deck, saved: Saved) -> Text {
@@ -141,6 +171,24 @@ pub fn parse(deck: Deck, source: [u8]) -> Saved {
   }
 
   file = json.decode_saved<ProgressFile>(source) catch e { fail bad_json(source, e) }
+  prove every written: ProgressFile {
+    if json.means_as_saved(json.unmarked(source), written) and is_utf8(json.unmarked(source)) {
+      written == file
+    }
+  }
+
+  prove every written: ProgressFile {
+    every earlier: Deck {
+      every saved: Saved {
+        if written == file and is_file_of(written, earlier, saved) {
+          is_file_of(file, earlier, saved)
+        }
+      }
+    }
+  } by {
+    copy_is_as_good(written, file, earlier, saved)
+  }
+
   restore(deck, file)
 }
 
@@ -175,12 +223,18 @@ fn restore(deck: Deck, file: ProgressFile) -> Saved {
   prove every earlier: Deck {
     every saved: Saved {
       if is_file_of(file, earlier, saved) and saved.fits(earlier) and is_later_copy(deck, earlier) {
-        file.cards == cards
+        earned_in(file) == cards
       }
     }
   } by {
     cards_agree(
-      file.cards, cards, earlier, deck, saved.progress.start, progress.start, progress.reviews,
+      earned_in(file),
+      cards,
+      earlier,
+      deck,
+      saved.progress.start,
+      progress.start,
+      progress.reviews,
       progress.revision,
     )
   }
@@ -197,9 +251,17 @@ fn restore(deck: Deck, file: ProgressFile) -> Saved {
 
 // Whether the file has these cards, and the dates that any plan gives them.
 fn has_cards(file: ProgressFile, history: History, earned: Map<CardId, Memory>) -> Bool {
+  proved require identical(file.history, some(history))
+  claim if earned_in(file) == earned and follows_plan(file) { succeeds and result }
+
   plan = history.plan else return file.cards == earned
-  plan.earned == earned
-    and file.cards == planning.plan(earned, history.reviews, plan.limit()).planned
+  if plan.earned != earned { return false }
+  planned = planning.plan(earned, history.reviews, plan.limit()).planned
+  prove if follows_plan(file) { file.cards == planned } by {
+    plans_agree(planned, file.cards, earned, plan.earned, history.reviews, plan.limit())
+  }
+
+  file.cards == planned
 }
 
 spec fn is_sound(deck: Deck, history: History, revision: RevisionNumber) -> Bool {
@@ -237,6 +299,25 @@ fn replay(deck: Deck, history: History, revision: RevisionNumber) -> Progress {
   }
 
   progress
+}
+
+proof fn copy_is_as_good(written: ProgressFile, file: ProgressFile, deck: Deck, saved: Saved) {
+  require written == file, is_file_of(written, deck, saved)
+  claim is_file_of(file, deck, saved)
+
+  if written.history is some(history) and history.plan is some(plan) {
+    order_is_no_matter(
+      written.cards,
+      file.cards,
+      plan.earned,
+      earned_in(file),
+      history.reviews,
+      plan.limit(),
+    )
+  }
+
+  prove earned_in(written) == earned_in(file)
+  prove follows_plan(file)
 }
 
 proof fn restored_alike(file: ProgressFile, one: Saved, other: Saved) {

@@ -5,7 +5,7 @@ import ./catching_up {
 }
 import ./deck { Deck, RevisionNumber }
 import ./growth { is_later_copy }
-import ./planning { Limit }
+import ./planning { Limit, plans_agree }
 import ./progress_file { Saved, encode, has_one_reading, holds, parse, reads_as, reads_as_written }
 import ./reviews { Review }
 import ./tracing { Standing, cards_agree }
@@ -66,6 +66,13 @@ pub proof fn stops_make_no_difference(source: [u8], steps: [Run], jump: Run) {
     stepped == jumped
   }
 
+  // Whatever limits the stops had, the same limit and today at the end give the same plan.
+  claim if last.saved.limit == jump.saved.limit
+      and last.saved.plan(jump.deck) returns some(stepped)
+      and jump.saved.plan(jump.deck) returns some(jumped) {
+    stepped.planned == jumped.planned
+  }
+
   first = steps[0].found
   histories_add_up(source, steps)
   has_one_reading(source, first, jump.found)
@@ -77,6 +84,19 @@ pub proof fn stops_make_no_difference(source: [u8], steps: [Run], jump: Run) {
     cards_agree(
       stepped.cards, jumped.cards, jump.deck, jump.deck, last.saved.progress.start,
       jump.saved.progress.start, jump.saved.progress.reviews, jump.revision,
+    )
+  }
+
+  if last.saved.limit == jump.saved.limit
+      and last.saved.plan(jump.deck) returns some(stepped)
+      and jump.saved.plan(jump.deck) returns some(jumped) {
+    cards_agree(
+      stepped.earned, jumped.earned, jump.deck, jump.deck, last.saved.progress.start,
+      jump.saved.progress.start, jump.saved.progress.reviews, jump.revision,
+    )
+    plans_agree(
+      stepped.planned, jumped.planned, stepped.earned, jumped.earned, jump.saved.progress.reviews,
+      jumped.limit,
     )
   }
 }
