@@ -3,6 +3,7 @@ import ./changes { after_change, after_changes, current, versions_of }
 import ./deck { Deck, RevisionNumber, Version }
 import ./deck_file { Change, DeckFile, Revision }
 import ./growth { is_later_copy, revisions_only_add }
+import ./planning { Limit, plan, plans_agree }
 import ./progress { can_count }
 import ./reviews { Review }
 import ./tracing { Standing, cards_agree, standing_at }
@@ -46,6 +47,7 @@ pub proof fn a_deck_that_passes_changes_no_progress(
   start: Standing,
   reviews: [Review],
   revision: RevisionNumber,
+  limit: Limit,
 ) {
   require keeps_published(draft, published), start.revision <= revision <= earlier.latest()
   require later.is_made_of(draft.deck, draft.revisions)
@@ -55,6 +57,14 @@ pub proof fn a_deck_that_passes_changes_no_progress(
   claim if standing_at(earlier, start, reviews, revision) returns was
       and standing_at(later, start, reviews, revision) returns now {
     now == was
+  }
+
+  // Any daily limit then has the same plan.
+  claim if standing_at(earlier, start, reviews, revision) returns was
+      and standing_at(later, start, reviews, revision) returns now
+      and plan(was.cards, reviews, limit) returns old_plan
+      and plan(now.cards, reviews, limit) returns new_plan {
+    new_plan.planned == old_plan.planned
   }
 
   claim every review in reviews {
@@ -68,6 +78,10 @@ pub proof fn a_deck_that_passes_changes_no_progress(
   if standing_at(earlier, start, reviews, revision) returns was
       and standing_at(later, start, reviews, revision) returns now {
     cards_agree(was.cards, now.cards, earlier, later, start, start, reviews, revision)
+    if plan(was.cards, reviews, limit) returns old_plan
+        and plan(now.cards, reviews, limit) returns new_plan {
+      plans_agree(new_plan.planned, old_plan.planned, now.cards, was.cards, reviews, limit)
+    }
   }
 }
 
