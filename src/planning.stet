@@ -117,12 +117,7 @@ fn queue_of(earned: Map<CardId, Memory>, today: Date) -> List<Waiting> {
     card,
   })
 
-  spec unsorted = queue
-  prove every card, memory in earned { is_just_forgotten(memory, today) or cards.has(card) }
-  prove every at, card in cards { unsorted[at].card == card }
-  prove are_waiting(unsorted, earned, today)
   queue.sort_by(waiting => (waiting.level, waiting.earned, waiting.card))
-  proof permutation_has_same_items(queue, unsorted)
   prove are_waiting(queue, earned, today)
   queue
 }

@@ -147,10 +147,7 @@ proof fn same_order(a: [Waiting], b: [Waiting]) {
   decreases a.size
   claim a == b
 
-  if a.size > 0 and b.size > 0 {
-    prove a[a.size - 1] == b[b.size - 1]
-    same_order(a[..a.size - 1], b[..b.size - 1])
-  }
+  if a.size > 0 and b.size > 0 { same_order(a[..a.size - 1], b[..b.size - 1]) }
 }
 
 proof fn only_one_way(a: [Int], b: [Int], queue: [Waiting], places: Places, count: Size) {
@@ -310,17 +307,10 @@ proof fn given_is_times(
 
   cards = queue.map(waiting => waiting.card)
   needed = to_place(earned, today)
-  prove every at, waiting in queue { cards[at] == waiting.card and needed.has(cards[at]) }
-  prove every card in needed { cards.has(card) }
-  prove every j in 0..queue.size {
-    every i in 0..j { queue[i].card != queue[j].card }
-  }
 
-  prove cards.all_distinct(each => each)
   prove needed.all_distinct(each => each)
   prove every card in cards + needed { cards.count_of(card) == needed.count_of(card) } by {
     is_there_once(cards, card)
-    is_there_once(needed, card)
   }
 
   prove is_permutation(cards, needed)
