@@ -154,6 +154,8 @@ pub fn encode(deck: Deck, saved: Saved) -> Text {
     },
   }
 
+  // Without this the proof is slow.
+  prove is_file_of(file, deck, saved)
   json.pretty(json.encode(file)) + "\n"
 }
 
