@@ -14,15 +14,15 @@ That update prints [example/explanation.txt](example/explanation.txt).
 
 | Command | What it does |
 |-|-|
-| `update DECK LEARNER` | Applies new reviews and revisions. `--dry-run` saves nothing, and `--to N` stops at revision N |
+| `update DECK LEARNER` | Applies new reviews and revisions. `--dry-run` saves nothing, and `--to N` stops at revision N. `--per-day N` sets a [daily limit](#a-daily-limit) |
 | `explain DECK LEARNER` | Says again what the last update changed |
 | `show DECK LEARNER` | Lists the saved practice dates |
 | `check DECK` | Checks a deck before it's published. `--against PUBLISHED` also catches edits to published revisions |
 
-It exits with 1 if it refuses what's in the files or the revision asked for, with 2 for a wrong
-command line, and with 3 if a file is missing, in use, or can't be read or written. After a 3, a
-kill or a power cut, the progress is the old one or the new one, and running the update again
-finishes it.
+It exits with 1 if it refuses what's in the files, the revision asked for or the plan, with 2 for a
+wrong command line, and with 3 if a file is missing, in use, or can't be read or written, or a plan
+needs a time zone that the machine lacks. After a 3, a kill or a power cut, the progress is the old
+one or the new one, and running the update again finishes it.
 
 ## The deck
 [example/deck.json](example/deck.json) has every kind of change. Revisions are numbered from 1, and
@@ -41,9 +41,10 @@ their changes happen in order. Add a new revision, and leave the published ones 
     carry check deck.json --against published.json
 
 It must keep the name and every published revision, in which only `welsh`, `english` and `note` may
-differ. `update` only notices an edit that alters the learner's saved cards, so another could make a
-waiting review count for the wrong card. The check can't tell mended wording from a changed meaning:
-it passes an edit of "water" to "tower". For that, retire the card and add one in a new revision.
+differ. `update` only notices an edit that alters the cards that the learner has earned, so another
+could make a waiting review count for the wrong card. The check can't tell mended wording from a
+changed meaning: it passes an edit of "water" to "tower". For that, retire the card and add one in a
+new revision.
 
 ## The learner's folder
 [example/learner](example/learner) is one.
@@ -73,6 +74,31 @@ An unlearned card is answered from level 0. The next practice is this long after
 |-|-|-|-|-|-|-|-|-|-|-|
 | Days | 0 | 1 | 3 | 7 | 14 | 30 | 60 | 120 | 240 | 365 |
 
+## A daily limit
+    carry update deck.json sian --per-day 40
+
+This spreads the cards that are due over the coming days, at 1 to 10,000 a day. The limit is
+remembered, and every later update plans afresh with it, even if nothing is new. Another `--per-day`
+replaces it, and `--per-day off` removes it. Today is this machine's local date, unless
+`--today 2020-06-01` gives it for that one update.
+
+The rules above give each card its *earned* date, and reviews, splits and merges use only those. The
+plan comes last, and gives each studied card a *planned* date:
+
+- Each day has as many places as the limit. Today has one fewer, down to none, for each card id that
+  was reviewed today, even in a review that's kept for a later revision.
+- A card at level 0 whose earned date is today was just forgotten. It stays today, with no place.
+- Day by day, the places go to the cards whose earned date has come: lowest level first, then
+  earliest earned date, then card id in byte order.
+- A plan that would run past 9999-12-31 refuses the update.
+
+Each `due` in progress.json is then the planned date, and so is each date that's printed for a card.
+The limit, the plan's today and the earned dates are in the `history`. `explain` and `show` use that
+saved plan, and never the clock. They and `update` end with a line such as this, where a card is put
+off if it's planned for later than both today and its earned date:
+
+    At most 2 a day: 2 to practise on 2020-06-01, and 3 put off, the last to 2020-06-03.
+
 ## Limits
 - A line that's whole JSON is read as one review. In any other, a whole review that could also be
   read as part of a cut one counts. So if an app keeps a copy of a review in a field of its own, and
@@ -82,7 +108,9 @@ An unlearned card is answered from level 0. The next practice is this long after
   times. So an `again` from a phone that still showed the old wording may not bring the card back.
 - `explain` has only the last update. An explanation that was never printed is lost once a later
   update changes something.
-- Removing the `history` while a counted log is unretired can count that log twice.
+- Removing the `history` while a counted log is unretired can count that log twice. Removing it
+  while there's a daily limit loses the earned dates, and the planned ones take their place.
+- A `carry` from before daily limits refuses progress that has one. `--per-day off` mends that.
 
 ## What's proved
 The proofs are about runs that don't panic or run out of memory. That there are no panics is only
@@ -114,22 +142,32 @@ tested.
   single update. That takes the same reviews in the same order of arrival. A saved file is still
   accepted once more revisions are added to the deck, and so are the remaining reviews if a single
   update would take them ([src/skipping.stet](src/skipping.stet)).
+- **The plan.** Apart from cards just forgotten, which stay today, no day gets more cards than it
+  has places. Every studied card keeps its level and gets a day, never before today or its earned
+  date, and waits only through days that are full of cards ahead of it in the order above. No other
+  card gets a date. A plan is refused only if it doesn't fit in the calendar
+  ([src/planning_proofs.stet](src/planning_proofs.stet)). The local date, and the dates and counts
+  that are printed, are only tested.
+- **Earlier plans leave no trace.** Whatever limits earlier updates had, the same reviews in the same
+  order come to the same earned cards, and with the same limit and today, to the same plan. An update
+  saves the limit that it was given, or else the remembered one. After `off`, it saves no limit, and
+  the cards have their earned dates.
 - **Published revisions.** Of two good decks, one passes the comparison of `--against` exactly if it
   has the other's name and revisions, apart from their wording. The same history then comes to the
-  same levels and dates in both, at each published revision. Both have a card for the same reviews
-  of those revisions, and progress that was saved with the published deck is still accepted
-  ([src/wording.stet](src/wording.stet)). That the command compares the two files that it was given,
-  and which revision it names, are only tested.
-- **What's saved.** The saved bytes hold the whole history and the cards that it comes to, and read
-  back as that. The log is retired only after that save has succeeded, with every review that was
-  read from the log and from the retired log that it replaces. The retired log is read after asking
-  whether an app has it open, and is only replaced if the answer is no. An update that succeeds has
-  saved, and has retired the log if it found one, unless Linux couldn't answer. A dry run and a
-  refused update do neither. These are about the calls that an update makes. What a crash, a second
-  update or a study app does in between is only tested, and so is that an update with good files
-  goes through.
-- **The commands.** Only `update` can change a file, and it passes on `--dry-run` and `--to` as they
-  were read. Reading the command line is only tested.
+  same levels and dates in both, earned or planned, at each published revision. Both have a card for
+  the same reviews of those revisions, and progress that was saved with the published deck is still
+  accepted ([src/wording.stet](src/wording.stet)). That the command compares the two files that it
+  was given, and which revision it names, are only tested.
+- **What's saved.** The saved bytes hold the whole history and the cards that it comes to, with any
+  limit and its plan, and read back as that. The log is retired only after that save has succeeded,
+  with every review that was read from the log and from the retired log that it replaces. The
+  retired log is read after asking whether an app has it open, and is only replaced if the answer is
+  no. An update that succeeds has saved, and has retired the log if it found one, unless Linux
+  couldn't answer. A dry run and a refused update do neither. These are about the calls that an
+  update makes. What a crash, a second update or a study app does in between is only tested, and so
+  is that an update with good files goes through.
+- **The commands.** Only `update` can change a file, and it passes on `--dry-run`, `--to`,
+  `--per-day` and `--today` as they were read. Reading the command line is only tested.
 - **The schedule.** The grade `again` makes that version of the card due the same day, and no review
   puts a card off for more than 365 days. The other levels and days are only tested.
 
@@ -137,6 +175,8 @@ tested.
 - Generated decks and logs are compared with a model that takes the revisions one by one. They have
   merges and splits of up to five cards, times in three zones, ties, and late and repeated reviews.
   One test runs the command on them, with the deck and the log growing between updates.
+- Plans are compared with a model that fills the days one by one. One test runs the command for a
+  learner whose limit keeps changing, beside one who never has any.
 - Logs are generated from whole reviews, reviews cut at any byte, zeros and line ends, in any order,
   and have to read back as just the whole reviews.
 - A kill, a power cut and a failing disk are simulated at each file operation of an update, and so
@@ -144,6 +184,8 @@ tested.
 - The command line, the exit codes, the file formats and all that's printed, including the
   explanation, are tested by examples. On generated decks, the explanation's practice dates are
   compared with the saved ones.
-- Whenever progress with a history is read, its cards are checked against that history.
-- With 20,000 cards, 1,000 revisions and a million reviews, a run takes about 2 s and 800 MB. That
-  was measured by hand, and a script checks the answers for 200,000 reviews.
+- Whenever progress with a history is read, its cards are checked against that history, and against
+  its plan if it has one.
+- With 20,000 cards, 1,000 revisions and a million reviews, a run takes 2 to 3 s and 800 MB, with or
+  without a daily limit. That was measured by hand, and a script checks the answers for 200,000
+  reviews.
