@@ -789,6 +789,7 @@ test "--today doesn't change which reviews are in the future" with scenarios {
 }
 
 test "whatever fails, a limit and its plan are saved with the update or not at all" with scenarios {
+  set_time_limit(120s)
   with_two_logs(() => {
     expect run_update("--to 2 {two_a_day}").exit_code == 0
     write_file(log_name, review("newer", 11, 2, "ci", "again"))
