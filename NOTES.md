@@ -1,10 +1,13 @@
 # Notes
 
 ## Open questions
-None.
+- Should there be a way to mend or discard a review that was passed over? The ticket doesn't say
+  what becomes of one. By rules 1 and 5 it's kept, and counts once it's no longer ahead, on the date
+  that it gives. So one from a clock that said 2999 waits for good, and is mentioned at each update.
 
 ## What must always hold
-1. Each of my reviews counts exactly once, however often it turns up in a log.
+1. Each of my reviews counts exactly once, however often it turns up in a log. One that's
+   ahead is kept, and counts in the first update in which it no longer is.
 2. A review counts for the card as it was when I studied it.
 3. A merged card takes the weakest progress of its sources.
 4. A meaning that I have never studied starts unlearned.
@@ -22,6 +25,9 @@ None.
     room for it.
 11. Earlier plans leave no trace. The same history, revision, limit and today give the same dates,
     and `--per-day off` gives the levels and dates that I'd have had with no limit ever.
+12. An update is never refused just because a review is ahead, and that review changes no level or
+    date in it.
+13. No review in a log is passed over without a warning.
 
 ## Other rules that a user would notice
 - Each part of a split has to say `kept` or `new`. There is no default.
@@ -35,10 +41,16 @@ None.
 - With `--to`, reviews of later revisions are kept in the progress, and count when it gets there.
   Progress never goes back to an earlier revision.
 - One bad review refuses the whole update, and the message names its line. That's damage that no
-  crash leaves, an id that a different review has, a card or a revision that the deck doesn't have,
-  or a time more than a day ahead of this machine's clock.
+  crash leaves, an id that a different review has, or a card that wasn't in a revision that the deck
+  has, even if the review is ahead.
 - So is a review of a card that changed before the progress's history begins, since the progress
   that it would apply to isn't known.
+- A review that was passed over keeps its id, and its place in the order of arrival. One that an
+  update has accepted is never passed over later, even if the clock goes back.
+- Each update warns of every line of either log whose review it passes over. The passed-over reviews
+  that are in neither log any more share one warning, with their number and the last one's reason.
+- If a passed-over review's revision arrives and has no card for it, it refuses the update while a
+  log has its line. Once neither does, it just stays passed over, since there's no line to remove.
 - The start of a review is any start of a JSON object in which none of a review's five fields is an
   object or an array. Its values aren't judged otherwise, and it may end inside a character or a
   byte-order mark. Spaces may come between the pieces of a line.
@@ -48,7 +60,8 @@ None.
   the deck or the progress is refused.
 - A missing progress.json is an error, and never a new learner. A missing log means no new reviews.
 - Progress with no history is refused if the retired log has reviews, since it may have counted
-  them. So to start a learner over, remove the retired log too. The log's reviews are taken as new.
+  them, even if they're ahead now. So to start a learner over, remove the retired log too. The log's
+  reviews are taken as new.
 - A split or a merge may reuse the id of a card that it ends. An id that's added again after it was
   retired is a new card, and starts unlearned.
 - Wording in a published revision may be mended. `update` only refuses an edit that would alter that
