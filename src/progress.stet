@@ -1,17 +1,33 @@
 // A learner's progress: where they started, every review since, and the revision that they're at.
 // The cards are always worked out from those three, so it can't matter when updates were run.
+//
+// A review that's passed over doesn't count yet. It's kept among the others, because its log will
+// be replaced, and because its place in the order of arrival settles ties.
+import json { Json }
 import ./deck { Deck, RevisionNumber }
+import ./deck_file { Line }
 import ./refusal { refusal }
 import ./reviews { Review }
 import ./tracing { Standing, standing_at }
 
-// Where a learner stood at some time: at this revision, with the first `reviews` of their reviews.
-pub data Mark { revision: RevisionNumber, reviews: Size }
+pub type ReviewIds = Set<Line>
+
+// Where a learner stood at some time: at this revision, with the first `reviews` of their reviews,
+// apart from those that were passed over.
+pub data Mark { revision: RevisionNumber, reviews: Size, passed_over: ReviewIds = Set() }
+pub Mark is Json { omits_defaults = true }
+
+// Whether both have the same revision and as many reviews that count.
+pub fn Mark.is_level_with(self, other: Mark) -> Bool {
+  @revision == other.revision
+    and @reviews - @passed_over.size == other.reviews - other.passed_over.size
+}
 
 pub type Progress {
   pub readonly start: Standing,
   pub readonly revision: RevisionNumber,
   pub readonly reviews: List<Review> = [],
+  pub readonly passed_over: ReviewIds = Set(),
   positions_by_id: Map<Text, Size> = Map(),
 }
   // Each review is found by its id, so no two have the same one.
@@ -21,11 +37,28 @@ pub type Progress {
   }
 
   claim @start.revision <= @revision
+  claim every id in @passed_over { @positions_by_id.has(id) }
 
   // Nothing rewrites the history.
   claim every method {
     identical(@start, old @start) and @reviews.starts_with(old @reviews)
   }
+
+pub spec fn counted_in(reviews: [Review], passed_over: ReviewIds) -> [Review] {
+  reviews.filter(review => not passed_over.has(review.id))
+}
+
+// Calls `use` with the reviews that count. That's usually all of them, which are too many to copy.
+pub fn with_counted<R: Owned, E>(
+  reviews: [Review],
+  passed_over: ReviewIds,
+  use: fn([Review]) -> R fails E,
+) -> R {
+  if passed_over.is_empty() { return use(reviews) }
+  use(reviews.filter(review => not passed_over.has(review.id)))
+}
+
+pub spec fn Progress.counted(self) -> [Review] { counted_in(@reviews, @passed_over) }
 
 spec fn has_card(deck: Deck, card: Str, revision: RevisionNumber) -> Bool {
   any version in deck.versions { version.face.card == card and version.is_in(revision) }
@@ -48,9 +81,9 @@ pub spec fn can_count(deck: Deck, start: Standing, review: Review) -> Bool {
 
 // Whether this deck has every card and revision that the progress is about.
 pub spec fn Progress.fits(self, deck: Deck) -> Bool {
-  can_start(deck, @start)
-    and @revision <= deck.latest()
-    and every review in @reviews { can_count(deck, @start, review) }
+  can_start(deck, @start) and @revision <= deck.latest() and every review in @reviews {
+    @passed_over.has(review.id) or can_count(deck, @start, review)
+  }
 }
 
 pub fn Progress.new(deck: Deck, take start: Standing) -> Progress {
@@ -59,6 +92,7 @@ pub fn Progress.new(deck: Deck, take start: Standing) -> Progress {
     identical(result.start, start)
       and result.revision == start.revision
       and result.reviews.is_empty()
+      and result.passed_over.is_empty()
   }
 
   check_revision(deck, start.revision)
@@ -66,16 +100,18 @@ pub fn Progress.new(deck: Deck, take start: Standing) -> Progress {
   Progress { revision: start.revision, start }
 }
 
-pub fn Progress.mark(self) -> Mark { Mark { revision: @revision, reviews: @reviews.size } }
+pub fn Progress.mark(self) -> Mark {
+  Mark { revision: @revision, reviews: @reviews.size, passed_over: @passed_over }
+}
 
 pub fn Progress.standing(self, deck: Deck) -> Standing {
-  standing_at(deck, @start, @reviews, @revision)
+  with_counted(@reviews, @passed_over, reviews => standing_at(deck, @start, reviews, @revision))
 }
 
 pub fn Progress.move_to(edit self, deck: Deck, revision: RevisionNumber) {
   claim succeeds == (old @revision <= revision <= deck.latest())
   claim if succeeds { @revision == revision }
-  claim identical(@reviews, old @reviews)
+  claim identical(@reviews, old @reviews) and identical(@passed_over, old @passed_over)
 
   check_revision(deck, revision)
   if revision < @revision {
@@ -94,7 +130,7 @@ pub fn Progress.record(edit self, deck: Deck, review: Review) -> Bool {
     identical(self, old self)
   }
 
-  claim @revision == old @revision
+  claim @revision == old @revision and identical(@passed_over, old @passed_over)
 
   // A review that's already there, as after a crash, is never a reason to refuse the update.
   claim if (old @reviews).has(review) { succeeds }
@@ -105,10 +141,36 @@ pub fn Progress.record(edit self, deck: Deck, review: Review) -> Bool {
       == (can_count(deck, @start, review) and every other in old @reviews { other.id != review.id })
   }
 
-  if @positions_by_id.get(review.id) is some(position) {
-    if @reviews[position] == review { return false }
-    fail refusal("a different review already has the id \"{review.id}\"")
-  }
+  if @has(review) { return false }
+  @check_card(deck, review)
+  @add(review)
+  true
+}
+
+// Adds a review that doesn't count yet. Returns false, and changes nothing, if it's there already.
+pub fn Progress.pass_over(edit self, review: Review) -> Bool {
+  if @has(review) { return false }
+  @add(review)
+  @passed_over.add(review.id)
+  true
+}
+
+// Fails if a different review has its id.
+fn Progress.has(self, review: Review) -> Bool {
+  position = @positions_by_id.get(review.id) else return false
+  if @reviews[position] == review { return true }
+  fail refusal("a different review already has the id \"{review.id}\"")
+}
+
+fn Progress.add(edit self, review: Review) {
+  proved require not @positions_by_id.has(review.id)
+
+  @positions_by_id[review.id] = @reviews.size
+  @reviews.push(review)
+}
+
+pub fn Progress.check_card(self, deck: Deck, review: Review) {
+  claim succeeds == can_count(deck, @start, review)
 
   check_revision(deck, review.revision)
   version = deck.versions[find_card(deck, review.card, review.revision)]
@@ -117,10 +179,6 @@ pub fn Progress.record(edit self, deck: Deck, review: Review) -> Bool {
       "the card \"{review.card}\" changed in revision {end}, and the progress has no history from before that"
     )
   }
-
-  @positions_by_id[review.id] = @reviews.size
-  @reviews.push(review)
-  true
 }
 
 fn check_revision(deck: Deck, revision: RevisionNumber) {

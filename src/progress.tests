@@ -63,6 +63,23 @@ test "a review that turns up late is carried forward" {
   expect progress.level("b") == 2
 }
 
+test "a review that's passed over doesn't count, but keeps its id" {
+  var progress = starting_at(1)
+  line = review("r", 1, 1, "a", "good")
+  expect progress.pass_over(parse_log(line).entries[0].review)
+  expect progress.offer(line) == "repeat"
+  expect progress.offer(review("r", 2, 1, "a", "good"))
+    == `a different review already has the id "r"`
+  expect progress.level("a") is none
+}
+
+test "a review that counts can't be passed over" {
+  var progress = starting_at(1)
+  expect progress.offer(review("r", 1, 1, "a", "good")) == "new"
+  expect not progress.pass_over(progress.reviews[0])
+  expect progress.level("a") == 1
+}
+
 test "progress can't go back, or past the deck's end" {
   var progress = starting_at(2)
   expect progress.move_to(small_deck(), each(1, 4)) fails _

@@ -5,7 +5,7 @@ import ./deck { Deck, RevisionNumber }
 import ./deck_file { CardId, Line }
 import ./growth { is_later_copy }
 import ./planning { Limit, PerDay, Plan, is_plan, order_is_no_matter, plans_agree }
-import ./progress { Mark, Progress, can_count, can_start }
+import ./progress { Mark, Progress, ReviewIds, can_count, can_start, counted_in, with_counted }
 import ./refusal { bad_json, refusal }
 import ./reviews { Review }
 import ./schedule { Memory }
@@ -22,7 +22,15 @@ data ProgressFile {
 
 ProgressFile is Json { is_saved = true }
 
-data History { start: Standing, before_last_update: Mark, plan: SavedPlan?, reviews: List<Review> }
+data History {
+  start: Standing,
+  before_last_update: Mark,
+  plan: SavedPlan?,
+  passed_over: ReviewIds = Set(),
+  reviews: List<Review>,
+}
+
+History is Json { omits_defaults = true }
 
 // With a daily limit, the file's `cards` have planned dates. A plan can hide a change to an earned
 // date, so those are kept too, and an edit of a published revision is still noticed.
@@ -38,18 +46,28 @@ pub fn Saved.plan(self, deck: Deck) -> Plan? {
   claim if succeeds { result?.limit == @limit }
   claim if @limit is none { succeeds }
   claim if succeeds and result is some(plan) {
-    are_cards(plan.earned, deck, @progress.start, @progress.reviews, @progress.revision)
-      and is_plan(plan.planned, plan.earned, @progress.reviews, plan.limit)
+    are_cards(plan.earned, deck, @progress.start, @progress.counted(), @progress.revision)
+      and is_plan(plan.planned, plan.earned, @progress.counted(), plan.limit)
   }
 
   limit = try @limit
-  planning.plan(@progress.standing(deck).cards, @progress.reviews, limit)
+  earned = @progress.standing(deck).cards
+  with_counted(@progress.reviews, @progress.passed_over, reviews => {
+    planning.plan(earned, reviews, limit)
+  })
 }
 
 pub spec fn Saved.fits(self, deck: Deck) -> Bool {
   @progress.fits(deck)
     and @progress.start.revision <= @before_last_update.revision <= @progress.revision
-    and @before_last_update.reviews <= @progress.reviews.size
+    and is_earlier(@before_last_update, @progress.reviews, @progress.passed_over)
+}
+
+// Whether each review that counted at the mark is there, and still counts.
+fn is_earlier(mark: Mark, reviews: [Review], passed_over: ReviewIds) -> Bool {
+  mark.reviews <= reviews.size and reviews[..mark.reviews].all(review => {
+    not passed_over.has(review.id) or mark.passed_over.has(review.id)
+  })
 }
 
 spec fn has_history(file: ProgressFile, saved: Saved) -> Bool {
@@ -57,6 +75,7 @@ spec fn has_history(file: ProgressFile, saved: Saved) -> Bool {
     and file.history is some(history)
     and history.start == saved.progress.start
     and history.reviews == saved.progress.reviews
+    and history.passed_over == saved.progress.passed_over
     and history.before_last_update == saved.before_last_update
     and history.plan?.per_day == saved.limit?.per_day
     and history.plan?.today == saved.limit?.today
@@ -73,7 +92,7 @@ spec fn earned_in(file: ProgressFile) -> Map<CardId, Memory> {
 // Whether the cards have their planned dates, if there's a limit.
 spec fn follows_plan(file: ProgressFile) -> Bool {
   if file.history is some(history) and history.plan is some(plan) {
-    is_plan(file.cards, plan.earned, history.reviews, plan.limit())
+    is_plan(file.cards, plan.earned, counted_in(history.reviews, history.passed_over), plan.limit())
   } else {
     true
   }
@@ -85,7 +104,7 @@ spec fn is_file_of(file: ProgressFile, deck: Deck, saved: Saved) -> Bool {
   progress = saved.progress
   file.deck == deck.name
     and has_history(file, saved)
-    and are_cards(earned_in(file), deck, progress.start, progress.reviews, progress.revision)
+    and are_cards(earned_in(file), deck, progress.start, progress.counted(), progress.revision)
     and follows_plan(file)
 }
 
@@ -105,6 +124,7 @@ spec fn is_restored(saved: Saved, file: ProgressFile) -> Bool {
     progress.start == Standing { revision: file.revision, cards: file.cards }
       and progress.revision == file.revision
       and progress.reviews.is_empty()
+      and progress.passed_over.is_empty()
       and saved.before_last_update == Mark { revision: file.revision, reviews: 0 }
       and saved.limit is none
   }
@@ -128,6 +148,7 @@ pub spec fn is_same(one: Saved, other: Saved) -> Bool {
   one.progress.start == other.progress.start
     and one.progress.revision == other.progress.revision
     and one.progress.reviews == other.progress.reviews
+    and one.progress.passed_over == other.progress.passed_over
     and one.before_last_update == other.before_last_update
     and one.limit == other.limit
 }
@@ -150,6 +171,7 @@ pub fn encode(deck: Deck, saved: Saved) -> Text {
         today: made.limit.today,
         earned: made.earned,
       }),
+      passed_over: progress.passed_over,
       reviews: progress.reviews,
     },
   }
@@ -236,7 +258,7 @@ fn restore(deck: Deck, file: ProgressFile) -> Saved {
       deck,
       saved.progress.start,
       progress.start,
-      progress.reviews,
+      progress.counted(),
       progress.revision,
     )
   }
@@ -258,9 +280,19 @@ fn has_cards(file: ProgressFile, history: History, earned: Map<CardId, Memory>) 
 
   plan = history.plan else return file.cards == earned
   if plan.earned != earned { return false }
-  planned = planning.plan(earned, history.reviews, plan.limit()).planned
+  planned = with_counted(history.reviews, history.passed_over, reviews => {
+    planning.plan(earned, reviews, plan.limit()).planned
+  })
+
   prove if follows_plan(file) { file.cards == planned } by {
-    plans_agree(planned, file.cards, earned, plan.earned, history.reviews, plan.limit())
+    plans_agree(
+      planned,
+      file.cards,
+      earned,
+      plan.earned,
+      counted_in(history.reviews, history.passed_over),
+      plan.limit(),
+    )
   }
 
   file.cards == planned
@@ -270,9 +302,12 @@ spec fn is_sound(deck: Deck, history: History, revision: RevisionNumber) -> Bool
   before = history.before_last_update
   can_start(deck, history.start)
     and history.start.revision <= before.revision <= revision <= deck.latest()
-    and before.reviews <= history.reviews.size
+    and is_earlier(before, history.reviews, history.passed_over)
+    and (every id in history.passed_over {
+      any review in history.reviews { review.id == id }
+    })
     and every at, review in history.reviews {
-      can_count(deck, history.start, review)
+      (history.passed_over.has(review.id) or can_count(deck, history.start, review))
         and every other in 0..at { history.reviews[other].id != review.id }
     }
 }
@@ -283,20 +318,34 @@ fn replay(deck: Deck, history: History, revision: RevisionNumber) -> Progress {
     identical(result.start, history.start)
       and result.revision == revision
       and result.reviews == history.reviews
+      and result.passed_over == history.passed_over
   }
 
   var progress = Progress(deck, history.start)
   progress.move_to(deck, revision)
   for done, review in history.reviews {
     invariant progress.reviews == history.reviews[..done]
-    invariant every at in 0..done { can_count(deck, history.start, history.reviews[at]) }
+    invariant every at in 0..done {
+      history.passed_over.has(history.reviews[at].id)
+        or can_count(deck, history.start, history.reviews[at])
+    }
 
-    if not progress.record(deck, review) { fail refusal("it has the review \"{review.id}\" twice") }
+    is_new = if history.passed_over.has(review.id) {
+      progress.pass_over(review)
+    } else {
+      progress.record(deck, review)
+    }
+
+    if not is_new { fail refusal("it has the review \"{review.id}\" twice") }
+  }
+
+  if progress.passed_over != history.passed_over {
+    fail refusal("it has passed over a review that isn't in its history")
   }
 
   before = history.before_last_update
   if not history.start.revision <= before.revision <= revision
-      or before.reviews > history.reviews.size {
+      or not is_earlier(before, history.reviews, history.passed_over) {
     fail refusal("before_last_update is outside its history")
   }
 
@@ -313,7 +362,7 @@ proof fn copy_is_as_good(written: ProgressFile, file: ProgressFile, deck: Deck, 
       file.cards,
       plan.earned,
       earned_in(file),
-      history.reviews,
+      counted_in(history.reviews, history.passed_over),
       plan.limit(),
     )
   }

@@ -110,3 +110,32 @@ test "an edit of a published revision is refused even if the plan comes out the 
   expect saved.plan(decks.parse(edited))?.planned == saved.plan(deck)?.planned
   expect problem(edited, encode(deck, saved)).contains("don't follow")
 }
+
+// The same progress, and a review of a revision that the deck doesn't have.
+fn with_one_passed_over(limit: Limit? = none) -> Text {
+  deck = decks.parse(example_deck)
+  var saved = parse(deck, updated(limit))
+  line = samples.review_at("t", "2020-06-01T12:00:00Z", 4, "afal", "good")
+  _ = saved.progress.pass_over(parse_log(line).entries[0].review)
+  encode(deck, saved)
+}
+
+test "a review that's passed over reads back, and changes no card or plan" {
+  deck = decks.parse(example_deck)
+  limit = each(none, some(one_a_day()))
+  source = with_one_passed_over(limit)
+  expect parse(deck, source).progress.passed_over.keys() == ["t"]
+  expect encode(deck, parse(deck, source)) == source
+  expect json.decode<Standing>(source) == json.decode<Standing>(updated(limit))
+  expect not updated(limit).contains("passed_over")
+}
+
+test "what's passed over has to fit the history" {
+  source = with_one_passed_over()
+  expect problem(example_deck, source.replace(`"id": "t"`, `"id": "u"`))
+    == "this copy of the deck ends at revision 3, before revision 4"
+  expect problem(example_deck, source.replace(`"passed_over": [`, `"passed_over": ["u",`))
+    == "it has passed over a review that isn't in its history"
+  expect problem(example_deck, source.replace(`"reviews": 0`, `"reviews": 3`))
+    == "before_last_update is outside its history"
+}

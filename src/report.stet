@@ -2,7 +2,7 @@
 import ./deck { Deck, Step, Version }
 import ./deck_file { Face }
 import ./planning { Plan }
-import ./progress { Mark, Progress }
+import ./progress { Mark, Progress, with_counted }
 import ./schedule { Memory }
 import ./tracing { Course, follow }
 
@@ -43,8 +43,8 @@ pub fn practice_dates(deck: Deck, progress: Progress, plan: Plan?) -> Text {
 
 // Says what has changed since the learner stood at `mark`.
 pub fn explanation(deck: Deck, progress: Progress, mark: Mark, plan: Plan?) -> Text {
-  before = follow(deck, progress.start, progress.reviews[..mark.reviews], mark.revision)
-  after = follow(deck, progress.start, progress.reviews, progress.revision)
+  before = courses_at(deck, progress, mark)
+  after = courses_at(deck, progress, progress.mark())
   var applied = 0, reviewed = "", changed = List<Dated>()
   for at, version in deck.versions {
     if version.since > progress.revision { break }
@@ -72,6 +72,12 @@ pub fn explanation(deck: Deck, progress: Progress, mark: Mark, plan: Plan?) -> T
   }
 
   text + section("New practice dates", date_lines(changed))
+}
+
+fn courses_at(deck: Deck, progress: Progress, mark: Mark) -> List<Course> {
+  with_counted(progress.reviews[..mark.reviews], mark.passed_over, reviews => {
+    follow(deck, progress.start, reviews, mark.revision)
+  })
 }
 
 // The blank line and the summary that end the output while there's a limit.
@@ -105,7 +111,10 @@ fn heading(deck: Deck, progress: Progress, mark: Mark, applied: Int) -> Text {
     "moved from revision {mark.revision} to {progress.revision}"
   }
 
-  waiting = progress.reviews.count(review => review.revision > progress.revision)
+  waiting = progress.reviews.count(review => {
+    review.revision > progress.revision and not progress.passed_over.has(review.id)
+  })
+
   kept = if waiting > 0 { ", keeping {waiting.with_commas()} for a later revision" } else { "" }
   "{deck.name}: {moved} and applied {applied.with_noun("review")}{kept}.\n"
 }
