@@ -1,14 +1,11 @@
 // What an update does to a learner's progress, between reading their files and writing them.
 import ./deck { Deck, RevisionNumber }
 import ./planning { Limit }
-import ./progress { Progress, can_count }
+import ./progress { Progress, can_count, is_ahead }
 import ./progress_file { Saved }
 import ./refusal { refusal }
 import ./reviews { Entry, Review }
 import ./tracing { Standing }
-
-// No time zone or ordinary drift puts one device's clock this far ahead of another's.
-const clock_allowance = 24h
 
 pub data LogFile { name: Text, log: reviews.ReviewLog }
 
@@ -83,7 +80,7 @@ pub fn catch_up(
   // `carry explain` goes on describing the last update that changed something.
   claim if succeeds {
     result.before_last_update
-      == if result.progress.mark() == was.mark() {
+      == if result.progress.mark().is_level_with(was.mark()) {
         (old saved).before_last_update
       } else {
         was.mark()
@@ -92,6 +89,7 @@ pub fn catch_up(
 
   before = saved.progress.mark()
   saved.progress.move_to(deck, revision)
+  saved.progress.count_ready(deck, now)
   for done, file in files {
     invariant identical(saved.progress.start, was.start) and saved.progress.revision == revision
     invariant saved.progress.reviews == with_new(was.reviews, reviews_in(files[..done]))
@@ -109,7 +107,7 @@ pub fn catch_up(
     fold_in(edit saved.progress, deck, file, now)
   }
 
-  if saved.progress.mark() != before { saved.before_last_update = before }
+  if not saved.progress.mark().is_level_with(before) { saved.before_last_update = before }
   saved.limit = limit
   saved
 }
@@ -126,14 +124,22 @@ fn fold_in(edit progress: Progress, deck: Deck, file: LogFile, now: Moment) {
     invariant progress.reviews == with_new(was.reviews, offered[..done])
     invariant are_good(deck, was.start, was.reviews, offered[..done], now)
 
-    is_new = progress.record(deck, entry.review) catch e {
+    offer(edit progress, deck, entry.review, now) catch e {
       fail refusal("{file.name}: line {entry.line_number}: {e.reason}")
     }
+  }
+}
 
-    // It would count after every real review until that date, and so would hide the card.
-    if is_new and entry.review.at.instant.moment() > now + clock_allowance {
-      fail refusal("{file.name}: line {entry.line_number}: {entry.review.at} is in the future")
-    }
+fn offer(edit progress: Progress, deck: Deck, review: Review, now: Moment) {
+  _ = if is_ahead(deck, review, now) {
+    progress.pass_over(review)
+  } else {
+    progress.record(deck, review)
+  }
+
+  // Being passed over is no excuse for a card that the deck shows to be wrong.
+  if progress.passed_over.has(review.id) and review.revision <= deck.latest() {
+    progress.check_card(deck, review)
   }
 }
 

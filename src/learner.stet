@@ -13,9 +13,10 @@ import zone
 import ./catching_up { LogFile, catch_up }
 import ./deck { Deck, RevisionNumber }
 import ./planning { Limit, LimitChange, Plan }
+import ./progress { Progress }
 import ./progress_file { Saved, holds, keeps_history }
 import ./refusal { Refusal, refusal }
-import ./reviews { parse_log }
+import ./reviews { Review, parse_log }
 import ./skipping { is_update }
 
 fn progress_path(folder: Path) -> Path { "{folder}/progress.json" }
@@ -159,6 +160,8 @@ pub fn update(
   saved = catch_up(deck, found, revision, logs, now, limit)
   plan = saved.plan(deck)
   var warnings = logs.flat_map(unfinished_warnings)
+  warnings.append(passed_over_warnings(deck, saved.progress, logs, now))
+  if kept_warning(deck, saved.progress, logs, now, path) is some(warning) { warnings.push(warning) }
   if has_log and not will_retire { warnings.push(unretired_warning(folder)) }
   if not is_dry_run {
     // Save even if nothing changed: a run that was killed may not have got its save to the disk.
@@ -166,7 +169,7 @@ pub fn update(
     if will_retire { io.rename(log_path(folder), retired_path(folder)) }
   }
 
-  Outcome { has_changed: saved.progress.mark() != before, saved, plan, warnings }
+  Outcome { has_changed: not saved.progress.mark().is_level_with(before), saved, plan, warnings }
 }
 
 // The number is remembered, and the day never is. The time zone is only read if it's needed.
@@ -230,6 +233,41 @@ fn with_zeros_counted(bytes: [u8]) -> List<Text> {
   bytes.chunks_by(byte => byte == 0).map(run => {
     if run[0] == 0 { "({run.size.with_noun("zero byte")})" } else { run.utf8_lossy() }
   })
+}
+
+fn passed_over_warnings(
+  deck: Deck,
+  progress: Progress,
+  logs: [LogFile],
+  now: Moment,
+) -> List<Text> {
+  var warnings = List<Text>()
+  for file in logs {
+    for entry in file.log.entries {
+      if not progress.passed_over.has(entry.review.id) { continue }
+      reason = why_passed_over(deck, progress, entry.review, now)
+      warnings.push("{file.name}: line {entry.line_number}: passed over: {reason}")
+    }
+  }
+
+  warnings
+}
+
+// The reviews whose logs are gone share one warning, since a wrong clock's may wait for years.
+fn kept_warning(deck: Deck, progress: Progress, logs: [LogFile], now: Moment, path: Path) -> Text? {
+  var unlogged = copy progress.passed_over
+  for file in logs {
+    for entry in file.log.entries { unlogged.swap_remove(entry.review.id) }
+  }
+
+  last = try progress.reviews.last_where(review => unlogged.has(review.id))
+  count = unlogged.size.with_noun("review")
+  reason = why_passed_over(deck, progress, last, now)
+  "{path.display()}: keeping {count} from earlier logs. The last, \"{last.id}\", is still passed over: {reason}"
+}
+
+fn why_passed_over(deck: Deck, progress: Progress, review: Review, now: Moment) -> Text {
+  progress.obstacle(deck, review, now) else panic("a review that could count was passed over")
 }
 
 fn unretired_warning(folder: Path) -> Text {

@@ -75,7 +75,7 @@ fn update(cards: Deck, folder: Path, options: Update) -> Text {
 }
 
 fn explain(cards: Deck, saved: Saved, plan: Plan?) -> Text {
-  if saved.before_last_update == saved.progress.mark() {
+  if saved.before_last_update.is_level_with(saved.progress.mark()) {
     return "No update has changed anything yet.\n"
   }
 

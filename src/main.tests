@@ -1,6 +1,7 @@
 // These tests run the real main on a simulated machine.
 import json
 import sim
+import tasks
 import server/scenarios {
   CommandResult, check_all_or_nothing, check_concurrent, main_host, read_file, run_command,
   write_file,
@@ -161,15 +162,11 @@ test "a refused update changes no file" with scenarios {
   with_example(() => {
     (line, reason) = each(
       (review("x", 9, 2, "de", "good"), `revision 2 has no card "de"`),
-      (
-        review("x", 9, 4, "ci", "good"),
-        "this copy of the deck ends at revision 3, before revision 4",
-      ),
       (review("phone-1", 9, 1, "ci", "good"), `a different review already has the id "phone-1"`),
-      (
-        review("x", 9, 1, "ci", "good").replace("2020", "2999"),
-        "2999-03-09T12:00:00Z is in the future",
-      ),
+      // Being ahead excuses none of these.
+      (review("x", 9, 2, "de", "good").replace("2020", "2999"), `revision 2 has no card "de"`),
+      (review("phone-1", 9, 4, "ci", "good"), `a different review already has the id "phone-1"`),
+      (review("x", 9, 4, "ci", "good").replace("grade", "mark"), "grade: is needed"),
       (review("x", 9, 1, "ci", "good").replace("grade", "mark"), "grade: is needed"),
     )
 
@@ -207,9 +204,11 @@ test "of two reviews at one instant, the one in the retired log came first" with
 
 test "a review may be up to a day ahead of this machine's clock" with scenarios {
   with_example(() => {
-    (ahead, exit_code) = each((24h - 1m, 0), (24h + 1m, 1))
+    (ahead, counts) = each((24h - 1m, true), (24h, true), (24h + 1m, false))
     write_file(log_name, review_at("x", "{Clock.now() + ahead}", 1, "ci", "good"))
-    expect run_update().exit_code == exit_code
+    said = run_update()
+    expect said.exit_code == 0 and said.stderr.is_empty() == counts
+    expect dates().contains("level 6  ci (dog)") == counts
   })
 }
 
@@ -856,3 +855,236 @@ test "a learner with limits has the plan for the cards of one who never had any"
 }
 
 fn without_dates(lines: [Text]) -> List<Text> { lines.map(line => "{line[12..]}").sorted() }
+
+// The deck of the ticket on reviews that are ahead, and then a copy with a third revision.
+const laptop_deck = """
+  \{"deck": "Cymraeg", "revisions": [
+    \{"revision": 1, "changes": [
+      \{"type": "add", "card": "ci", "welsh": "ci", "english": "dog"},
+      \{"type": "add", "card": "cath", "welsh": "cath", "english": "cat"},
+      \{"type": "add", "card": "de", "welsh": "de", "english": "south; right"}]},
+    \{"revision": 2, "changes": [
+      \{"type": "split", "card": "de", "into": [
+        \{"card": "de-south", "welsh": "de", "english": "south", "meaning": "kept"},
+        \{"card": "de-right", "welsh": "de", "english": "right", "meaning": "kept"}]}]}]}
+  """
+
+const no_third_revision = "this copy of the deck ends at revision 2, before revision 3"
+
+fn with_laptop(revision: Int, log: [Text], scene: fn()) {
+  source = """
+    \{"deck": "Cymraeg", "revision": {revision}, "cards": \{
+      "ci": \{"level": 2, "due": "2020-03-01"},
+      "cath": \{"level": 1, "due": "2020-03-02"},
+      "{if revision == 1 { "de" } else { "de-south" }}": \{"level": 3, "due": "2020-03-05"}}}
+    """
+  with_example(() => {
+    write_file("deck.json", laptop_deck)
+    write_file("sian/progress.json", source)
+    write_file(log_name, log.join(""))
+    scene()
+  })
+}
+
+fn passed_over(log: Str, line_number: Int, reason: Str) -> Text {
+  "carry: {log}: line {line_number}: passed over: {reason}\n"
+}
+
+test "an update goes on without a review that's in the future" with scenarios {
+  log = [
+    review("r1", 1, 1, "ci", "good"),
+    review_at("r2", "2999-01-01T09:00:00Z", 1, "cath", "easy"),
+    review("r3", 5, 1, "de", "good"),
+  ]
+  with_laptop(1, log, () => {
+    stdout = """
+      Cymraeg: moved from revision 1 to 2 and applied 2 reviews.
+
+      Reviews
+        ci (dog): 1 review, from level 2 to level 3
+        de (south; right), as it was before revision 2: 1 review, from level 3 to level 4
+
+      Revision 2
+        Split de (south; right)
+          into de (south): still level 4
+          into de (right): still level 4
+
+      New practice dates
+        2020-03-08  level 3  ci (dog)
+        2020-03-19  level 4  de (south)
+        2020-03-19  level 4  de (right)
+
+      """
+
+    stderr = passed_over(log_name, 2, "2999-01-01T09:00:00Z is in the future")
+    expect run_update() == CommandResult { stdout, stderr }
+    expect dates() == """
+      Cymraeg, revision 2 of 2
+        2020-03-02  level 1  cath (cat)
+        2020-03-08  level 3  ci (dog)
+        2020-03-19  level 4  de (south)
+        2020-03-19  level 4  de (right)
+
+      """
+  })
+}
+
+test "a review that's ahead in both ways gets one warning, and is nothing new" with scenarios {
+  with_laptop(2, [review_at("r1", "2999-01-01T09:00:00Z", 3, "afal", "good")], () => {
+    for log in [log_name, retired_name] {
+      expect run_update()
+        == CommandResult { stdout: nothing_new, stderr: passed_over(log, 1, no_third_revision) }
+      expect run_command("explain deck.json sian").stdout == "No update has changed anything yet.\n"
+    }
+  })
+}
+
+test "a dry run warns of a review that's ahead, and doesn't say that it's kept" with scenarios {
+  log = [
+    review("r1", 2, 1, "cath", "good"),
+    review("r2", 6, 2, "de-right", "easy"),
+    review("r3", 7, 3, "ci", "again"),
+  ]
+  with_laptop(1, log, () => {
+    files = learner_files()
+    stdout = """
+      This is a dry run, so nothing was saved.
+      Cymraeg: stayed at revision 1 and applied 1 review, keeping 1 for a later revision.
+
+      Reviews
+        cath (cat): 1 review, from level 1 to level 2
+
+      New practice dates
+        2020-03-05  level 2  cath (cat)
+
+      """
+
+    expect run_update("--to 1 --dry-run")
+      == CommandResult { stdout, stderr: passed_over(log_name, 3, no_third_revision) }
+    expect learner_files() == files
+  })
+}
+
+test "a review that's ahead takes none of today's places" with scenarios {
+  log = [
+    review_at("r1", "2020-06-01T09:00:00Z", 3, "de-south", "again"),
+    review_at("r2", "2020-06-01T09:01:00Z", 2, "ci", "good"),
+  ]
+  with_laptop(2, log, () => {
+    stdout = """
+      Cymraeg: stayed at revision 2 and applied 1 review.
+
+      Reviews
+        ci (dog): 1 review, from level 2 to level 3
+
+      New practice dates
+        2020-06-08  level 3  ci (dog)
+
+      At most 2 a day: 1 to practise on 2020-06-01, and 1 put off, the last to 2020-06-02.
+
+      """
+
+    expect run_update(two_a_day)
+      == CommandResult { stdout, stderr: passed_over(log_name, 1, no_third_revision) }
+    expect run_command("explain deck.json sian") == CommandResult { stdout }
+  })
+}
+
+test "a --to that's beyond the deck is still refused" with scenarios {
+  with_laptop(2, [review("r1", 1, 3, "ci", "good")], () => {
+    expect run_update("--to 3") == refused(no_third_revision)
+  })
+}
+
+fn publish_third_revision() {
+  third = "\{\"revision\": 3, \"changes\": [{samples.add("afal")}]}"
+  write_file("deck.json", laptop_deck.trim_suffix("]}") + ", {third}]}")
+}
+
+// Updates with an empty log, which takes the place of the retired one.
+fn replace_retired_log() -> CommandResult {
+  write_file(log_name, "")
+  run_update()
+}
+
+test "reviews that were passed over outlive their log, and count once the deck has caught up"
+    with scenarios {
+  log = [review("r1", 7, 3, "afal", "easy"), review("r2", 8, 3, "afal", "good")]
+  with_laptop(2, log, () => {
+    expect run_update().exit_code == 0
+    expect replace_retired_log().stderr
+      == passed_over(retired_name, 1, no_third_revision)
+        + passed_over(retired_name, 2, no_third_revision)
+    expect read_file(retired_name) == ""
+    expect run_update() == CommandResult {
+      stdout: nothing_new,
+      stderr: "carry: sian/progress.json: keeping 2 reviews from earlier logs. The last, \"r2\", is still passed over: {no_third_revision}\n",
+    }
+
+    publish_third_revision()
+    stdout = """
+      Cymraeg: moved from revision 2 to 3 and applied 2 reviews.
+
+      Reviews
+        afal (word): 2 reviews, from unlearned to level 3
+
+      Revision 3
+        Added afal (word): unlearned
+
+      New practice dates
+        2020-03-15  level 3  afal (word)
+
+      """
+
+    expect run_update() == CommandResult { stdout }
+    append(log_name, log)
+    expect run_update().stdout.starts_with("Nothing is new")
+    expect run_command("explain deck.json sian") == CommandResult { stdout }
+  })
+}
+
+test "a review that was in the future counts once the clock has caught up" with scenarios {
+  with_laptop(2, [], () => {
+    write_file(log_name, review_at("r1", "{Clock.now() + 30h}", 2, "ci", "good"))
+    expect run_update().stdout == nothing_new and replace_retired_log().stdout == nothing_new
+    expect tasks.sleep(7h) == :woke
+    said = run_update()
+    expect said.stdout.contains("ci (dog): 1 review, from level 2 to level 3") and said.stderr == ""
+    expect run_update() == CommandResult { stdout: nothing_new }
+  })
+}
+
+test "a review that was passed over still comes first in a tie" with scenarios {
+  with_laptop(2, [review("r1", 7, 3, "ci", "again"), review("r2", 7, 2, "ci", "good")], () => {
+    if each(true, false) { expect run_update().exit_code == 0 }
+    publish_third_revision()
+    expect run_update().exit_code == 0
+    expect dates().contains("2020-03-08  level 1  ci (dog)")
+  })
+}
+
+test "a different review can't have the id of one that was passed over" with scenarios {
+  with_laptop(2, [review("r1", 7, 3, "ci", "again")], () => {
+    expect run_update().exit_code == 0 and replace_retired_log().exit_code == 0
+    write_file(log_name, review("r1", 8, each(2, 3), "ci", "good"))
+    expect run_update()
+      == refused("{log_name}: line 1: a different review already has the id \"r1\"")
+  })
+}
+
+test "a review whose revision turns out to lack its card refuses updates until its line is removed"
+    with scenarios {
+  with_laptop(2, [review("r1", 7, 3, "oren", "good")], () => {
+    expect run_update().exit_code == 0
+    publish_third_revision()
+    files = learner_files()
+    reason = `revision 3 has no card "oren"`
+    expect run_update() == refused("{retired_name}: line 1: {reason}")
+    expect learner_files() == files and dates().starts_with("Cymraeg, revision 2 of 3")
+
+    write_file(retired_name, "")
+    said = run_update()
+    expect said.stdout.starts_with("Cymraeg: moved from revision 2 to 3 and applied 0 reviews.")
+    expect said.stderr.ends_with("is still passed over: {reason}\n")
+  })
+}

@@ -10,6 +10,9 @@ import ./refusal { refusal }
 import ./reviews { Review }
 import ./tracing { Standing, standing_at }
 
+// No time zone or ordinary drift puts one device's clock this far ahead of another's.
+const clock_allowance = 24h
+
 pub type ReviewIds = Set<Line>
 
 // Where a learner stood at some time: at this revision, with the first `reviews` of their reviews,
@@ -77,6 +80,16 @@ pub spec fn can_count(deck: Deck, start: Standing, review: Review) -> Bool {
       and version.is_in(review.revision)
       and version.is_in(max(review.revision, start.revision))
   }
+}
+
+pub fn is_ahead(deck: Deck, review: Review, now: Moment) -> Bool {
+  claim result == (review.revision > deck.latest() or review.at.instant.moment() > now + 24h)
+
+  review.revision > deck.latest() or review.at.instant.moment() > now + clock_allowance
+}
+
+pub spec fn is_ready(deck: Deck, start: Standing, review: Review, now: Moment) -> Bool {
+  not is_ahead(deck, review, now) and can_count(deck, start, review)
 }
 
 // Whether this deck has every card and revision that the progress is about.
@@ -153,6 +166,21 @@ pub fn Progress.pass_over(edit self, review: Review) -> Bool {
   @add(review)
   @passed_over.add(review.id)
   true
+}
+
+// Lets each review that was passed over count, if it now can.
+pub fn Progress.count_ready(edit self, deck: Deck, now: Moment) {
+  waiting =
+    @passed_over.filter(id => @obstacle(deck, @reviews[@positions_by_id[id]], now) is not none)
+  @passed_over = waiting
+}
+
+// Says why a review can't count yet, if it can't.
+pub fn Progress.obstacle(self, deck: Deck, review: Review, now: Moment) -> Text? {
+  claim (result is none) == is_ready(deck, @start, review, now)
+
+  @check_card(deck, review) catch e { return e.reason }
+  if is_ahead(deck, review, now) { "{review.at} is in the future" } else { none }
 }
 
 // Fails if a different review has its id.
