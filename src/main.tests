@@ -1088,3 +1088,93 @@ test "a review whose revision turns out to lack its card refuses updates until i
     expect said.stderr.ends_with("is still passed over: {reason}\n")
   })
 }
+
+test "whatever fails, a review that's passed over is kept, and later counts" with scenarios {
+  set_time_limit(120s)
+  with_laptop(2, [review("r1", 7, 3, "afal", "easy")], () => {
+    expect run_update().exit_code == 0
+    append(log_name, [review("r2", 8, 3, "afal", "good"), review("r3", 8, 2, "ci", "good")])
+    write_file("older.json", laptop_deck)
+    publish_third_revision()
+    check_all_or_nothing("update {each("older.json", "deck.json")} sian", reads: [
+      "show deck.json sian",
+      "update deck.json sian --dry-run --to 3",
+    ])
+  })
+}
+
+// A visit to a laptop whose copy of the deck may be behind the phone's.
+data LaggingVisit {
+  events: List<Event>,
+  deck_behind_by: Pick,
+  has_wrong_clock: Bool,
+  app_has_old_log_open: Bool,
+  today: MarchDay,
+}
+
+type LaggingVisits = List<LaggingVisit> where it.size <= 4
+
+// The warning for each line of a log that's ahead of a deck with this many revisions.
+fn warnings_for(log: Str, latest: Int) -> Text {
+  var warnings = ""
+  for index, line in (read_file(log) else "").lines() {
+    revision = json.parse(line).at("revision").int()
+    if revision > latest {
+      reason = "this copy of the deck ends at revision {latest}, before revision {revision}"
+      warnings.add(passed_over(log, index + 1, reason))
+    } else if line.contains("2999") {
+      warnings.add(passed_over(log, index + 1, "2999-01-01T09:00:00Z is in the future"))
+    }
+  }
+
+  warnings
+}
+
+test "reviews that are ahead change nothing until they count as if they never had been" (
+  visits: LaggingVisits,
+  has_limit: Bool,
+) with scenarios {
+  with_example(() => {
+    for learner in ["sian", "huw"] {
+      write_file("{learner}/progress.json", `{"deck": "Cymraeg", "revision": 0, "cards": {}}`)
+    }
+
+    write_file(log_name, "")
+    var world = played([]), logged = 0, latest = 1
+    for number, visit in visits {
+      for event in visit.events { world.play(event) }
+      world.publish()
+      latest = max(world.revisions.size - visit.deck_behind_by, latest)
+      known = world.up_to(latest)
+      write_file("deck.json", known.deck_json())
+      var lines = copy world.log[logged..]
+      logged = world.log.size
+      if visit.has_wrong_clock {
+        lines.insert(0, review_at("wrong{number}", "2999-01-01T09:00:00Z", 1, "a", "again"))
+      }
+
+      is_late = visit.app_has_old_log_open and read_file(retired_name) is not none
+      append(if is_late { retired_name } else { log_name }, lines)
+      warnings = warnings_for(retired_name, latest) + warnings_for(log_name, latest)
+      today = Date { year: 2020, month: 3, day: visit.today }
+      options = if has_limit { "--per-day 1 --today {today}" } else { "" }
+      said = run_update(options)
+      expect said.exit_code == 0 and said.stderr.starts_with(warnings)
+      expect said.stderr[warnings.size..].lines().all(line => line.contains("from earlier logs"))
+
+      // Huw's logs never have a review that's ahead, so he gets it too late to come first in a tie.
+      write_file("huw/reviews.jsonl", known.log.join(""))
+      without = run_command("update deck.json huw {options}")
+      expect said.stdout.lines()[0] == without.stdout.lines()[0] and without.stderr == ""
+      if known.has_no_ties() { expect said.stdout == without.stdout }
+
+      expect run_update("--per-day off").exit_code == 0
+      expect_same(known, saved_cards("sian"))
+    }
+
+    write_file("deck.json", world.deck_json())
+    append(log_name, world.log[logged..])
+    expect run_update().exit_code == 0
+    expect_same(world, saved_cards("sian"))
+  })
+}

@@ -165,6 +165,27 @@ fn Model.change_for(self, event: Event) -> Change? {
   }
 }
 
+// What a machine knows if its copy of the deck ends at this revision: none of the reviews that are
+// ahead of that.
+pub fn Model.up_to(self, revision: Int) -> Model {
+  studies = @studies.filter(study => study.revision <= revision)
+  Model {
+    ..self,
+    revisions: copy @revisions[..revision],
+    studies,
+    log: studies.map(study => study.line()),
+  }
+}
+
+// Whether no card was studied in two revisions at one instant.
+pub fn Model.has_no_ties(self) -> Bool {
+  not @studies.any(one => @studies.any(other => {
+    one.name == other.name
+      and one.when.instant() == other.when.instant()
+      and one.revision != other.revision
+  }))
+}
+
 pub fn Model.publish(edit self) { @revisions.push(replace(edit @draft, [])) }
 
 // The revision that a study app is showing. One that's behind sends its reviews late.

@@ -1,6 +1,6 @@
 #!/usr/bin/env python3
-"""Updates a heavy learner of a large deck, in one jump, in stages and after crashes, and compares.
-Then gives them daily limits.
+"""Updates a heavy learner of a large deck, in one jump, in stages, after crashes and with a deck that
+lags, and compares. Then gives them daily limits.
 
 The optional argument is the number of reviews.
 """
@@ -44,8 +44,12 @@ def change():
     return {"type": kind, "card": end()}
 
 
+def run(*arguments):
+    return subprocess.run([os.environ["PROGRAM"], *arguments], check=True, capture_output=True, text=True)
+
+
 def carry(*arguments):
-    return subprocess.run([os.environ["PROGRAM"], *arguments], check=True, capture_output=True, text=True).stdout
+    return run(*arguments).stdout
 
 
 os.mkdir("jump")
@@ -68,6 +72,7 @@ with open("deck.json", "w") as file:
 with open("jump/progress.json", "w") as file:
     json.dump({"deck": "Cymraeg", "revision": 0, "cards": {}}, file)
 shutil.copytree("jump", "stages")
+shutil.copytree("jump", "lagging")
 
 # The same reviews on one line, each after a cut one, and after many cuts that seem to nest.
 shutil.copytree("jump", "crashes")
@@ -82,7 +87,16 @@ for revision in (1, REVISIONS // 2, REVISIONS):
     carry("update", "deck.json", "stages", "--to", str(revision))
 assert carry("update", "deck.json", "crashes").splitlines()[0] == heading
 
+# Half of the reviews are ahead of this deck, and their log is gone before they count.
+with open("older.json", "w") as file:
+    json.dump({"deck": "Cymraeg", "revisions": revisions[:REVISIONS // 2]}, file)
+for _ in range(2):
+    assert run("update", "older.json", "lagging").stderr.count(": passed over: ") == REVIEWS // 2
+    open("lagging/reviews.jsonl", "w").close()
+assert f"applied {REVIEWS // 2:,} reviews." in carry("update", "deck.json", "lagging")
+
 dates = carry("show", "deck.json", "jump")
+assert dates == carry("show", "deck.json", "lagging")
 assert dates == carry("show", "deck.json", "stages") == carry("show", "deck.json", "crashes")
 assert len(dates.splitlines()) == 1 + len(live)
 
