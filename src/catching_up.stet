@@ -1,11 +1,10 @@
 // What an update does to a learner's progress, between reading their files and writing them.
 import ./deck { Deck, RevisionNumber }
 import ./planning { Limit }
-import ./progress { Progress, can_count, is_ahead }
+import ./progress { Progress, can_count, is_ahead, is_ready }
 import ./progress_file { Saved }
 import ./refusal { refusal }
 import ./reviews { Entry, Review }
-import ./tracing { Standing }
 
 pub data LogFile { name: Text, log: reviews.ReviewLog }
 
@@ -26,32 +25,44 @@ pub spec fn with_new(history: [Review], offered: [Review]) -> [Review] {
   if before.has(last) { before } else { before + [last] }
 }
 
-// Whether each review that's new has a card to count for, a believable time and an id of its own.
-pub spec fn are_good(
-  deck: Deck,
-  start: Standing,
-  history: [Review],
-  offered: [Review],
-  now: Moment,
-) -> Bool {
+// Whether each review that doesn't count yet has an id of its own, and a card to count for if the
+// deck has its revision. The clock has no part in this.
+pub spec fn are_good(deck: Deck, was: Progress, offered: [Review]) -> Bool {
   every review in offered {
-    history.has(review)
-      or (can_count(deck, start, review)
-        and review.at.instant.moment() <= now + 24h
-        and (every other in history { other.id != review.id })
+    was.counts(review)
+      or ((review.revision > deck.latest() or can_count(deck, was.start, review))
+        and (every other in was.reviews { other.id != review.id or other == review })
         and every other in offered { other.id != review.id or other == review })
   }
+}
+
+// Whether the progress has gained the offered reviews, and counts just those that it did before and
+// those that are ready.
+pub spec fn has_taken_in(
+  progress: Progress,
+  was: Progress,
+  offered: [Review],
+  deck: Deck,
+  now: Moment,
+) -> Bool {
+  identical(progress.start, was.start)
+    and progress.reviews == with_new(was.reviews, offered)
+    and every review in progress.reviews {
+      progress.passed_over.has(review.id)
+        != (was.counts(review) or is_ready(deck, was.start, review, now))
+    }
 }
 
 pub spec fn is_caught_up(
   saved: Saved,
   was: Saved,
+  deck: Deck,
   revision: RevisionNumber,
   files: [LogFile],
+  now: Moment,
 ) -> Bool {
-  identical(saved.progress.start, was.progress.start)
-    and saved.progress.revision == revision
-    and saved.progress.reviews == with_new(was.progress.reviews, reviews_in(files))
+  saved.progress.revision == revision
+    and has_taken_in(saved.progress, was.progress, reviews_in(files), deck, now)
 }
 
 pub fn catch_up(
@@ -64,9 +75,8 @@ pub fn catch_up(
 ) -> Saved {
   spec was = (old saved).progress
   claim succeeds
-    == (was.revision <= revision <= deck.latest()
-      and are_good(deck, was.start, was.reviews, reviews_in(files), now))
-  claim if succeeds { is_caught_up(result, old saved, revision, files) }
+    == (was.revision <= revision <= deck.latest() and are_good(deck, was, reviews_in(files)))
+  claim if succeeds { is_caught_up(result, old saved, deck, revision, files, now) }
   claim if succeeds { result.limit == limit }
   claim if succeeds and (old saved).fits(deck) { result.fits(deck) }
 
@@ -74,6 +84,13 @@ pub fn catch_up(
   claim if succeeds {
     every file in files {
       every entry in file.log.entries { result.progress.reviews.has(entry.review) }
+    }
+  }
+
+  // None in the logs is passed over unless it's ahead.
+  claim if succeeds {
+    every review in reviews_in(files) {
+      result.progress.counts(review) or is_ahead(deck, review, now)
     }
   }
 
@@ -91,15 +108,15 @@ pub fn catch_up(
   saved.progress.move_to(deck, revision)
   saved.progress.count_ready(deck, now)
   for done, file in files {
-    invariant identical(saved.progress.start, was.start) and saved.progress.revision == revision
-    invariant saved.progress.reviews == with_new(was.reviews, reviews_in(files[..done]))
-    invariant are_good(deck, was.start, was.reviews, reviews_in(files[..done]), now)
+    invariant saved.progress.revision == revision
+    invariant has_taken_in(saved.progress, was, reviews_in(files[..done]), deck, now)
+    invariant are_good(deck, was, reviews_in(files[..done]))
 
     proof added_in_turn(was.reviews, reviews_in(files[..done]), reviews_of(file.log.entries))
     proof accepted_in_turn(
       deck,
-      was.start,
-      was.reviews,
+      was,
+      saved.progress,
       reviews_in(files[..done]),
       reviews_of(file.log.entries),
       now,
@@ -112,18 +129,26 @@ pub fn catch_up(
   saved
 }
 
+spec fn has_none_ready(progress: Progress, deck: Deck, now: Moment) -> Bool {
+  every review in progress.reviews {
+    not (progress.passed_over.has(review.id) and is_ready(deck, progress.start, review, now))
+  }
+}
+
 fn fold_in(edit progress: Progress, deck: Deck, file: LogFile, now: Moment) {
   spec was = old progress
   spec offered = reviews_of(file.log.entries)
-  claim succeeds == are_good(deck, was.start, was.reviews, offered, now)
-  claim identical(progress.start, was.start) and progress.revision == was.revision
-  claim if succeeds { progress.reviews == with_new(was.reviews, offered) }
+  proved require has_none_ready(progress, deck, now)
+  claim succeeds == are_good(deck, was, offered)
+  claim progress.revision == was.revision
+  claim if succeeds { has_taken_in(progress, was, offered, deck, now) }
 
   for done, entry in file.log.entries {
-    invariant identical(progress.start, was.start) and progress.revision == was.revision
-    invariant progress.reviews == with_new(was.reviews, offered[..done])
-    invariant are_good(deck, was.start, was.reviews, offered[..done], now)
+    invariant progress.revision == was.revision
+    invariant has_taken_in(progress, was, offered[..done], deck, now)
+    invariant are_good(deck, was, offered[..done])
 
+    proof accepted_in_turn(deck, was, progress, offered[..done], [entry.review], now)
     offer(edit progress, deck, entry.review, now) catch e {
       fail refusal("{file.name}: line {entry.line_number}: {e.reason}")
     }
@@ -131,6 +156,11 @@ fn fold_in(edit progress: Progress, deck: Deck, file: LogFile, now: Moment) {
 }
 
 fn offer(edit progress: Progress, deck: Deck, review: Review, now: Moment) {
+  proved require has_none_ready(progress, deck, now)
+  claim succeeds == are_good(deck, old progress, [review])
+  claim progress.revision == old progress.revision
+  claim if succeeds { has_taken_in(progress, old progress, [review], deck, now) }
+
   _ = if is_ahead(deck, review, now) {
     progress.pass_over(review)
   } else {
@@ -148,17 +178,16 @@ pub proof fn added_in_turn(history: [Review], first: [Review], second: [Review])
   claim with_new(with_new(history, first), second) == with_new(history, first + second)
 }
 
-pub proof fn accepted_in_turn(
+proof fn accepted_in_turn(
   deck: Deck,
-  start: Standing,
-  history: [Review],
+  was: Progress,
+  halfway: Progress,
   first: [Review],
   second: [Review],
   now: Moment,
 ) {
-  claim are_good(deck, start, history, first + second, now)
-    == (are_good(deck, start, history, first, now)
-      and are_good(deck, start, with_new(history, first), second, now))
+  require are_good(deck, was, first), has_taken_in(halfway, was, first, deck, now)
+  claim are_good(deck, was, first + second) == are_good(deck, halfway, second)
 }
 
 // Repeats among the offered reviews make no difference.

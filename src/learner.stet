@@ -62,10 +62,10 @@ pub fn update(
   claim before file_changes.Snapshot.replace_if_unchanged(seen, path, bytes, _) {
     path == progress_path(folder)
       and seen.bytes is some(source)
-      and any catch_up(_, found, _, logs, _, limit) returned saved {
+      and any catch_up(_, found, _, logs, now, limit) returned saved {
         saved.limit == limit
           and are_the_logs(logs, folder)
-          and is_update(source, bytes, deck, revision, logs, found, saved)
+          and is_update(source, bytes, deck, revision, logs, now, found, saved)
       }
   }
 

@@ -8,7 +8,7 @@ import ./deck { Deck, RevisionNumber }
 import ./deck_file { Line }
 import ./refusal { refusal }
 import ./reviews { Review }
-import ./tracing { Standing, standing_at }
+import ./tracing { Standing, are_cards, standing_at }
 
 // No time zone or ordinary drift puts one device's clock this far ahead of another's.
 const clock_allowance = 24h
@@ -47,8 +47,19 @@ pub type Progress {
     identical(@start, old @start) and @reviews.starts_with(old @reviews)
   }
 
+pub spec fn Progress.counts(self, review: Review) -> Bool {
+  @reviews.has(review) and not @passed_over.has(review.id)
+}
+
 pub spec fn counted_in(reviews: [Review], passed_over: ReviewIds) -> [Review] {
   reviews.filter(review => not passed_over.has(review.id))
+}
+
+pub proof fn counted_alike(reviews: [Review], one: ReviewIds, other: ReviewIds) {
+  require one == other
+  claim identical(counted_in(reviews, one), counted_in(reviews, other))
+
+  filter_same(reviews, review => not one.has(review.id), review => not other.has(review.id))
 }
 
 // Calls `use` with the reviews that count. That's usually all of them, which are too many to copy.
@@ -118,6 +129,9 @@ pub fn Progress.mark(self) -> Mark {
 }
 
 pub fn Progress.standing(self, deck: Deck) -> Standing {
+  claim result.revision == @revision
+  claim are_cards(result.cards, deck, @start, @counted(), @revision)
+
   with_counted(@reviews, @passed_over, reviews => standing_at(deck, @start, reviews, @revision))
 }
 
@@ -162,6 +176,17 @@ pub fn Progress.record(edit self, deck: Deck, review: Review) -> Bool {
 
 // Adds a review that doesn't count yet. Returns false, and changes nothing, if it's there already.
 pub fn Progress.pass_over(edit self, review: Review) -> Bool {
+  claim succeeds == every other in old @reviews { other.id != review.id or other == review }
+  claim if succeeds { result == not (old @reviews).has(review) }
+  claim @revision == old @revision
+  claim if succeeds and result {
+    @reviews == old @reviews + [review] and every id: Line {
+      @passed_over.has(id) == (id == review.id or (old @passed_over).has(id))
+    }
+  } else {
+    identical(self, old self)
+  }
+
   if @has(review) { return false }
   @add(review)
   @passed_over.add(review.id)
@@ -170,9 +195,23 @@ pub fn Progress.pass_over(edit self, review: Review) -> Bool {
 
 // Lets each review that was passed over count, if it now can.
 pub fn Progress.count_ready(edit self, deck: Deck, now: Moment) {
-  waiting =
-    @passed_over.filter(id => @obstacle(deck, @reviews[@positions_by_id[id]], now) is not none)
-  @passed_over = waiting
+  claim identical(@reviews, old @reviews) and @revision == old @revision
+  claim every review in @reviews {
+    @passed_over.has(review.id)
+      == ((old @passed_over).has(review.id) and not is_ready(deck, @start, review, now))
+  }
+
+  for done in 0..@reviews.size {
+    invariant every at, review in @reviews {
+      @passed_over.has(review.id)
+        == ((old @passed_over).has(review.id)
+          and not (at < done and is_ready(deck, @start, review, now)))
+    }
+
+    if @passed_over.has(@reviews[done].id) and @obstacle(deck, @reviews[done], now) is none {
+      @passed_over.swap_remove(@reviews[done].id)
+    }
+  }
 }
 
 // Says why a review can't count yet, if it can't.

@@ -5,7 +5,9 @@ import ./deck { Deck, RevisionNumber }
 import ./deck_file { CardId, Line }
 import ./growth { is_later_copy }
 import ./planning { Limit, PerDay, Plan, is_plan, order_is_no_matter, plans_agree }
-import ./progress { Mark, Progress, ReviewIds, can_count, can_start, counted_in, with_counted }
+import ./progress {
+  Mark, Progress, ReviewIds, can_count, can_start, counted_alike, counted_in, with_counted,
+}
 import ./refusal { bad_json, refusal }
 import ./reviews { Review }
 import ./schedule { Memory }
@@ -251,6 +253,7 @@ fn restore(deck: Deck, file: ProgressFile) -> Saved {
       }
     }
   } by {
+    counted_alike(progress.reviews, saved.progress.passed_over, progress.passed_over)
     cards_agree(
       earned_in(file),
       cards,
@@ -325,6 +328,11 @@ fn replay(deck: Deck, history: History, revision: RevisionNumber) -> Progress {
   progress.move_to(deck, revision)
   for done, review in history.reviews {
     invariant progress.reviews == history.reviews[..done]
+    invariant every id: Line {
+      progress.passed_over.has(id)
+        == (history.passed_over.has(id) and any at in 0..done { history.reviews[at].id == id })
+    }
+
     invariant every at in 0..done {
       history.passed_over.has(history.reviews[at].id)
         or can_count(deck, history.start, history.reviews[at])
@@ -356,7 +364,10 @@ proof fn copy_is_as_good(written: ProgressFile, file: ProgressFile, deck: Deck, 
   require written == file, is_file_of(written, deck, saved)
   claim is_file_of(file, deck, saved)
 
-  if written.history is some(history) and history.plan is some(plan) {
+  if written.history is some(history)
+      and history.plan is some(plan)
+      and file.history is some(same) {
+    counted_alike(history.reviews, history.passed_over, same.passed_over)
     order_is_no_matter(
       written.cards,
       file.cards,

@@ -1,11 +1,12 @@
 // Proofs that skipping revisions gives the same cards as taking them one by one.
 import ./catching_up {
-  LogFile, accepted_in_turn, added_in_turn, are_good, catch_up, is_caught_up, repeats_are_ignored,
-  reviews_in, with_new,
+  LogFile, added_in_turn, are_good, catch_up, is_caught_up, repeats_are_ignored, reviews_in,
+  with_new,
 }
 import ./deck { Deck, RevisionNumber }
 import ./growth { is_later_copy }
 import ./planning { Limit, plans_agree }
+import ./progress { counted_alike }
 import ./progress_file { Saved, encode, has_one_reading, holds, parse, reads_as, reads_as_written }
 import ./reviews { Review }
 import ./tracing { Standing, cards_agree }
@@ -18,26 +19,28 @@ pub spec fn is_update(
   deck: Deck,
   revision: RevisionNumber,
   logs: [LogFile],
+  now: Moment,
   found: Saved,
   saved: Saved,
 ) -> Bool {
   reads_as(source, found)
-    and is_caught_up(saved, found, revision, logs)
+    and is_caught_up(saved, found, deck, revision, logs, now)
     and holds(written, deck, saved)
 }
 
-// One update, with the copy of the deck and the logs that it had.
+// One update, with the copy of the deck, the logs and the clock that it had.
 pub spec data Run {
   deck: Deck,
   revision: RevisionNumber,
   logs: List<LogFile>,
+  now: Moment,
   found: Saved,
   saved: Saved,
   written: List<u8>,
 }
 
 spec fn Run.reads(self, source: [u8]) -> Bool {
-  is_update(source, @written, @deck, @revision, @logs, @found, @saved)
+  is_update(source, @written, @deck, @revision, @logs, @now, @found, @saved)
 }
 
 // Each run reads the file that the one before it wrote.
@@ -51,7 +54,8 @@ spec fn offered_to(runs: [Run]) -> [Review] { runs.flat_map(run => reviews_in(ru
 
 // Any number of updates, each with its own copy of the deck, end with the same history and cards as
 // a single one, if the same reviews arrive in the same order. Those may be shared out among the
-// logs in any way, and repeated.
+// logs in any way, and repeated. The same ones have to be passed over in the end, as they are if
+// none is ahead any more.
 pub proof fn stops_make_no_difference(source: [u8], steps: [Run], jump: Run) {
   require follow_in_turn(steps, source), jump.reads(source)
 
@@ -59,6 +63,7 @@ pub proof fn stops_make_no_difference(source: [u8], steps: [Run], jump: Run) {
 
   require jump.revision == last.revision <= jump.deck.latest()
   require with_new([], offered_to(steps)) == with_new([], reviews_in(jump.logs))
+  require last.saved.progress.passed_over == jump.saved.progress.passed_over
 
   claim last.saved.progress.reviews == jump.saved.progress.reviews
   claim if last.saved.progress.standing(jump.deck) returns stepped
@@ -79,11 +84,20 @@ pub proof fn stops_make_no_difference(source: [u8], steps: [Run], jump: Run) {
   same_start(last.saved.progress.start, first.progress.start, jump.saved.progress.start)
   repeats_are_ignored(first.progress.reviews, offered_to(steps))
   repeats_are_ignored(first.progress.reviews, reviews_in(jump.logs))
+  counted_alike(
+    jump.saved.progress.reviews, last.saved.progress.passed_over, jump.saved.progress.passed_over,
+  )
   if last.saved.progress.standing(jump.deck) returns stepped
       and jump.saved.progress.standing(jump.deck) returns jumped {
     cards_agree(
-      stepped.cards, jumped.cards, jump.deck, jump.deck, last.saved.progress.start,
-      jump.saved.progress.start, jump.saved.progress.reviews, jump.revision,
+      stepped.cards,
+      jumped.cards,
+      jump.deck,
+      jump.deck,
+      last.saved.progress.start,
+      jump.saved.progress.start,
+      jump.saved.progress.counted(),
+      jump.revision,
     )
   }
 
@@ -91,11 +105,21 @@ pub proof fn stops_make_no_difference(source: [u8], steps: [Run], jump: Run) {
       and last.saved.plan(jump.deck) returns some(stepped)
       and jump.saved.plan(jump.deck) returns some(jumped) {
     cards_agree(
-      stepped.earned, jumped.earned, jump.deck, jump.deck, last.saved.progress.start,
-      jump.saved.progress.start, jump.saved.progress.reviews, jump.revision,
+      stepped.earned,
+      jumped.earned,
+      jump.deck,
+      jump.deck,
+      last.saved.progress.start,
+      jump.saved.progress.start,
+      jump.saved.progress.counted(),
+      jump.revision,
     )
     plans_agree(
-      stepped.planned, jumped.planned, stepped.earned, jumped.earned, jump.saved.progress.reviews,
+      stepped.planned,
+      jumped.planned,
+      stepped.earned,
+      jumped.earned,
+      jump.saved.progress.counted(),
       jumped.limit,
     )
   }
@@ -140,24 +164,9 @@ pub proof fn a_stop_is_no_obstacle(
   limit: Limit?,
 ) {
   require is_later_copy(deck, earlier), found.fits(earlier), stop <= revision <= deck.latest()
-  require are_good(
-    deck,
-    found.progress.start,
-    found.progress.reviews,
-    reviews_in(early) + reviews_in(late),
-    now,
-  )
+  require are_good(deck, found.progress, reviews_in(early) + reviews_in(late))
   claim if catch_up(earlier, found, stop, early, then, early_limit) returns halfway
       and encode(earlier, halfway) returns written {
     catch_up(deck, parse(deck, written), revision, late, now, limit) succeeds
   }
-
-  accepted_in_turn(
-    deck,
-    found.progress.start,
-    found.progress.reviews,
-    reviews_in(early),
-    reviews_in(late),
-    now,
-  )
 }
