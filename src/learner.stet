@@ -16,7 +16,7 @@ import ./planning { Limit, LimitChange, Plan }
 import ./progress { Progress }
 import ./progress_file { Saved, holds, keeps_history }
 import ./refusal { Refusal, refusal }
-import ./reviews { Review, parse_log }
+import ./reviews { Entry, Review, parse_log }
 import ./skipping { is_update }
 
 fn progress_path(folder: Path) -> Path { "{folder}/progress.json" }
@@ -120,6 +120,15 @@ pub fn update(
   claim before catch_up(_, found, _, _, now, limit) {
     any next_limit(remembered, asked, time) returned next {
       remembered == found.limit and asked == options and time == now and next == limit
+    }
+  }
+
+  // Each review in the logs counts or gets a warning, in a dry run too.
+  claim if succeeds {
+    any catch_up(_, _, _, logs, _, _) returned saved {
+      are_the_logs(logs, folder) and every file in logs {
+        warns_of(result.warnings, saved.progress, file.name, file.log.entries)
+      }
     }
   }
 
@@ -241,9 +250,21 @@ fn passed_over_warnings(
   logs: [LogFile],
   now: Moment,
 ) -> List<Text> {
+  claim every file in logs { warns_of(result, progress, file.name, file.log.entries) }
+
   var warnings = List<Text>()
-  for file in logs {
-    for entry in file.log.entries {
+  for files_done, file in logs {
+    invariant every earlier in logs[..files_done] {
+      warns_of(warnings, progress, earlier.name, earlier.log.entries)
+    }
+
+    for done, entry in file.log.entries {
+      invariant every earlier in logs[..files_done] {
+        warns_of(warnings, progress, earlier.name, earlier.log.entries)
+      }
+
+      invariant warns_of(warnings, progress, file.name, file.log.entries[..done])
+
       if not progress.passed_over.has(entry.review.id) { continue }
       reason = why_passed_over(deck, progress, entry.review, now)
       warnings.push("{file.name}: line {entry.line_number}: passed over: {reason}")
@@ -272,6 +293,15 @@ fn why_passed_over(deck: Deck, progress: Progress, review: Review, now: Moment) 
 
 fn unretired_warning(folder: Path) -> Text {
   "{log_path(folder).display()}: it stays where it is, since Linux can't tell whether an app is still writing to {retired_path(folder).display()}"
+}
+
+// Whether there's a warning with the log's name and the line of each review that's passed over.
+spec fn warns_of(warnings: [Text], progress: Progress, name: Text, entries: [Entry]) -> Bool {
+  every entry in entries {
+    not progress.passed_over.has(entry.review.id) or any warning in warnings {
+      warning.starts_with("{name}: line {entry.line_number}: passed over: ")
+    }
+  }
 }
 
 spec fn is_missing(path: Path) -> Bool {

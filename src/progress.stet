@@ -62,6 +62,18 @@ pub proof fn counted_alike(reviews: [Review], one: ReviewIds, other: ReviewIds) 
   filter_same(reviews, review => not one.has(review.id), review => not other.has(review.id))
 }
 
+pub proof fn passed_over_alike(one: Progress, other: Progress) {
+  require one.reviews == other.reviews
+  require every review in one.reviews {
+    one.passed_over.has(review.id) == other.passed_over.has(review.id)
+  }
+
+  claim one.passed_over == other.passed_over
+
+  prove every id in one.passed_over { one.reviews[one.positions_by_id[id]].id == id }
+  prove every id in other.passed_over { other.reviews[other.positions_by_id[id]].id == id }
+}
+
 // Calls `use` with the reviews that count. That's usually all of them, which are too many to copy.
 pub fn with_counted<R: Owned, E>(
   reviews: [Review],

@@ -6,7 +6,7 @@ import ./catching_up {
 import ./deck { Deck, RevisionNumber }
 import ./growth { is_later_copy }
 import ./planning { Limit, plans_agree }
-import ./progress { counted_alike }
+import ./progress { counted_alike, is_ready, passed_over_alike }
 import ./progress_file { Saved, encode, has_one_reading, holds, parse, reads_as, reads_as_written }
 import ./reviews { Review }
 import ./tracing { Standing, cards_agree }
@@ -54,8 +54,8 @@ spec fn offered_to(runs: [Run]) -> [Review] { runs.flat_map(run => reviews_in(ru
 
 // Any number of updates, each with its own copy of the deck, end with the same history and cards as
 // a single one, if the same reviews arrive in the same order. Those may be shared out among the
-// logs in any way, and repeated. The same ones have to be passed over in the end, as they are if
-// none is ahead any more.
+// logs in any way, and repeated. The same ones have to be passed over in the end, and the next
+// proof says when they are.
 pub proof fn stops_make_no_difference(source: [u8], steps: [Run], jump: Run) {
   require follow_in_turn(steps, source), jump.reads(source)
 
@@ -123,6 +123,123 @@ pub proof fn stops_make_no_difference(source: [u8], steps: [Run], jump: Run) {
       jumped.limit,
     )
   }
+}
+
+// What a stop passes over isn't lost. If the stops had no later deck or clock than the jump, and
+// the last one had the same, then both end up passing over the same reviews.
+pub proof fn the_same_reviews_wait(source: [u8], steps: [Run], jump: Run) {
+  require follow_in_turn(steps, source), jump.reads(source)
+
+  spec last = steps[steps.size - 1]
+
+  require with_new([], offered_to(steps)) == with_new([], reviews_in(jump.logs))
+  require are_no_later(steps, jump.deck, jump.now)
+  require identical(last.deck, jump.deck), last.now == jump.now
+
+  claim last.saved.progress.passed_over == jump.saved.progress.passed_over
+
+  first = steps[0].found
+  histories_add_up(source, steps)
+  stops_count_nothing_early(source, steps, jump.deck, jump.now)
+  has_one_reading(source, first, jump.found)
+  repeats_are_ignored(first.progress.reviews, offered_to(steps))
+  repeats_are_ignored(first.progress.reviews, reviews_in(jump.logs))
+  prove every review in last.saved.progress.reviews {
+    last.saved.progress.passed_over.has(review.id) == jump.saved.progress.passed_over.has(review.id)
+  } by {
+    prove first.progress.counts(review) == jump.found.progress.counts(review)
+    prove is_ready(jump.deck, first.progress.start, review, jump.now)
+      == is_ready(jump.deck, jump.found.progress.start, review, jump.now)
+    prove is_ready(jump.deck, first.progress.start, review, jump.now)
+      == is_ready(last.deck, last.found.progress.start, review, last.now)
+    if first.progress.counts(review) { goes_on_counting(review, source, steps) }
+    prove jump.saved.progress.reviews.has(review)
+  }
+
+  passed_over_alike(last.saved.progress, jump.saved.progress)
+}
+
+spec fn are_no_later(runs: [Run], deck: Deck, now: Moment) -> Bool {
+  every run in runs {
+    is_later_copy(deck, run.deck) and run.now <= now and run.revision <= run.deck.latest()
+  }
+}
+
+proof fn stops_count_nothing_early(source: [u8], runs: [Run], deck: Deck, now: Moment) {
+  require follow_in_turn(runs, source), are_no_later(runs, deck, now)
+  decreases runs.size
+
+  spec first = runs[0].found.progress
+  spec last = runs[runs.size - 1]
+  claim every review in last.saved.progress.reviews {
+    if last.saved.progress.counts(review) {
+      first.counts(review) or is_ready(deck, first.start, review, now)
+    }
+  }
+
+  histories_add_up(source, runs)
+  prove every review in last.saved.progress.reviews {
+    if is_ready(last.deck, last.found.progress.start, review, last.now) {
+      is_ready(deck, first.start, review, now)
+    }
+  } by {
+    stays_ready(review, last.deck, deck, last.found.progress.start, first.start, last.now, now)
+  }
+
+  if runs.size > 1 {
+    earlier = runs[..runs.size - 1]
+    stops_count_nothing_early(source, earlier, deck, now)
+    previous = earlier[earlier.size - 1]
+    reads_as_written(previous.written, previous.deck, previous.saved, last.found)
+    prove identical(earlier[0], runs[0])
+    prove every review in last.found.progress.reviews {
+      if last.found.progress.counts(review) {
+        first.counts(review) or is_ready(deck, first.start, review, now)
+      }
+    } by {
+      prove previous.saved.progress.reviews.has(review)
+      prove previous.saved.progress.counts(review) == last.found.progress.counts(review)
+    }
+  }
+
+  prove every review in last.saved.progress.reviews {
+    if last.saved.progress.counts(review) {
+      last.found.progress.counts(review) or is_ready(deck, first.start, review, now)
+    }
+  }
+}
+
+proof fn goes_on_counting(review: Review, source: [u8], runs: [Run]) {
+  require follow_in_turn(runs, source), runs[0].found.progress.counts(review)
+  decreases runs.size
+
+  spec last = runs[runs.size - 1]
+  claim last.saved.progress.counts(review)
+
+  if runs.size > 1 {
+    earlier = runs[..runs.size - 1]
+    goes_on_counting(review, source, earlier)
+    previous = earlier[earlier.size - 1]
+    reads_as_written(previous.written, previous.deck, previous.saved, last.found)
+  }
+
+  prove last.found.progress.counts(review)
+}
+
+proof fn stays_ready(
+  review: Review,
+  earlier: Deck,
+  later: Deck,
+  start: Standing,
+  same: Standing,
+  then: Moment,
+  now: Moment,
+) {
+  require is_later_copy(later, earlier),
+    then <= now,
+    same.revision == start.revision <= earlier.latest()
+  require is_ready(earlier, start, review, then)
+  claim is_ready(later, same, review, now)
 }
 
 proof fn same_start(a: Standing, b: Standing, c: Standing) {

@@ -1,0 +1,78 @@
+// A proof that a review that's ahead changes nothing in the update that passes over it.
+import ./catching_up { LogFile, is_caught_up, reviews_in, with_new }
+import ./deck { Deck, RevisionNumber }
+import ./planning { plans_agree }
+import ./progress { Progress, is_ahead, is_ready }
+import ./progress_file { Saved }
+import ./reviews { Review }
+import ./tracing { cards_agree }
+
+// An update counts the same reviews, and comes to the same cards and plan, as it would if the logs
+// had none that's ahead.
+pub proof fn being_ahead_is_being_absent(
+  deck: Deck,
+  found: Saved,
+  revision: RevisionNumber,
+  now: Moment,
+  logs: [LogFile],
+  saved: Saved,
+  shorter_logs: [LogFile],
+  without: Saved,
+) {
+  require revision <= deck.latest(), saved.limit == without.limit
+  require is_caught_up(saved, found, deck, revision, logs, now)
+  require is_caught_up(without, found, deck, revision, shorter_logs, now)
+  require reviews_in(shorter_logs) == not_ahead(reviews_in(logs), deck, now)
+
+  claim saved.progress.counted() == without.progress.counted()
+  claim if saved.progress.standing(deck) returns one
+      and without.progress.standing(deck) returns other {
+    one == other
+  }
+
+  claim if saved.plan(deck) returns some(one) and without.plan(deck) returns some(other) {
+    one.planned == other.planned
+  }
+
+  was = found.progress
+  filter_same(
+    saved.progress.reviews,
+    review => not saved.progress.passed_over.has(review.id),
+    review => may_count(review, was, deck, now),
+  )
+  filter_same(
+    without.progress.reviews,
+    review => not without.progress.passed_over.has(review.id),
+    review => may_count(review, was, deck, now),
+  )
+  the_same_may_count(was, reviews_in(logs), deck, now)
+
+  counted = saved.progress.counted()
+  if saved.progress.standing(deck) returns one and without.progress.standing(deck) returns other {
+    cards_agree(one.cards, other.cards, deck, deck, was.start, was.start, counted, revision)
+  }
+
+  if saved.plan(deck) returns some(one) and without.plan(deck) returns some(other) {
+    cards_agree(one.earned, other.earned, deck, deck, was.start, was.start, counted, revision)
+    plans_agree(one.planned, other.planned, one.earned, other.earned, counted, one.limit)
+  }
+}
+
+spec fn not_ahead(reviews: [Review], deck: Deck, now: Moment) -> [Review] {
+  reviews.filter(review => not is_ahead(deck, review, now))
+}
+
+spec fn may_count(review: Review, was: Progress, deck: Deck, now: Moment) -> Bool {
+  was.counts(review) or is_ready(deck, was.start, review, now)
+}
+
+proof fn the_same_may_count(was: Progress, offered: [Review], deck: Deck, now: Moment) {
+  decreases offered.size
+  claim with_new(was.reviews, offered).filter(review => may_count(review, was, deck, now))
+    == with_new(was.reviews, not_ahead(offered, deck, now))
+      .filter(review => may_count(review, was, deck, now))
+
+  if offered.size > 0 {
+    the_same_may_count(was, offered[..offered.size - 1], deck, now)
+  }
+}
