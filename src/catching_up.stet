@@ -144,9 +144,9 @@ fn fold_in(edit progress: Progress, deck: Deck, file: LogFile, now: Moment) {
   claim if succeeds { has_taken_in(progress, was, offered, deck, now) }
 
   for done, entry in file.log.entries {
-    invariant progress.revision == was.revision
+    // The claims hold of the reviews so far.
     invariant has_taken_in(progress, was, offered[..done], deck, now)
-    invariant are_good(deck, was, offered[..done])
+      and are_good(deck, was, offered[..done])
 
     proof accepted_in_turn(deck, was, progress, offered[..done], [entry.review], now)
     offer(edit progress, deck, entry.review, now) catch e {

@@ -254,10 +254,6 @@ fn passed_over_warnings(
 
   var warnings = List<Text>()
   for files_done, file in logs {
-    invariant every earlier in logs[..files_done] {
-      warns_of(warnings, progress, earlier.name, earlier.log.entries)
-    }
-
     for done, entry in file.log.entries {
       invariant every earlier in logs[..files_done] {
         warns_of(warnings, progress, earlier.name, earlier.log.entries)

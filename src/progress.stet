@@ -58,8 +58,6 @@ pub spec fn counted_in(reviews: [Review], passed_over: ReviewIds) -> [Review] {
 pub proof fn counted_alike(reviews: [Review], one: ReviewIds, other: ReviewIds) {
   require one == other
   claim identical(counted_in(reviews, one), counted_in(reviews, other))
-
-  filter_same(reviews, review => not one.has(review.id), review => not other.has(review.id))
 }
 
 pub proof fn passed_over_alike(one: Progress, other: Progress) {
@@ -69,9 +67,6 @@ pub proof fn passed_over_alike(one: Progress, other: Progress) {
   }
 
   claim one.passed_over == other.passed_over
-
-  prove every id in one.passed_over { one.reviews[one.positions_by_id[id]].id == id }
-  prove every id in other.passed_over { other.reviews[other.positions_by_id[id]].id == id }
 }
 
 // Calls `use` with the reviews that count. That's usually all of them, which are too many to copy.

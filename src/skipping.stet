@@ -191,13 +191,11 @@ proof fn stops_count_nothing_early(source: [u8], runs: [Run], deck: Deck, now: M
     stops_count_nothing_early(source, earlier, deck, now)
     previous = earlier[earlier.size - 1]
     reads_as_written(previous.written, previous.deck, previous.saved, last.found)
-    prove identical(earlier[0], runs[0])
     prove every review in last.found.progress.reviews {
       if last.found.progress.counts(review) {
         first.counts(review) or is_ready(deck, first.start, review, now)
       }
     } by {
-      prove previous.saved.progress.reviews.has(review)
       prove previous.saved.progress.counts(review) == last.found.progress.counts(review)
     }
   }
