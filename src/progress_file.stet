@@ -178,8 +178,9 @@ pub fn encode(deck: Deck, saved: Saved) -> Text {
     },
   }
 
-  // Without this the proof is slow.
+  // Without these the proof is slow.
   prove is_file_of(file, deck, saved)
+  proof reads_back(file)
   json.pretty(json.encode(file)) + "\n"
 }
 
@@ -215,7 +216,14 @@ pub fn parse(deck: Deck, source: [u8]) -> Saved {
     copy_is_as_good(written, file, earlier, saved)
   }
 
-  restore(deck, file)
+  restored = restore(deck, file)
+
+  // Without this the proof is slow.
+  prove every saved: Saved {
+    if has_history(file, saved) { is_same(restored, saved) }
+  }
+
+  restored
 }
 
 fn restore(deck: Deck, file: ProgressFile) -> Saved {
@@ -358,6 +366,10 @@ fn replay(deck: Deck, history: History, revision: RevisionNumber) -> Progress {
   }
 
   progress
+}
+
+proof fn reads_back(file: ProgressFile) {
+  claim json.means_as_saved(json.pretty(json.encode(file)) + "\n", file)
 }
 
 proof fn copy_is_as_good(written: ProgressFile, file: ProgressFile, deck: Deck, saved: Saved) {
