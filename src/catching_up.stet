@@ -178,7 +178,7 @@ pub proof fn added_in_turn(history: [Review], first: [Review], second: [Review])
   claim with_new(with_new(history, first), second) == with_new(history, first + second)
 }
 
-proof fn accepted_in_turn(
+pub proof fn accepted_in_turn(
   deck: Deck,
   was: Progress,
   halfway: Progress,
