@@ -74,6 +74,17 @@ An unlearned card is answered from level 0. The next practice is this long after
 |-|-|-|-|-|-|-|-|-|-|-|
 | Days | 0 | 1 | 3 | 7 | 14 | 30 | 60 | 120 | 240 | 365 |
 
+## Reviews that are ahead
+A new review is ahead if this copy of the deck doesn't have its revision yet, or its time is more
+than 24 hours after this machine's clock. The update goes on as if it weren't in the log, and warns:
+
+    carry: sian/reviews.jsonl: line 2: passed over: 2999-01-01T09:00:00Z is in the future
+    carry: sian/reviews.jsonl: line 5: passed over: this copy of the deck ends at revision 2, before revision 3
+
+The review isn't lost. It's kept in the `history`, and the first update whose deck and clock have
+caught up counts it. Until then, the reviews whose logs have been replaced share one warning. Damage,
+an id that a different review has, or a card that its revision didn't have still refuses the update.
+
 ## A daily limit
     carry update deck.json sian --per-day 40
 
@@ -109,8 +120,14 @@ off if it's planned for later than both today and its earned date:
 - `explain` has only the last update. An explanation that was never printed is lost once a later
   update changes something.
 - Removing the `history` while a counted log is unretired can count that log twice. Removing it
-  while there's a daily limit loses the earned dates, and the planned ones take their place.
+  while there's a daily limit loses the earned dates, and the planned ones take their place. It
+  also loses any passed-over review that's no longer in a log.
 - A `carry` from before daily limits refuses progress that has one. `--per-day off` mends that.
+- A `carry` from before reviews were passed over refuses progress that has such a review, or had
+  one before the last update that changed something.
+- Once a review that's ahead has been saved, editing the log doesn't mend or discard it. One from a
+  wrong clock counts on the date that it gives, however far off. To put its time right, use
+  `--dry-run` to find the line, and edit that before you update.
 
 ## What's proved
 The proofs are about runs that don't panic or run out of memory. That there are no panics is only
@@ -120,28 +137,35 @@ tested.
   fits the cards that are there. Its cards, and where each came from, are then just what the changes
   say ([src/changes.stet](src/changes.stet)). The spelling of the JSON is only tested.
 - **Each review counts once.** An update adds each review of the two logs that the history lacks, in
-  the order that they arrived, and drops none. A repeat is never an error. A new review is accepted
-  exactly if it has an id of its own, its revision had the card, that card didn't change before the
-  history began, and it's at most a day ahead of the clock. The retired log's reviews are never
+  the order that they arrived, and drops none. A repeat of one that counts is never an error. Any
+  other is accepted exactly if it has an id of its own and, if the deck has its revision, that had
+  the card and the card didn't change before the history began. The retired log's reviews are never
   added to progress that has no history.
+- **Reviews that are ahead.** After an update, a review in the history counts exactly if it did
+  before, or it isn't ahead and has a card to count for. The cards and the plan are those that the
+  update would give if the logs had no review that's ahead
+  ([src/passing_over.stet](src/passing_over.stet)). For each review in the logs that doesn't count,
+  the update makes a warning with its log and line. The warning's reason, that it's printed, and that
+  the standard output is as it would be without the review, are only tested.
 - **Reading a log.** In a log that's accepted, a line that's just a review is read as that review.
   Any other line is divided into parts, with no byte left out. The parts that are reviews are read
   in order, and the others are marked as unfinished unless they're blank. That it's divided in the
   right places, so that each whole review is found after a crash, is only tested. So are what a
   review's JSON means, telling a crash from other damage, and the warning.
-- **It counts for the card as it was.** Once the learner reaches a review's revision, it's applied
-  to the version of the card that was in that revision, and to no other. A version's reviews are
-  applied in order of time, and ties in order of arrival. A review's day is the date in its own
-  offset. The cards that a learner started with begin with the progress that they had.
+- **It counts for the card as it was.** Once the learner reaches the revision of a review that
+  counts, it's applied to the version of the card that was in that revision, and to no other. A
+  version's reviews are applied in order of time, and ties in order of arrival. A review's day is the
+  date in its own offset. The cards that a learner started with begin with the progress that they had.
 - **Merges and new meanings.** For each change after the history starts, a merged card begins with
   the lowest level and the earliest date of all the cards that the merge names, and is unlearned
   exactly if one of them is. An added card and a `new` part begin unlearned. A reworded card and a
   `kept` part begin where the old card ended ([src/carrying.stet](src/carrying.stet)).
 - **Skipping revisions.** Any number of updates, each with its own copy of the deck and its own
   logs, and each reading the file that the last one saved, end with the same history and cards as a
-  single update. That takes the same reviews in the same order of arrival. A saved file is still
-  accepted once more revisions are added to the deck, and so are the remaining reviews if a single
-  update would take them ([src/skipping.stet](src/skipping.stet)).
+  single update. That takes the same reviews in the same order of arrival, and the same ones passed
+  over in the end. They are the same if the last update has the single one's deck and clock, and none
+  had a later one. A saved file is still accepted once more revisions are added to the deck, and so
+  are the remaining reviews if a single update would take them ([src/skipping.stet](src/skipping.stet)).
 - **The plan.** Apart from cards just forgotten, which stay today, no day gets more cards than it
   has places. Every studied card keeps its level and gets a day, never before today or its earned
   date, and waits only through days that are full of cards ahead of it in the order above. No other
@@ -177,6 +201,8 @@ tested.
   One test runs the command on them, with the deck and the log growing between updates.
 - Plans are compared with a model that fills the days one by one. One test runs the command for a
   learner whose limit keeps changing, beside one who never has any.
+- One test runs the command for a learner whose deck lags behind their reviews, and whose app's clock
+  is sometimes wrong, beside one whose logs have no review that's ahead.
 - Logs are generated from whole reviews, reviews cut at any byte, zeros and line ends, in any order,
   and have to read back as just the whole reviews.
 - A kill, a power cut and a failing disk are simulated at each file operation of an update, and so
@@ -187,5 +213,5 @@ tested.
 - Whenever progress with a history is read, its cards are checked against that history, and against
   its plan if it has one.
 - With 20,000 cards, 1,000 revisions and a million reviews, a run takes 2 to 3 s and 800 MB, with or
-  without a daily limit. That was measured by hand, and a script checks the answers for 200,000
-  reviews.
+  without a daily limit, and even if half of the reviews are ahead. That was measured by hand, and a
+  script checks the answers for 200,000 reviews.
