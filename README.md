@@ -131,27 +131,30 @@ off if it's planned for later than both today and its earned date:
 
 ## What's proved
 The proofs are about runs that don't panic or run out of memory. That there are no panics is only
-tested.
+tested, and so is all that's printed, including the explanation and the warnings. The rules on
+reviews are about those that were read from a log: what a line's JSON means, and what's refused as
+damage, are only tested. A card's date here is its earned date, unless a rule is about a plan.
 
 - **The deck.** A deck is accepted exactly if its revisions are numbered in order and each change
   fits the cards that are there. Its cards, and where each came from, are then just what the changes
   say ([src/changes.stet](src/changes.stet)). The spelling of the JSON is only tested.
 - **Each review counts once.** An update adds each review of the two logs that the history lacks, in
-  the order that they arrived, and drops none. A repeat of one that counts is never an error. Any
-  other is accepted exactly if it has an id of its own and, if the deck has its revision, that had
-  the card and the card didn't change before the history began. The retired log's reviews are never
-  added to progress that has no history.
+  the order that they arrived, and drops none. A repeat of one that counts is never an error. The
+  retired log's reviews are never added to progress that has no history.
+- **Which reviews are refused.** One that doesn't count yet is refused exactly if a different review
+  has its id, its revision is in the deck but didn't have its card, or that card changed before the
+  history began. So being ahead is no reason. But a review dated in the year 9999 is refused as
+  damage before it gets that far ([REVIEWS.md](REVIEWS.md)).
 - **Reviews that are ahead.** After an update, a review in the history counts exactly if it did
   before, or it isn't ahead and has a card to count for. The cards and the plan are those that the
   update would give if the logs had no review that's ahead
-  ([src/passing_over.stet](src/passing_over.stet)). For each review in the logs that doesn't count,
-  the update makes a warning with its log and line. The warning's reason, that it's printed, and that
-  the standard output is as it would be without the review, are only tested.
+  ([src/passing_over.stet](src/passing_over.stet)). For each review in the logs that's passed over,
+  the update makes a warning with its line's number. That it names the right log and reason is only
+  tested.
 - **Reading a log.** In a log that's accepted, a line that's just a review is read as that review.
   Any other line is divided into parts, with no byte left out. The parts that are reviews are read
   in order, and the others are marked as unfinished unless they're blank. That it's divided in the
-  right places, so that each whole review is found after a crash, is only tested. So are what a
-  review's JSON means, telling a crash from other damage, and the warning.
+  right places, so that each whole review is found after a crash, is only tested.
 - **It counts for the card as it was.** Once the learner reaches the revision of a review that
   counts, it's applied to the version of the card that was in that revision, and to no other. A
   version's reviews are applied in order of time, and ties in order of arrival. A review's day is the
@@ -160,18 +163,17 @@ tested.
   the lowest level and the earliest date of all the cards that the merge names, and is unlearned
   exactly if one of them is. An added card and a `new` part begin unlearned. A reworded card and a
   `kept` part begin where the old card ended ([src/carrying.stet](src/carrying.stet)).
-- **Skipping revisions.** Any number of updates, each with its own copy of the deck and its own
-  logs, and each reading the file that the last one saved, end with the same history and cards as a
-  single update. That takes the same reviews in the same order of arrival, and the same ones passed
-  over in the end. They are the same if the last update has the single one's deck and clock, and none
-  had a later one. A saved file is still accepted once more revisions are added to the deck, and so
-  are the remaining reviews if a single update would take them ([src/skipping.stet](src/skipping.stet)).
+- **Skipping revisions.** Several updates in a row end with the same reviews and cards as a single
+  update to the same revision. That's if the same reviews arrive in the same order, the last update
+  has the single one's deck and clock, and no earlier one had a later deck or clock. Nor does
+  stopping on the way get a learner stuck: their file is still accepted once the deck has more
+  revisions, and so are the remaining reviews if a single update would take them
+  ([src/skipping.stet](src/skipping.stet)).
 - **The plan.** Apart from cards just forgotten, which stay today, no day gets more cards than it
   has places. Every studied card keeps its level and gets a day, never before today or its earned
   date, and waits only through days that are full of cards ahead of it in the order above. No other
   card gets a date. A plan is refused only if it doesn't fit in the calendar
-  ([src/planning_proofs.stet](src/planning_proofs.stet)). The local date, and the dates and counts
-  that are printed, are only tested.
+  ([src/planning_proofs.stet](src/planning_proofs.stet)). Finding the local date is only tested.
 - **Earlier plans leave no trace.** Whatever limits earlier updates had, the same reviews in the same
   order come to the same earned cards, and with the same limit and today, to the same plan. An update
   saves the limit that it was given, or else the remembered one. After `off`, it saves no limit, and
@@ -182,18 +184,19 @@ tested.
   the same reviews of those revisions, and progress that was saved with the published deck is still
   accepted ([src/wording.stet](src/wording.stet)). That the command compares the two files that it
   was given, and which revision it names, are only tested.
-- **What's saved.** The saved bytes hold the whole history and the cards that it comes to, with any
-  limit and its plan, and read back as that. The log is retired only after that save has succeeded,
-  with every review that was read from the log and from the retired log that it replaces. The
-  retired log is read after asking whether an app has it open, and is only replaced if the answer is
-  no. An update that succeeds has saved, and has retired the log if it found one, unless Linux
-  couldn't answer. A dry run and a refused update do neither. These are about the calls that an
-  update makes. What a crash, a second update or a study app does in between is only tested, and so
-  is that an update with good files goes through.
+- **What's saved.** The saved file holds the whole history and the cards that it comes to, with any
+  limit and its plan, and reads back as that. A dry run and a refused update save nothing, and any
+  other that succeeds has saved. That an update with good files goes through is only tested.
+- **Retiring the log.** The log is retired only after a save that holds every review that was read
+  from both logs. The retired log is replaced only if Linux said, before it was read, that no app
+  had it open for writing. An update that saves and succeeds has retired any log that it found,
+  unless Linux couldn't answer. This is all about the order of an update's own steps. What a crash,
+  a second update or a study app does between them is only tested.
 - **The commands.** Only `update` can change a file, and it passes on `--dry-run`, `--to`,
   `--per-day` and `--today` as they were read. Reading the command line is only tested.
-- **The schedule.** The grade `again` makes that version of the card due the same day, and no review
-  puts a card off for more than 365 days. The other levels and days are only tested.
+- **The schedule.** The grade `again` earns level 0 and the review's own day, and no review earns a
+  date more than 365 days after its day. A daily limit may still plan the card for later. The other
+  levels and days are only tested.
 
 ## What's tested, or checked as it runs
 - Generated decks and logs are compared with a model that takes the revisions one by one. They have
