@@ -58,3 +58,49 @@ version, a copy of a review inside a cut one, and `--against` passing "water" ed
 - Lines of up to 200,000 whole, cut or nested reviews took under a second. A million reviews, even
   all ahead or all tied, took 1 to 6 s. A progress file of 1.1 GB read back.
 - Not tried: a real power cut, a network disk, and files that the user has no permission for.
+
+## 2027-01-08, a second review, at b5c431e
+
+One more small bug, and no lost review or wrong level or date in ordinary use. This review looked
+where the one above didn't, and uses the same example files. The year 9999 bug is still there.
+
+### Bug: `update` fails if the learner's folder is written as `l/.`
+- **Input.** `carry update example/deck.json l/.`, as a loop over `learners/*/.` would give it. A
+  full path that ends in `/.` does the same, and so does `--dry-run`.
+- **The right answer.** It prints example/explanation.txt and exits with 0. The path names the same
+  folder as `l`. `show` and `explain` accept it, and `update` accepts `.`, `l/./` and `l/sub/..`.
+  Exit 3 is for a file that's missing, in use, or can't be read or written, and none is.
+- **What it did.** It exited with 3 and changed nothing, with a message that names no path:
+
+      carry: (an invalid path, such as one with a name that's empty, . or .., or contains a slash): the path or the operation is invalid
+
+### For the owner to decide
+1. **Putting back an older progress.json loses reviews silently.** Update, and copy progress.json.
+   Log an `again` for `ci` and update, then log another card's review and update. Put the copy back
+   and update: it exits with 0 and no warning, and `ci` is back at level 5 from level 0. Only the
+   last log is kept, so a backup or a sync that's two logs old does this. README.md's limits don't
+   mention it.
+2. **Zeros over the start or middle of a review refuse the update.** If the review's end is still
+   there after the zeros, it exits with 1 and "must be JSON" until the log is edited by hand. That's
+   by the rule on other damage, but a power cut may save a later block and lose an earlier one. The
+   lines were made by hand.
+3. **One review with two offsets refuses the update.** Sent as `09:00:00Z` and again as
+   `10:00:00+01:00`, with the same id, card, grade and day, it gets "a different review already has
+   the id". A sync that rewrites times in UTC would do that. `+00:00` and `.000Z` count as repeats.
+
+Two more accepted limits are as README.md says: `explain` has only the last update, and removing the
+`history` while a counted log is unretired counts it twice.
+
+### What was tried
+- 1,233 updates with a real error or signal injected at one file system call, such as a full disk,
+  an I/O error, Ctrl-C or a kill. Each left the old progress or the new, and running it again
+  finished the job and left no stray file.
+- Unreadable and read-only files and folders, and files of another owner.
+- 3,000 updates of 600 random learners, with every line of the explanation, `explain` and `show`
+  compared with a model written for this review. All agreed.
+- Progress saved by three earlier versions of `carry`, and read by them again.
+- A merge and a split of 200,000 cards, and 200,000 rewordings of one card, took about a second
+  each. 200 MB of zeros in a log took 2 s. All of 100,000 warnings reached a stalled reader.
+- Spellings of the folder and orders of options, repeated names and wrong types in progress.json,
+  emoji and invisible characters in a deck, and odd fields of an app's own beside cut reviews.
+- Still not tried: a real power cut, and a network disk.
