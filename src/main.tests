@@ -1178,3 +1178,24 @@ test "reviews that are ahead change nothing until they count as if they never ha
     expect_same(world, saved_cards("sian"))
   })
 }
+
+// What the laptop's learner is told of one `good` for "ci", whose practice is then on this date.
+fn ci_moves_up(due: Str) -> Text {
+  """
+    Cymraeg: stayed at revision 2 and applied 1 review.
+
+    Reviews
+      ci (dog): 1 review, from level 2 to level 3
+
+    New practice dates
+      {due}  level 3  ci (dog)
+
+    """
+}
+
+test "a learner's folder may be written with /. at its end" with scenarios {
+  with_laptop(2, [review("r1", 1, 2, "ci", "good")], () => {
+    expect run_command("update deck.json sian/.")
+      == CommandResult { stdout: ci_moves_up("2020-03-08") }
+  })
+}
