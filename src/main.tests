@@ -1199,3 +1199,26 @@ test "a learner's folder may be written with /. at its end" with scenarios {
       == CommandResult { stdout: ci_moves_up("2020-03-08") }
   })
 }
+
+// What can be added to a folder's path without leading anywhere else.
+table Detour | written: Str {
+  slash      | "/"
+  dot        | "/."
+  out_and_in | "/../sian"
+}
+
+type Detours = List<Detour> where it.size <= 3
+
+test "every command does the same, however the learner's folder is spelled" (detours: Detours)
+    with scenarios {
+  with_example(() => {
+    write_file("huw/progress.json", example_progress)
+    write_file("huw/reviews.jsonl", example_log)
+    folder = each("sian", "./sian") + detours.map(detour => detour.written).join("")
+    for command in ["update --dry-run", "update", "explain", "show"] {
+      expect run_command("{command} deck.json {folder}") == run_command("{command} deck.json huw")
+    }
+
+    expect learner_files() == [read_file("huw/progress.json"), none, example_log.utf8_lossy()]
+  })
+}

@@ -16,6 +16,14 @@ diff out against
 "$PROGRAM" update example/deck.json example/learner > out
 diff example/explanation.txt out
 
+# The limits allow the learner's folder by a full path too, however that ends.
+for ending in '' / /. /./.; do
+  rm -rf spelled
+  cp -R "$(dirname "$0")/../example/learner" spelled
+  "$PROGRAM" update example/deck.json "$PWD/spelled$ending" > out
+  diff example/explanation.txt out
+done
+
 # The update stands even if its explanation can't be printed, and the exit code says so.
 cp -R "$(dirname "$0")/../example/learner" second
 code=0
