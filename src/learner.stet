@@ -139,12 +139,13 @@ pub fn update(
 
   claim never uses files except [
     files.read,
-    io.lock,
+    io.Folder.open_to_edit,
+    io.Folder.lock,
     file_changes.Snapshot.replace_if_unchanged,
     io.rename,
   ]
 
-  _lock = io.lock("{folder}/")
+  _lock = io.Folder.open_to_edit(folder).lock()
   path = progress_path(folder)
   check_not_special(path)
   snapshot = file_changes.snapshot(path)
