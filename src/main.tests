@@ -1222,3 +1222,18 @@ test "every command does the same, however the learner's folder is spelled" (det
     expect learner_files() == [read_file("huw/progress.json"), none, example_log.utf8_lossy()]
   })
 }
+
+test "a review in the year 9999 is passed over" with scenarios {
+  log = [
+    review_at("r1", "2020-03-01T09:00:00Z", 2, "ci", "good"),
+    review_at("r2", "9999-01-01T09:00:00Z", 2, "cath", "easy"),
+    review_at("r3", "9999-12-31T23:59:59Z", 2, "de-south", "good"),
+  ]
+  with_laptop(2, log, () => {
+    expect run_update() == CommandResult {
+      stdout: ci_moves_up("2020-03-08"),
+      stderr: passed_over(log_name, 2, "9999-01-01T09:00:00Z is in the future")
+        + passed_over(log_name, 3, "9999-12-31T23:59:59Z is in the future"),
+    }
+  })
+}
