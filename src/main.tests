@@ -2,6 +2,7 @@
 import json
 import sim
 import tasks
+import time { Offset }
 import server/scenarios {
   CommandResult, check_all_or_nothing, check_concurrent, main_host, read_file, run_command,
   write_file,
@@ -1236,4 +1237,52 @@ test "a review in the year 9999 is passed over" with scenarios {
         + passed_over(log_name, 3, "9999-12-31T23:59:59Z is in the future"),
     }
   })
+}
+
+// A time that's far ahead, and often at an end of its year, where an offset takes it into another.
+data FarTime {
+  year: FarYear,
+  day: DayOfYear,
+  second: SecondOfDay,
+  has_fraction: Bool,
+  offset: Offset,
+}
+
+type FarYear = Int where 2500 <= it <= 9999
+type DayOfYear = Int where 0 <= it < 365
+type SecondOfDay = Int where 0 <= it < 86_400
+
+fn FarTime.written(self) -> Text {
+  date = Date { year: @year, month: 1, day: 1 }.plus_days(@day) else panic("not in that year")
+  clock = [@second / 3600, @second / 60 % 60, @second % 60].map(part => part.zero_pad(2)).join(":")
+  size = [@offset.abs() / 60, @offset.abs() % 60].map(part => part.zero_pad(2)).join(":")
+  zone_text = if @offset == 0 { "Z" } else if @offset > 0 { "+{size}" } else { "-{size}" }
+  "{date}T{clock}{if @has_fraction { ".999999999" } else { "" }}{zone_text}"
+}
+
+// The review is warned of and kept, and the rest of the update is as it would be without it.
+fn expect_passed_over(at: Str) {
+  with_laptop(2, [review_at("far", at, 2, "ci", "again"), review("r1", 1, 2, "ci", "good")], () => {
+    reason = "{at} is in the future"
+    expect run_update() == CommandResult {
+      stdout: ci_moves_up("2020-03-08"),
+      stderr: passed_over(log_name, 1, reason),
+    }
+
+    expect replace_retired_log()
+      == CommandResult { stdout: nothing_new, stderr: passed_over(retired_name, 1, reason) }
+    expect run_update().stderr.ends_with("is still passed over: {reason}\n")
+  })
+}
+
+test "no time is too late to be passed over" (time: FarTime) with scenarios {
+  expect_passed_over(time.written())
+}
+
+test "nor is either end of the calendar's last year, in any offset" (offset: Offset)
+    with scenarios {
+  (day, second) = each((0, 0), (364, 0), (364, 86_399))
+  expect_passed_over(
+    FarTime { year: 9999, day, second, has_fraction: second > 0, offset }.written()
+  )
 }
