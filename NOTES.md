@@ -47,6 +47,8 @@
   that it would apply to isn't known.
 - A review that was passed over keeps its id, and its place in the order of arrival. One that an
   update has accepted is never passed over later, even if the clock goes back.
+- A review from 9998-12-31 in UTC on is ahead whatever the clock says, since in some offset the
+  calendar has no room for its practice date.
 - Each update warns of every line of either log whose review it passes over. The passed-over reviews
   that are in neither log any more share one warning, with their number and the last one's reason.
 - If a passed-over review's revision arrives and has no card for it, it refuses the update while a

@@ -124,7 +124,8 @@ off if it's planned for later than both today and its earned date:
   also loses any passed-over review that's no longer in a log.
 - A `carry` from before daily limits refuses progress that has one. `--per-day off` mends that.
 - A `carry` from before reviews were passed over refuses progress that has such a review, or had
-  one before the last update that changed something.
+  one before the last update that changed something. One from before the year 9999 was passed over
+  refuses progress that has a review of that year.
 - Once a review that's ahead has been saved, editing the log doesn't mend or discard it. One from a
   wrong clock counts on the date that it gives, however far off. To put its time right, use
   `--dry-run` to find the line, and edit that before you update.
@@ -143,8 +144,8 @@ damage, are only tested. A card's date here is its earned date, unless a rule is
   retired log's reviews are never added to progress that has no history.
 - **Which reviews are refused.** One that doesn't count yet is refused exactly if a different review
   has its id, its revision is in the deck but didn't have its card, or that card changed before the
-  history began. So being ahead is no reason. But a review dated in the year 9999 is refused as
-  damage before it gets that far ([REVIEWS.md](REVIEWS.md)).
+  history began. So being ahead is no reason. That every time up to the end of 9999 is read as one
+  is only tested.
 - **Reviews that are ahead.** After an update, a review in the history counts exactly if it did
   before, or it isn't ahead and has a card to count for. The cards and the plan are those that the
   update would give if the logs had no review that's ahead

@@ -41,6 +41,7 @@ pub type Progress {
 
   claim @start.revision <= @revision
   claim every id in @passed_over { @positions_by_id.has(id) }
+  claim every review in @reviews { @passed_over.has(review.id) or review.at.leaves_room() }
 
   // Nothing rewrites the history.
   claim every method {
@@ -100,10 +101,16 @@ pub spec fn can_count(deck: Deck, start: Standing, review: Review) -> Bool {
   }
 }
 
+// No clock catches up with the calendar's end, where there's no room for a practice date.
 pub fn is_ahead(deck: Deck, review: Review, now: Moment) -> Bool {
-  claim result == (review.revision > deck.latest() or review.at.instant.moment() > now + 24h)
+  claim result
+    == (review.revision > deck.latest()
+      or review.at.moment() > now + 24h
+      or not review.at.leaves_room())
 
-  review.revision > deck.latest() or review.at.instant.moment() > now + clock_allowance
+  review.revision > deck.latest()
+    or review.at.moment() > now + clock_allowance
+    or not review.at.leaves_room()
 }
 
 pub spec fn is_ready(deck: Deck, start: Standing, review: Review, now: Moment) -> Bool {
@@ -169,14 +176,21 @@ pub fn Progress.record(edit self, deck: Deck, review: Review) -> Bool {
   // A review that's already there, as after a crash, is never a reason to refuse the update.
   claim if (old @reviews).has(review) { succeeds }
 
-  // A new one is accepted exactly if its id is free and there's a card to count it for.
+  // A new one is accepted exactly if its id is free, and there's a card to count it for and room
+  // for its practice date.
   claim if not (old @reviews).has(review) {
     succeeds
-      == (can_count(deck, @start, review) and every other in old @reviews { other.id != review.id })
+      == (can_count(deck, @start, review)
+        and review.at.leaves_room()
+        and every other in old @reviews { other.id != review.id })
   }
 
   if @has(review) { return false }
   @check_card(deck, review)
+  if not review.at.leaves_room() {
+    fail refusal("{review.at} leaves no room for a practice date")
+  }
+
   @add(review)
   true
 }

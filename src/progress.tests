@@ -85,3 +85,16 @@ test "progress can't go back, or past the deck's end" {
   expect progress.move_to(small_deck(), each(1, 4)) fails _
   expect progress.revision == 2
 }
+
+test "whatever the clock says, a review with no room for its practice date is ahead" {
+  (at, has_room) = each(("9998-12-30T23:59:59Z", true), ("9999-01-01T00:00:00+23:59", false))
+  line = samples.review_at("r", at, 1, "a", "easy")
+  late = parse_log(line).entries[0].review
+  expect is_ahead(small_deck(), late, late.at.moment() + 48h) == not has_room
+
+  // So only a history that was edited by hand could try to count it.
+  var progress = starting_at(1)
+  expect progress.offer(line)
+    == if has_room { "new" } else { "{at} leaves no room for a practice date" }
+  expect progress.level("a") == if has_room { 2 } else { none }
+}

@@ -318,7 +318,8 @@ spec fn is_sound(deck: Deck, history: History, revision: RevisionNumber) -> Bool
       any review in history.reviews { review.id == id }
     })
     and every at, review in history.reviews {
-      (history.passed_over.has(review.id) or can_count(deck, history.start, review))
+      (history.passed_over.has(review.id)
+          or (can_count(deck, history.start, review) and review.at.leaves_room()))
         and every other in 0..at { history.reviews[other].id != review.id }
     }
 }

@@ -29,14 +29,27 @@ test "a time reads back as it was saved" {
       "0000-01-01T00:00:00-23:59",
       "9998-12-31T23:59:59+23:59",
       "2016-12-31T23:59:60Z",
+      "9998-12-31T23:59:60Z",
+      "9999-12-30T23:59:59-23:59",
+      "9999-12-31T00:00:00+23:59",
+      "9999-12-31T23:59:59.999999999-23:59",
+      "9999-12-31T18:59:60-05:00",
+      "9999-12-31T23:59:60Z",
     )
   )
 
   expect study_time("{at}") == at
 }
 
-test "a time needs its offset, and room for a practice date" {
-  expect StudyTime.read(each("2026-03-01T12:00:00", "2026-03-01", "9999-01-01T00:00:00Z")) is none
+test "a time needs its offset" {
+  expect StudyTime.read(
+    each("2026-03-01T12:00:00", "2026-03-01", "9999-12-31T12:00:00", "9999-12-31")
+  ) is none
+}
+
+test "the calendar's last day is like any other" {
+  last = study_time("9999-12-31T00:30:00+01:00")
+  expect "{last.day}" == "9999-12-31" and last.instant == study_time("9999-12-30T23:30:00Z").instant
 }
 
 test "a last line that's cut anywhere is unfinished, and the lines before it count" {

@@ -6,7 +6,7 @@ import ./deck { Deck, RevisionNumber, Version }
 import ./deck_file { CardId }
 import ./growth { keeps_cards }
 import ./reviews { Review }
-import ./schedule { Memory, answered, weakest }
+import ./schedule { Memory, StudyDay, answered, weakest }
 
 // A learner's progress at one revision. A card that isn't listed is unlearned.
 pub data Standing { revision: RevisionNumber, cards: Map<CardId, Memory> }
@@ -134,11 +134,8 @@ spec fn is_in_order(positions: [Size], reviews: [Review]) -> Bool {
 spec fn after_reviews(first: Memory?, positions: [Size], reviews: [Review]) -> Memory? {
   position = positions.last() else return first
   review = reviews.get(position) else return none
-  answered(
-    after_reviews(first, positions[..positions.size - 1], reviews),
-    review.grade,
-    review.at.day,
-  )
+  day = StudyDay.of(review.at.day) else return none
+  answered(after_reviews(first, positions[..positions.size - 1], reviews), review.grade, day)
 }
 
 fn in_order_of_time(positions: [Size], reviews: [Review]) -> List<Size> {
@@ -189,7 +186,8 @@ fn practice(first: Memory?, positions: [Size], reviews: [Review]) -> Memory? {
 
   var memory = first
   for position in positions {
-    memory = answered(memory, reviews[position].grade, reviews[position].at.day)
+    day = StudyDay.of(reviews[position].at.day) else panic("a review's time was checked")
+    memory = answered(memory, reviews[position].grade, day)
   }
 
   memory
