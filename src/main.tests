@@ -1286,3 +1286,18 @@ test "nor is either end of the calendar's last year, in any offset" (offset: Off
     FarTime { year: 9999, day, second, has_fraction: second > 0, offset }.written()
   )
 }
+
+test "a review that's sent again in another offset is a repeat, and the first gives its day"
+    with scenarios {
+  phone = review_at("r1", "2020-06-02T00:30:00+01:00", 2, "ci", "good")
+  sync = review_at("r1", "2020-06-01T23:30:00Z", 2, "ci", "good")
+  (first, second, due) = each((phone, sync, "2020-06-09"), (sync, phone, "2020-06-08"))
+  with_laptop(2, [first, second], () => {
+    expect run_update() == CommandResult { stdout: ci_moves_up(due) }
+    saved = read_file("sian/progress.json")
+    expect replace_retired_log().exit_code == 0
+    append(log_name, [second])
+    expect run_update() == CommandResult { stdout: nothing_new }
+    expect read_file("sian/progress.json") == saved
+  })
+}
