@@ -44,6 +44,7 @@ pub type Event =
   | study(Pick, Answer, When, revisions_behind: Pick)
   | answer_again(Answer, Zone, revisions_behind: Pick)  // The latest review's card, day and hour.
   | repeat(Pick)                                        // A review turns up in the log again.
+  | sync(Pick, time.Offset)                             // The same, with its time in any offset.
 
 // A level, and a practice date in days since the end of February 2020.
 type Known = (Int, Int)
@@ -219,6 +220,12 @@ pub fn Model.play(edit self, event: Event) {
     }
     :repeat(pick) => {
       if pick < @studies.size { @log.push(@studies[@studies.size - 1 - pick].line()) }
+    }
+    :sync(pick, offset) => {
+      study = @studies.get(@studies.size - 1 - pick) else return
+      at = study.when.written()
+      moment = time.Timestamp.parse(at) catch _ { panic("not a time") }
+      @log.push(study.line().replace(at, moment.format_with_offset(offset)))
     }
   }
 }
