@@ -6,8 +6,8 @@
   that it gives. So one from a clock that said 2999 waits for good, and is mentioned at each update.
 
 ## What must always hold
-1. Each of my reviews counts exactly once, however often it turns up in a log. One that's
-   ahead is kept, and counts in the first update in which it no longer is.
+1. Each of my reviews counts exactly once, however often it turns up in a log, and in whatever
+   offset. One that's ahead is kept, and counts in the first update in which it no longer is.
 2. A review counts for the card as it was when I studied it.
 3. A merged card takes the weakest progress of its sources.
 4. A meaning that I have never studied starts unlearned.

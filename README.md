@@ -58,6 +58,9 @@ new revision.
 - **reviews.retired.jsonl** is the last log that was folded in. An update saves the progress and
   then renames the log to this. The next update reads it again, for reviews that came in between.
 
+A review with the same id, revision, card, grade and moment as another is a repeat, in any offset.
+The first to arrive stands, and gives the review its day.
+
 After crashes, a line of either log may be any run of whole reviews, starts of reviews and zero
 bytes. Each whole review is treated as if it had its own line. The rest doesn't count, and gets a
 warning with the log's name, the line's number and the cut text. Any other damage is refused.

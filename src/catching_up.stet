@@ -4,7 +4,7 @@ import ./planning { Limit }
 import ./progress { Progress, can_count, is_ahead, is_ready }
 import ./progress_file { Saved }
 import ./refusal { refusal }
-import ./reviews { Entry, Review }
+import ./reviews { Entry, Review, includes }
 
 pub data LogFile { name: Text, log: reviews.ReviewLog }
 
@@ -14,15 +14,16 @@ pub spec fn reviews_in(files: [LogFile]) -> [Review] {
 
 pub spec fn reviews_of(entries: [Entry]) -> [Review] { entries.map(entry => entry.review) }
 
-// The history with each offered review that it lacks, once, in the order of arrival.
+// The history with each offered review that it lacks, once, in the order of arrival, and as it
+// was first written.
 pub spec fn with_new(history: [Review], offered: [Review]) -> [Review] {
   claim history.is_prefix_of(result)
-  claim every review in offered { result.has(review) }
+  claim every review in offered { includes(result, review) }
   claim every review in result { history.has(review) or offered.has(review) }
 
   last = offered.last() else return history
   before = with_new(history, offered[..offered.size - 1])
-  if before.has(last) { before } else { before + [last] }
+  if includes(before, last) { before } else { before + [last] }
 }
 
 // Whether each review that doesn't count yet has an id of its own, and a card to count for if the
@@ -31,8 +32,8 @@ pub spec fn are_good(deck: Deck, was: Progress, offered: [Review]) -> Bool {
   every review in offered {
     was.counts(review)
       or ((review.revision > deck.latest() or can_count(deck, was.start, review))
-        and (every other in was.reviews { other.id != review.id or other == review })
-        and every other in offered { other.id != review.id or other == review })
+        and (every other in was.reviews { other.id != review.id or other.is_same_as(review) })
+        and every other in offered { other.id != review.id or other.is_same_as(review) })
   }
 }
 
@@ -83,7 +84,7 @@ pub fn catch_up(
   // No review is left out.
   claim if succeeds {
     every file in files {
-      every entry in file.log.entries { result.progress.reviews.has(entry.review) }
+      every entry in file.log.entries { includes(result.progress.reviews, entry.review) }
     }
   }
 

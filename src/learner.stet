@@ -16,7 +16,7 @@ import ./planning { Limit, LimitChange, Plan }
 import ./progress { Progress }
 import ./progress_file { Saved, holds, keeps_history }
 import ./refusal { Refusal, refusal }
-import ./reviews { Entry, Review, parse_log }
+import ./reviews { Entry, Review, includes, parse_log }
 import ./skipping { is_update }
 
 fn progress_path(folder: Path) -> Path { "{folder}/progress.json" }
@@ -334,7 +334,8 @@ spec fn are_the_logs(logs: [LogFile], folder: Path) -> Bool {
 spec fn has_all_of(path: Path, saved: Saved) -> Bool {
   any io.read(from, _) returned contents {
     from == path and any parse_log(source) returned log {
-      source == contents and every entry in log.entries { saved.progress.reviews.has(entry.review) }
+      source == contents
+        and every entry in log.entries { includes(saved.progress.reviews, entry.review) }
     }
   }
 }

@@ -1301,3 +1301,19 @@ test "a review that's sent again in another offset is a repeat, and the first gi
     expect read_file("sian/progress.json") == saved
   })
 }
+
+test "a review that's passed over may be repeated in another offset too" with scenarios {
+  times: [Str] = ["9999-12-31T23:30:00-01:00", "9999-12-31T22:30:00-02:00"]
+  with_laptop(2, times.map(at => review_at("r1", at, 2, "ci", "good")), () => {
+    expect run_update() == CommandResult {
+      stdout: nothing_new,
+      stderr: passed_over(log_name, 1, "{times[0]} is in the future")
+        + passed_over(log_name, 2, "{times[1]} is in the future"),
+    }
+
+    expect replace_retired_log().exit_code == 0
+    expect run_update().stderr.ends_with(
+      "keeping 1 review from earlier logs. The last, \"r1\", is still passed over: {times[0]} is in the future\n"
+    )
+  })
+}

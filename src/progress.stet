@@ -7,7 +7,7 @@ import json { Json }
 import ./deck { Deck, RevisionNumber }
 import ./deck_file { Line }
 import ./refusal { refusal }
-import ./reviews { Review }
+import ./reviews { Review, includes }
 import ./tracing { Standing, are_cards, standing_at }
 
 // No time zone or ordinary drift puts one device's clock this far ahead of another's.
@@ -49,7 +49,7 @@ pub type Progress {
   }
 
 pub spec fn Progress.counts(self, review: Review) -> Bool {
-  @reviews.has(review) and not @passed_over.has(review.id)
+  includes(@reviews, review) and not @passed_over.has(review.id)
 }
 
 pub spec fn counted_in(reviews: [Review], passed_over: ReviewIds) -> [Review] {
@@ -164,7 +164,7 @@ pub fn Progress.move_to(edit self, deck: Deck, revision: RevisionNumber) {
 
 // Adds a review. Returns false, and changes nothing, if it's there already.
 pub fn Progress.record(edit self, deck: Deck, review: Review) -> Bool {
-  claim if succeeds { result == not (old @reviews).has(review) }
+  claim if succeeds { result == not includes(old @reviews, review) }
   claim if succeeds and result {
     @reviews == old @reviews + [review]
   } else {
@@ -174,11 +174,11 @@ pub fn Progress.record(edit self, deck: Deck, review: Review) -> Bool {
   claim @revision == old @revision and identical(@passed_over, old @passed_over)
 
   // A review that's already there, as after a crash, is never a reason to refuse the update.
-  claim if (old @reviews).has(review) { succeeds }
+  claim if includes(old @reviews, review) { succeeds }
 
   // A new one is accepted exactly if its id is free, and there's a card to count it for and room
   // for its practice date.
-  claim if not (old @reviews).has(review) {
+  claim if not includes(old @reviews, review) {
     succeeds
       == (can_count(deck, @start, review)
         and review.at.leaves_room()
@@ -197,8 +197,9 @@ pub fn Progress.record(edit self, deck: Deck, review: Review) -> Bool {
 
 // Adds a review that doesn't count yet. Returns false, and changes nothing, if it's there already.
 pub fn Progress.pass_over(edit self, review: Review) -> Bool {
-  claim succeeds == every other in old @reviews { other.id != review.id or other == review }
-  claim if succeeds { result == not (old @reviews).has(review) }
+  claim succeeds
+    == every other in old @reviews { other.id != review.id or other.is_same_as(review) }
+  claim if succeeds { result == not includes(old @reviews, review) }
   claim @revision == old @revision
   claim if succeeds and result {
     @reviews == old @reviews + [review] and every id: Line {
@@ -246,7 +247,7 @@ pub fn Progress.obstacle(self, deck: Deck, review: Review, now: Moment) -> Text?
 // Fails if a different review has its id.
 fn Progress.has(self, review: Review) -> Bool {
   position = @positions_by_id.get(review.id) else return false
-  if @reviews[position] == review { return true }
+  if @reviews[position].is_same_as(review) { return true }
   fail refusal("a different review already has the id \"{review.id}\"")
 }
 

@@ -25,8 +25,17 @@ test "a review counts once, and its id can't be used for another" {
   expect progress.offer(first) == "new"
   expect progress.offer(first) == "repeat"
   expect progress.offer(first.replace("Z", "+00:00")) == "repeat"
-  expect progress.offer(review("r", 2, 1, "a", "good"))
-    == `a different review already has the id "r"`
+  expect progress.offer(first.replace("12:00:00Z", "13:00:00+01:00")) == "repeat"
+  different = each(
+    review("r", 2, 1, "a", "good"),
+    review("r", 1, 2, "a", "good"),
+    review("r", 1, 1, "b", "good"),
+    review("r", 1, 1, "a", "easy"),
+    first.replace("Z", "+01:00"),
+    first.replace("Z", ".000000001Z"),
+  )
+
+  expect progress.offer(different) == `a different review already has the id "r"`
   expect progress.level("a") == 1
 }
 

@@ -13,6 +13,19 @@ const byte_order_mark: [u8] = "\u{feff}"
 pub data Review { id: Line, at: StudyTime, revision: RevisionNumber, card: CardId, grade: Grade }
 pub Review is Json
 
+// Whether one is a repeat of the other. A sync may have written its time in another offset.
+pub fn Review.is_same_as(self, other: Review) -> Bool {
+  @id == other.id
+    and @at.instant == other.at.instant
+    and @revision == other.revision
+    and @card == other.card
+    and @grade == other.grade
+}
+
+pub spec fn includes(reviews: [Review], review: Review) -> Bool {
+  any other in reviews { other.is_same_as(review) }
+}
+
 const field_names: List<Text> = ["id", "at", "revision", "card", "grade"]
 
 // The seconds since 1970, and the nanoseconds. It isn't a Timestamp, since those end with the year
@@ -88,7 +101,7 @@ pub StudyTime is FromText {
   }
 
   fn read(text: Str) -> StudyTime? {
-    // Otherwise a saved review would differ from its own line in the retired log, and be refused.
+    // Otherwise saving a review could change its day, or make it differ from its own line.
     claim every at: StudyTime {
       if text == at.printed() { result == at }
     } by {
