@@ -1317,3 +1317,59 @@ test "a review that's passed over may be repeated in another offset too" with sc
     )
   })
 }
+
+test "a review that's kept by --to doesn't lock out an older deck" with scenarios {
+  with_laptop(2, [review("r1", 1, 2, "ci", "good"), review("r2", 2, 3, "afal", "easy")], () => {
+    publish_third_revision()
+    expect run_update("--to 2").exit_code == 0
+
+    write_file("deck.json", laptop_deck)
+    write_file(log_name, review("r3", 4, 2, "cath", "good"))
+    explained = CommandResult {
+      stdout: """
+        Cymraeg: stayed at revision 2 and applied 1 review, keeping 1 for a later revision.
+
+        Reviews
+          cath (cat): 1 review, from level 1 to level 2
+
+        New practice dates
+          2020-03-07  level 2  cath (cat)
+
+        """,
+    }
+
+    expect run_update() == explained and run_command("explain deck.json sian") == explained
+    expect dates() == """
+      Cymraeg, revision 2 of 2
+        2020-03-05  level 3  de (south)
+        2020-03-07  level 2  cath (cat)
+        2020-03-08  level 3  ci (dog)
+        unlearned            de (right)
+
+      """
+
+    publish_third_revision()
+    stdout = """
+      Cymraeg: moved from revision 2 to 3 and applied 1 review.
+
+      Reviews
+        afal (word): 1 review, from unlearned to level 2
+
+      Revision 3
+        Added afal (word): unlearned
+
+      New practice dates
+        2020-03-05  level 2  afal (word)
+
+      """
+
+    expect run_update() == CommandResult { stdout }
+
+    // Now the progress itself is beyond the older deck.
+    write_file("deck.json", laptop_deck)
+    for command in ["update", "show", "explain"] {
+      expect run_command("{command} deck.json sian")
+        == refused("sian/progress.json: {no_third_revision}")
+    }
+  })
+}
