@@ -1373,3 +1373,45 @@ test "a review that's kept by --to doesn't lock out an older deck" with scenario
     }
   })
 }
+
+// An update with a copy of the deck that has at least the learner's revision.
+data OlderVisit { moves_on_by: Pick, deck_ahead_by: Pick, log_comes_back: Bool, today: MarchDay }
+type OlderVisits = List<OlderVisit> where 1 <= it.size <= 3
+
+test "any copy of the deck that has my revision does what the longest does with --to" (
+  events: List<Event>,
+  visits: OlderVisits,
+  has_limit: Bool,
+) with scenarios {
+  with_example(() => {
+    world = played(events)
+    write_file("longest.json", world.deck_json())
+    for learner in ["sian", "huw"] {
+      write_file("{learner}/progress.json", `{"deck": "Cymraeg", "revision": 0, "cards": {}}`)
+      write_file("{learner}/reviews.jsonl", world.log.join(""))
+      expect run_command("update longest.json {learner} --to 0").exit_code == 0
+    }
+
+    var revision = 0
+    for visit in visits {
+      revision = min(revision + visit.moves_on_by, world.revisions.size)
+      latest = min(revision + visit.deck_ahead_by, world.revisions.size)
+      write_file("deck.json", world.up_to(latest).deck_json())
+      for name in [log_name, "huw/reviews.jsonl"] {
+        write_file(name, if visit.log_comes_back { world.log.join("") } else { "" })
+      }
+
+      today = Date { year: 2020, month: 3, day: visit.today }
+      options = "--to {revision} " + if has_limit { "--per-day 2 --today {today}" } else { "" }
+      said = run_update(options)
+      expect said
+        == CommandResult { stdout: run_command("update longest.json huw {options}").stdout }
+      expect read_file("sian/progress.json") == read_file("huw/progress.json")
+      expect run_command("explain deck.json sian") == run_command("explain longest.json huw")
+      expect dates().cut('\n').1 == run_command("show longest.json huw").stdout.cut('\n').1
+    }
+
+    expect run_command("update longest.json sian --per-day off").exit_code == 0
+    expect_same(world, saved_cards("sian"))
+  })
+}
