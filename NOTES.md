@@ -25,8 +25,8 @@
     room for it.
 11. Earlier plans leave no trace. The same history, revision, limit and today give the same dates,
     and `--per-day off` gives the levels and dates that I'd have had with no limit ever.
-12. An update is never refused just because a review is ahead, and that review changes no level or
-    date in it.
+12. No review's date or revision gets an update refused just for being too late for this clock or
+    this copy of the deck. A review that's ahead changes no level or date in that update.
 13. No review in a log is passed over without a warning.
 
 ## Other rules that a user would notice
@@ -39,7 +39,8 @@
 - Every review moves the level, even a second one on the same day, or one before the card was due.
 - A review's day is the date in its own offset. The machine's time zone only gives a plan its today.
 - With `--to`, reviews of later revisions are kept in the progress, and count when it gets there.
-  Progress never goes back to an earlier revision.
+  Any copy of the deck that has the learner's own revision leaves them kept, with no warning.
+  Progress never goes back to an earlier revision, so a deck that ends before it is refused.
 - One bad review refuses the whole update, and the message names its line. That's damage that no
   crash leaves, an id that a different review has, or a card that wasn't in a revision that the deck
   has, even if the review is ahead.

@@ -1,7 +1,7 @@
 // What an update does to a learner's progress, between reading their files and writing them.
 import ./deck { Deck, RevisionNumber }
 import ./planning { Limit }
-import ./progress { Progress, can_count, is_ahead, is_ready }
+import ./progress { Progress, is_ahead, is_ready, may_have_card }
 import ./progress_file { Saved }
 import ./refusal { refusal }
 import ./reviews { Entry, Review, includes }
@@ -31,7 +31,7 @@ pub spec fn with_new(history: [Review], offered: [Review]) -> [Review] {
 pub spec fn are_good(deck: Deck, was: Progress, offered: [Review]) -> Bool {
   every review in offered {
     was.counts(review)
-      or ((review.revision > deck.latest() or can_count(deck, was.start, review))
+      or (may_have_card(deck, was.start, review)
         and (every other in was.reviews { other.id != review.id or other.is_same_as(review) })
         and every other in offered { other.id != review.id or other.is_same_as(review) })
   }

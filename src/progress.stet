@@ -117,10 +117,16 @@ pub spec fn is_ready(deck: Deck, start: Standing, review: Review, now: Moment) -
   not is_ahead(deck, review, now) and can_count(deck, start, review)
 }
 
-// Whether this deck has every card and revision that the progress is about.
+// Whether the deck has a card for the review, or ends too soon to tell.
+pub spec fn may_have_card(deck: Deck, start: Standing, review: Review) -> Bool {
+  review.revision > deck.latest() or can_count(deck, start, review)
+}
+
+// Whether this deck has the learner's revision, and every card that the progress is about, apart
+// from those of revisions that it lacks.
 pub spec fn Progress.fits(self, deck: Deck) -> Bool {
   can_start(deck, @start) and @revision <= deck.latest() and every review in @reviews {
-    @passed_over.has(review.id) or can_count(deck, @start, review)
+    @passed_over.has(review.id) or may_have_card(deck, @start, review)
   }
 }
 
@@ -187,10 +193,17 @@ pub fn Progress.record(edit self, deck: Deck, review: Review) -> Bool {
 
   if @has(review) { return false }
   @check_card(deck, review)
-  if not review.at.leaves_room() {
-    fail refusal("{review.at} leaves no room for a practice date")
-  }
+  check_room(review)
+  @add(review)
+  true
+}
 
+// The same for a review of a later revision, whose card a longer copy of the deck has vouched for.
+pub fn Progress.keep(edit self, review: Review) -> Bool {
+  proved require review.revision > @revision
+
+  if @has(review) { return false }
+  check_room(review)
   @add(review)
   true
 }
@@ -275,6 +288,12 @@ fn check_revision(deck: Deck, revision: RevisionNumber) {
     fail refusal(
       "this copy of the deck ends at revision {deck.latest()}, before revision {revision}"
     )
+  }
+}
+
+fn check_room(review: Review) {
+  if not review.at.leaves_room() {
+    fail refusal("{review.at} leaves no room for a practice date")
   }
 }
 

@@ -6,7 +6,7 @@ import ./deck_file { CardId, Line }
 import ./growth { is_later_copy }
 import ./planning { Limit, PerDay, Plan, is_plan, order_is_no_matter, plans_agree }
 import ./progress {
-  Mark, Progress, ReviewIds, can_count, can_start, counted_alike, counted_in, with_counted,
+  Mark, Progress, ReviewIds, can_start, counted_alike, counted_in, may_have_card, with_counted,
 }
 import ./refusal { bad_json, refusal }
 import ./reviews { Review }
@@ -63,6 +63,20 @@ pub spec fn Saved.fits(self, deck: Deck) -> Bool {
   @progress.fits(deck)
     and @progress.start.revision <= @before_last_update.revision <= @progress.revision
     and is_earlier(@before_last_update, @progress.reviews, @progress.passed_over)
+}
+
+// Whether progress that was saved with one copy of the deck goes with another. A shorter one needs
+// only the learner's revision. A longer one needs the cards of any reviews that were kept for the
+// revisions that it adds.
+spec fn goes_with(saved: Saved, writer: Deck, deck: Deck) -> Bool {
+  progress = saved.progress
+  saved.fits(writer)
+    and ((is_later_copy(writer, deck) and progress.revision <= deck.latest())
+      or (is_later_copy(deck, writer) and every review in progress.reviews {
+        progress.passed_over.has(review.id)
+          or review.revision <= writer.latest()
+          or may_have_card(deck, progress.start, review)
+      }))
 }
 
 // Whether each review that counted at the mark is there, and still counts.
@@ -188,10 +202,10 @@ pub fn parse(deck: Deck, source: [u8]) -> Saved {
   claim if succeeds { result.fits(deck) and reads_as(source, result) }
   claim if succeeds { result.had_history == keeps_history(source) }
 
-  // What was saved is read back, however many revisions have been published since.
-  claim every earlier: Deck {
+  // What was saved is read back, with a longer copy of the deck or a shorter one.
+  claim every writer: Deck {
     every saved: Saved {
-      if holds(source, earlier, saved) and saved.fits(earlier) and is_later_copy(deck, earlier) {
+      if holds(source, writer, saved) and goes_with(saved, writer, deck) {
         succeeds and is_same(result, saved) and result.had_history
       }
     }
@@ -205,15 +219,15 @@ pub fn parse(deck: Deck, source: [u8]) -> Saved {
   }
 
   prove every written: ProgressFile {
-    every earlier: Deck {
+    every writer: Deck {
       every saved: Saved {
-        if written == file and is_file_of(written, earlier, saved) {
-          is_file_of(file, earlier, saved)
+        if written == file and is_file_of(written, writer, saved) {
+          is_file_of(file, writer, saved)
         }
       }
     }
   } by {
-    copy_is_as_good(written, file, earlier, saved)
+    copy_is_as_good(written, file, writer, saved)
   }
 
   restored = restore(deck, file)
@@ -235,11 +249,9 @@ fn restore(deck: Deck, file: ProgressFile) -> Saved {
         and can_start(deck, Standing { revision: file.revision, cards: file.cards }))
   }
 
-  claim every earlier: Deck {
+  claim every writer: Deck {
     every saved: Saved {
-      if is_file_of(file, earlier, saved) and saved.fits(earlier) and is_later_copy(deck, earlier) {
-        succeeds
-      }
+      if is_file_of(file, writer, saved) and goes_with(saved, writer, deck) { succeeds }
     }
   }
 
@@ -254,24 +266,39 @@ fn restore(deck: Deck, file: ProgressFile) -> Saved {
 
   progress = replay(deck, history, file.revision)
   cards = progress.standing(deck).cards
-  prove every earlier: Deck {
+  prove every writer: Deck {
     every saved: Saved {
-      if is_file_of(file, earlier, saved) and saved.fits(earlier) and is_later_copy(deck, earlier) {
+      if is_file_of(file, writer, saved) and goes_with(saved, writer, deck) {
         earned_in(file) == cards
       }
     }
   } by {
     counted_alike(progress.reviews, saved.progress.passed_over, progress.passed_over)
-    cards_agree(
-      earned_in(file),
-      cards,
-      earlier,
-      deck,
-      saved.progress.start,
-      progress.start,
-      progress.counted(),
-      progress.revision,
-    )
+    spec start = saved.progress.start
+    spec counted = progress.counted()
+    if is_later_copy(deck, writer) {
+      cards_agree(
+        earned_in(file),
+        cards,
+        writer,
+        deck,
+        start,
+        progress.start,
+        counted,
+        file.revision,
+      )
+    } else {
+      cards_agree(
+        cards,
+        earned_in(file),
+        deck,
+        writer,
+        progress.start,
+        start,
+        counted,
+        file.revision,
+      )
+    }
   }
 
   if not has_cards(file, history, cards) {
@@ -319,7 +346,7 @@ spec fn is_sound(deck: Deck, history: History, revision: RevisionNumber) -> Bool
     })
     and every at, review in history.reviews {
       (history.passed_over.has(review.id)
-          or (can_count(deck, history.start, review) and review.at.leaves_room()))
+          or (may_have_card(deck, history.start, review) and review.at.leaves_room()))
         and every other in 0..at { history.reviews[other].id != review.id }
     }
 }
@@ -344,11 +371,13 @@ fn replay(deck: Deck, history: History, revision: RevisionNumber) -> Progress {
 
     invariant every at in 0..done {
       history.passed_over.has(history.reviews[at].id)
-        or can_count(deck, history.start, history.reviews[at])
+        or may_have_card(deck, history.start, history.reviews[at])
     }
 
     is_new = if history.passed_over.has(review.id) {
       progress.pass_over(review)
+    } else if review.revision > deck.latest() {
+      progress.keep(review)
     } else {
       progress.record(deck, review)
     }

@@ -133,9 +133,20 @@ test "a review that's passed over reads back, and changes no card or plan" {
 test "what's passed over has to fit the history" {
   source = with_one_passed_over()
   expect problem(example_deck, source.replace(`"id": "t"`, `"id": "u"`))
-    == "this copy of the deck ends at revision 3, before revision 4"
+    == "it has passed over a review that isn't in its history"
   expect problem(example_deck, source.replace(`"passed_over": [`, `"passed_over": ["u",`))
     == "it has passed over a review that isn't in its history"
   expect problem(example_deck, source.replace(`"reviews": 0`, `"reviews": 3`))
     == "before_last_update is outside its history"
+}
+
+test "a kept review's card is checked by a deck that has its revision, and by no other" {
+  longer = decks.parse(deck_json([add("a"), add("b")]))
+  var saved = parse(longer, `{"deck": "Cymraeg", "revision": 1, "cards": {}}`)
+  _ = saved.progress.record(longer, parse_log(review("r", 1, 2, "b", "good")).entries[0].review)
+  source = encode(longer, saved)
+  expect problem(deck_json([add("a")]), source) == "none"
+  expect problem(deck_json([add("a"), add("c")]), source) == `revision 2 has no card "b"`
+  expect problem(deck_json([add("a")]), source.replace("2020", "9999"))
+    == "9999-03-01T12:00:00Z leaves no room for a practice date"
 }

@@ -278,7 +278,8 @@ pub proof fn a_stop_is_no_obstacle(
   early_limit: Limit?,
   limit: Limit?,
 ) {
-  require is_later_copy(deck, earlier), found.fits(earlier), stop <= revision <= deck.latest()
+  require is_later_copy(deck, earlier), found.fits(earlier), found.fits(deck)
+  require stop <= revision <= deck.latest()
   require are_good(deck, found.progress, reviews_in(early) + reviews_in(late))
   claim if catch_up(earlier, found, stop, early, then, early_limit) returns halfway
       and encode(earlier, halfway) returns written {
