@@ -1415,3 +1415,48 @@ test "any copy of the deck that has my revision does what the longest does with 
     expect_same(world, saved_cards("sian"))
   })
 }
+
+// A log whose second review has this time.
+fn log_with_time(at: Str) -> List<Text> {
+  [
+    review("r1", 1, 2, "ci", "good"),
+    review_at("r2", at, 2, "cath", "easy"),
+    review("r3", 4, 2, "cath", "good"),
+  ]
+}
+
+const wrong_time = "2999-01-01T09:00:00Z"
+const right_time = "2020-03-03T09:00:00Z"
+
+fn with_wrong_time_saved(scene: fn()) {
+  with_laptop(2, log_with_time(wrong_time), () => {
+    expect run_update().stderr == passed_over(log_name, 2, "{wrong_time} is in the future")
+    scene()
+  })
+}
+
+fn id_is_taken(log: Str, line_number: Int) -> CommandResult {
+  refused("{log}: line {line_number}: a different review already has the id \"r2\"")
+}
+
+test "a review that was passed over counts once its time is mended, and then can't be altered"
+    with scenarios {
+  with_wrong_time_saved(() => {
+    write_file(retired_name, log_with_time(right_time).join(""))
+    stdout = """
+      Cymraeg: stayed at revision 2 and applied 1 review.
+
+      Reviews
+        cath (cat): 1 review, from level 2 to level 4
+
+      New practice dates
+        2020-03-18  level 4  cath (cat)
+
+      """
+
+    expect run_update() == CommandResult { stdout }
+    expect run_command("explain deck.json sian") == CommandResult { stdout }
+    write_file(retired_name, log_with_time(each("2020-03-02T09:00:00Z", wrong_time)).join(""))
+    expect run_update() == id_is_taken(retired_name, 2)
+  })
+}
