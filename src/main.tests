@@ -7,7 +7,7 @@ import server/scenarios {
   CommandResult, check_all_or_nothing, check_concurrent, main_host, read_file, run_command,
   write_file,
 }
-import ./model { Event, Pick, expect_same, played }
+import ./model { Event, Model, Pick, expect_same, played }
 import ./planning { Limit, model_plan }
 import ./samples {
   deck_json, example_deck, example_log, example_progress, retire, review, review_at,
@@ -1458,5 +1458,68 @@ test "a review that was passed over counts once its time is mended, and then can
     expect run_command("explain deck.json sian") == CommandResult { stdout }
     write_file(retired_name, log_with_time(each("2020-03-02T09:00:00Z", wrong_time)).join(""))
     expect run_update() == id_is_taken(retired_name, 2)
+  })
+}
+
+// Which reviews had a wrong clock, and how the learner goes about putting them right.
+data Mending {
+  wrong: List<Pick>,          // Counted back from the latest review.
+  gets_it_wrong_first: Bool,  // So the first new time is ahead too.
+  old_time_has_come: Bool,
+  lines_are_gone: Bool,  // From both logs, so they're written afresh in the log.
+}
+
+// The log, with this time on each line of the reviews that had a wrong clock.
+fn Mending.log_at(self, world: Model, at: Moment) -> Text {
+  world.log
+    .map(line => {
+      fields = json.parse(line)
+      is_wrong = @wrong.any(pick => fields.at("id").text() == "r{world.studies.size - 1 - pick}")
+      if is_wrong { line.replace(fields.at("at").text(), "{at}") } else { line }
+    })
+    .join("")
+}
+
+fn Mending.update_with(self, log: Str) -> CommandResult {
+  write_file(retired_name, if @lines_are_gone { "" } else { log })
+  if @lines_are_gone { write_file(log_name, log) }
+  run_update()
+}
+
+test "a learner who mends their times ends like one whose clock was always right" (
+  events: List<Event>,
+  mending: Mending,
+) with scenarios {
+  with_example(() => {
+    world = played(events)
+    write_file("deck.json", world.deck_json())
+    write_file("sian/progress.json", `{"deck": "Cymraeg", "revision": 0, "cards": {}}`)
+    write_file(log_name, mending.log_at(world, Clock.now() + 30h))
+    expect run_update().exit_code == 0
+    if mending.gets_it_wrong_first {
+      at = Clock.now() + 29h
+      said = mending.update_with(mending.log_at(world, at))
+      expect said.stdout.starts_with("Nothing is new")
+      expect said.stderr.lines().all(line => line.contains("passed over: {time.Timestamp.of(at)} "))
+    }
+
+    if mending.old_time_has_come { expect tasks.sleep(7h) == :woke }
+    said = mending.update_with(world.log.join(""))
+    expect said.exit_code == 0 and said.stderr == ""
+    expect_same(world, saved_cards("sian"))
+
+    write_file(log_name, world.log.join(""))
+    expect run_update().stdout.starts_with("Nothing is new")
+    expect_same(world, saved_cards("sian"))
+  })
+}
+
+test "whatever fails, a mended review counts once" with scenarios {
+  set_time_limit(120s)
+  with_wrong_time_saved(() => {
+    write_file(retired_name, "")
+    write_file(log_name, review("r4", 9, 2, "ci", "good"))
+    append(each(retired_name, log_name), log_with_time(right_time))
+    check_all_or_nothing("update deck.json sian", reads: state_commands)
   })
 }
