@@ -1,13 +1,14 @@
 # Notes
 
 ## Open questions
-- Should there be a way to mend or discard a review that was passed over? The ticket doesn't say
-  what becomes of one. By rules 1 and 5 it's kept, and counts once it's no longer ahead, on the date
-  that it gives. So one from a clock that said 2999 waits for good, and is mentioned at each update.
+- Should a mended review's old line be ignored if it comes back, as from a sync? By the ticket's
+  rules it's just another new time, so the old time isn't remembered. If the review has counted, the
+  line refuses updates until it's removed. If it's still passed over, the line mends it back.
 
 ## What must always hold
-1. Each of my reviews counts exactly once, however often it turns up in a log, and in whatever
-   offset. One that's ahead is kept, and counts in the first update in which it no longer is.
+1. Each of my reviews counts exactly once, however often it turns up in a log, and however its time
+   was written or mended. One that's ahead is kept, and counts in the first update in which it no
+   longer is. Nothing alters one that has counted.
 2. A review counts for the card as it was when I studied it.
 3. A merged card takes the weakest progress of its sources.
 4. A meaning that I have never studied starts unlearned.
@@ -42,12 +43,15 @@
   Any copy of the deck that has the learner's own revision leaves them kept, with no warning.
   Progress never goes back to an earlier revision, so a deck that ends before it is refused.
 - One bad review refuses the whole update, and the message names its line. That's damage that no
-  crash leaves, an id that a different review has, or a card that wasn't in a revision that the deck
-  has, even if the review is ahead.
+  crash leaves, an id that a different review has (unless it mends that one's time), or a card that
+  wasn't in a revision that the deck has, even if the review is ahead.
 - So is a review of a card that changed before the progress's history begins, since the progress
   that it would apply to isn't known.
 - A review that was passed over keeps its id, and its place in the order of arrival. One that an
   update has accepted is never passed over later, even if the clock goes back.
+- If a log still has a review's old time, the refusal names the line with the new one. Of two new
+  times, it names the later line.
+- An update that only mends a time to another that's ahead saves that, and says that nothing is new.
 - A review from 9998-12-31 in UTC on is ahead whatever the clock says, since in some offset the
   calendar has no room for its practice date.
 - Each update warns of every line of either log whose review it passes over. The passed-over reviews

@@ -88,6 +88,18 @@ The review isn't lost. It's kept in the `history`, and the first update whose de
 caught up counts it. Until then, the reviews whose logs have been replaced share one warning. Damage,
 an id that a different review has, or a card that its revision didn't have still refuses the update.
 
+**To mend the time of a review that was passed over,** change its `at` on every line that has it, in
+both logs, and update. If neither log has it any more, find it by its id under `history` and
+`reviews` in progress.json, and add it to reviews.jsonl, on one line, with the right `at`. The ids
+are listed under `passed_over`. Don't edit progress.json itself.
+
+The id, revision, card and grade have to stay the same. The mended review keeps its place in the
+order of arrival, and counts once it isn't ahead. The old time never counts. Two lines that disagree
+are refused, and so is a new time for a review that has counted or is kept by `--to`.
+
+A review that `--to` keeps for a later revision isn't ahead. It stays kept, with no warning, even
+with a copy of the deck that ends before that revision.
+
 ## A daily limit
     carry update deck.json sian --per-day 40
 
@@ -129,9 +141,8 @@ off if it's planned for later than both today and its earned date:
 - A `carry` from before reviews were passed over refuses progress that has such a review, or had
   one before the last update that changed something. One from before the year 9999 was passed over
   refuses progress that has a review of that year.
-- Once a review that's ahead has been saved, editing the log doesn't mend or discard it. One from a
-  wrong clock counts on the date that it gives, however far off. To put its time right, use
-  `--dry-run` to find the line, and edit that before you update.
+- There's no way to discard a review that has been saved. One from a clock that's ahead counts once
+  its time comes, so [mend it](#reviews-that-are-ahead) before then.
 
 ## What's proved
 The proofs are about runs that don't panic or run out of memory. That there are no panics is only

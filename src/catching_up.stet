@@ -1,5 +1,6 @@
 // What an update does to a learner's progress, between reading their files and writing them.
 import ./deck { Deck, RevisionNumber }
+import ./deck_file { Line }
 import ./planning { Limit }
 import ./progress { Progress, is_ahead, is_ready, may_have_card }
 import ./progress_file { Saved }
@@ -26,8 +27,34 @@ pub spec fn with_new(history: [Review], offered: [Review]) -> [Review] {
   if includes(before, last) { before } else { before + [last] }
 }
 
+// The history, with the first new time that's offered for each review that's passed over, unless
+// its old time is offered too.
+pub spec fn mended(was: Progress, offered: [Review]) -> [Review] {
+  was.reviews.map(saved => {
+    if was.passed_over.has(saved.id) and not includes(offered, saved) {
+      offered.first_where(review => review.is_same_but_for_time(saved)) else saved
+    } else {
+      saved
+    }
+  })
+}
+
 // Whether each review that doesn't count yet has an id of its own, and a card to count for if the
-// deck has its revision. The clock has no part in this.
+// deck has its revision. It may share its id with one that it mends. The clock has no part in this.
+pub spec fn are_acceptable(deck: Deck, was: Progress, offered: [Review]) -> Bool {
+  every review in offered {
+    was.counts(review)
+      or (may_have_card(deck, was.start, review)
+        and (every other in was.reviews {
+          other.id != review.id
+            or other.is_same_as(review)
+            or (was.passed_over.has(other.id) and other.is_same_but_for_time(review))
+        })
+        and every other in offered { other.id != review.id or other.is_same_as(review) })
+  }
+}
+
+// The same, if none of them mends a time.
 pub spec fn are_good(deck: Deck, was: Progress, offered: [Review]) -> Bool {
   every review in offered {
     was.counts(review)
@@ -37,8 +64,14 @@ pub spec fn are_good(deck: Deck, was: Progress, offered: [Review]) -> Bool {
   }
 }
 
-// Whether the progress has gained the offered reviews, and counts just those that it did before and
-// those that are ready.
+// Whether the progress counts just the reviews that it did before and those that are ready.
+spec fn counts_those_ready(progress: Progress, was: Progress, deck: Deck, now: Moment) -> Bool {
+  identical(progress.start, was.start) and every review in progress.reviews {
+    progress.passed_over.has(review.id)
+      != (was.counts(review) or is_ready(deck, was.start, review, now))
+  }
+}
+
 pub spec fn has_taken_in(
   progress: Progress,
   was: Progress,
@@ -46,12 +79,8 @@ pub spec fn has_taken_in(
   deck: Deck,
   now: Moment,
 ) -> Bool {
-  identical(progress.start, was.start)
-    and progress.reviews == with_new(was.reviews, offered)
-    and every review in progress.reviews {
-      progress.passed_over.has(review.id)
-        != (was.counts(review) or is_ready(deck, was.start, review, now))
-    }
+  progress.reviews == with_new(was.reviews, offered)
+    and counts_those_ready(progress, was, deck, now)
 }
 
 pub spec fn is_caught_up(
@@ -63,7 +92,9 @@ pub spec fn is_caught_up(
   now: Moment,
 ) -> Bool {
   saved.progress.revision == revision
-    and has_taken_in(saved.progress, was.progress, reviews_in(files), deck, now)
+    and saved.progress.reviews
+      == with_new(mended(was.progress, reviews_in(files)), reviews_in(files))
+    and counts_those_ready(saved.progress, was.progress, deck, now)
 }
 
 pub fn catch_up(
@@ -76,7 +107,7 @@ pub fn catch_up(
 ) -> Saved {
   spec was = (old saved).progress
   claim succeeds
-    == (was.revision <= revision <= deck.latest() and are_good(deck, was, reviews_in(files)))
+    == (was.revision <= revision <= deck.latest() and are_acceptable(deck, was, reviews_in(files)))
   claim if succeeds { is_caught_up(result, old saved, deck, revision, files, now) }
   claim if succeeds { result.limit == limit }
   claim if succeeds and (old saved).fits(deck) { result.fits(deck) }
@@ -85,6 +116,14 @@ pub fn catch_up(
   claim if succeeds {
     every file in files {
       every entry in file.log.entries { includes(result.progress.reviews, entry.review) }
+    }
+  }
+
+  // Nothing alters a review that has counted or is kept, or moves it in the order of arrival.
+  claim if succeeds {
+    every at, review in was.reviews {
+      was.passed_over.has(review.id)
+        or (result.progress.reviews.get(at) == review and result.progress.counts(review))
     }
   }
 
@@ -107,27 +146,66 @@ pub fn catch_up(
 
   before = saved.progress.mark()
   saved.progress.move_to(deck, revision)
-  saved.progress.count_ready(deck, now)
+
+  // This comes first, since an old time may have come by now.
+
+  // Mending comes first, or an old time that has come by now would count.
+  mend_times(edit saved.progress, files)
+  take_in(edit saved.progress, deck, files, now)
+  if not saved.progress.mark().is_level_with(before) { saved.before_last_update = before }
+  saved.limit = limit
+  saved
+}
+
+// A line that disagrees with what this leaves is refused when its log is folded in.
+fn mend_times(edit progress: Progress, files: [LogFile]) {
+  claim progress.reviews == mended(old progress, reviews_in(files))
+  claim identical(progress.start, old progress.start) and progress.revision == old progress.revision
+  claim identical(progress.passed_over, old progress.passed_over)
+
+  var mends = Map<Line, Review>()
+  for file in files {
+    for entry in file.log.entries {
+      saved = progress.passed_over_like(entry.review) else continue
+      if not saved.is_same_as(entry.review) and not mends.has(saved.id) {
+        mends[saved.id] = entry.review
+      }
+    }
+  }
+
+  if mends.is_empty() { return }
+  for file in files {
+    for entry in file.log.entries {
+      saved = progress.passed_over_like(entry.review) else continue
+      if saved.is_same_as(entry.review) { mends.swap_remove(saved.id) }
+    }
+  }
+
+  for _, review in mends { progress.mend(review) }
+}
+
+fn take_in(edit progress: Progress, deck: Deck, files: [LogFile], now: Moment) {
+  spec was = old progress
+  claim succeeds == are_good(deck, was, reviews_in(files))
+  claim progress.revision == was.revision
+  claim if succeeds { has_taken_in(progress, was, reviews_in(files), deck, now) }
+
+  progress.count_ready(deck, now)
   for done, file in files {
-    invariant saved.progress.revision == revision
-    invariant has_taken_in(saved.progress, was, reviews_in(files[..done]), deck, now)
+    invariant has_taken_in(progress, was, reviews_in(files[..done]), deck, now)
     invariant are_good(deck, was, reviews_in(files[..done]))
 
     proof added_in_turn(was.reviews, reviews_in(files[..done]), reviews_of(file.log.entries))
     proof accepted_in_turn(
       deck,
       was,
-      saved.progress,
+      progress,
       reviews_in(files[..done]),
       reviews_of(file.log.entries),
       now,
     )
-    fold_in(edit saved.progress, deck, file, now)
+    fold_in(edit progress, deck, file, now)
   }
-
-  if not saved.progress.mark().is_level_with(before) { saved.before_last_update = before }
-  saved.limit = limit
-  saved
 }
 
 spec fn has_none_ready(progress: Progress, deck: Deck, now: Moment) -> Bool {

@@ -1523,3 +1523,57 @@ test "whatever fails, a mended review counts once" with scenarios {
     check_all_or_nothing("update deck.json sian", reads: state_commands)
   })
 }
+
+test "two lines that disagree are refused, whichever log has them" with scenarios {
+  with_wrong_time_saved(() => {
+    (older, newer, refusal) = each(
+      (wrong_time, right_time, id_is_taken(log_name, 2)),
+      (right_time, wrong_time, id_is_taken(retired_name, 2)),
+      (right_time, "2020-03-02T09:00:00Z", id_is_taken(log_name, 2)),
+      ("2999-01-01T10:00:00+01:00", right_time, id_is_taken(log_name, 2)),
+    )
+
+    write_file(retired_name, log_with_time(older).join(""))
+    write_file(log_name, log_with_time(newer).join(""))
+    files = learner_files()
+    expect run_update() == refusal and learner_files() == files
+  })
+}
+
+test "only a review's time can be mended" with scenarios {
+  with_wrong_time_saved(() => {
+    (revision, card, grade) = each((1, "cath", "easy"), (2, "ci", "easy"), (2, "cath", "good"))
+    write_file(retired_name, review_at("r2", each(right_time, wrong_time), revision, card, grade))
+    expect run_update() == id_is_taken(retired_name, 1)
+  })
+}
+
+test "a mended time may come in two offsets, and the first gives its day" with scenarios {
+  with_wrong_time_saved(() => {
+    write_file(retired_name, review_at("r2", "2020-06-02T00:30:00+01:00", 2, "cath", "easy"))
+    write_file(log_name, review_at("r2", "2020-06-01T23:30:00Z", 2, "cath", "easy"))
+    expect run_update().stdout.ends_with("2020-06-16  level 4  cath (cat)\n")
+  })
+}
+
+test "a review of a later revision can be mended while it's passed over, and not once it's kept"
+    with scenarios {
+  with_laptop(2, [review_at("r2", wrong_time, 3, "afal", "easy")], () => {
+    expect run_update().exit_code == 0
+    write_file(retired_name, review("r2", 1, 3, "afal", "easy"))
+    expect run_update() == CommandResult {
+      stdout: nothing_new,
+      stderr: passed_over(retired_name, 1, no_third_revision),
+    }
+
+    publish_third_revision()
+    expect run_update("--to 2").stdout.contains("keeping 1 for a later revision")
+    if each(true, false) { write_file("deck.json", laptop_deck) }
+    write_file(retired_name, review("r2", 2, 3, "afal", "easy"))
+    expect run_update("--to 2") == id_is_taken(retired_name, 1)
+
+    write_file(retired_name, "")
+    publish_third_revision()
+    expect run_update().stdout.ends_with("2020-03-04  level 2  afal (word)\n")
+  })
+}

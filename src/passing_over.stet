@@ -1,5 +1,5 @@
 // A proof that a review that's ahead changes nothing in the update that passes over it.
-import ./catching_up { LogFile, is_caught_up, reviews_in, with_new }
+import ./catching_up { LogFile, is_caught_up, mended, reviews_in, with_new }
 import ./deck { Deck, RevisionNumber }
 import ./planning { plans_agree }
 import ./progress { Progress, is_ahead, is_ready }
@@ -8,7 +8,8 @@ import ./reviews { Review }
 import ./tracing { cards_agree }
 
 // An update counts the same reviews, and comes to the same cards and plan, as it would if the logs
-// had none that's ahead.
+// had none that's ahead. That's unless one of those mends a time, and so stops the old one
+// counting.
 pub proof fn being_ahead_is_being_absent(
   deck: Deck,
   found: Saved,
@@ -23,6 +24,8 @@ pub proof fn being_ahead_is_being_absent(
   require is_caught_up(saved, found, deck, revision, logs, now)
   require is_caught_up(without, found, deck, revision, shorter_logs, now)
   require reviews_in(shorter_logs) == not_ahead(reviews_in(logs), deck, now)
+  require mended(found.progress, reviews_in(logs))
+    == mended(found.progress, reviews_in(shorter_logs))
 
   claim saved.progress.counted() == without.progress.counted()
   claim if saved.progress.standing(deck) returns one
@@ -45,7 +48,7 @@ pub proof fn being_ahead_is_being_absent(
     review => not without.progress.passed_over.has(review.id),
     review => may_count(review, was, deck, now),
   )
-  the_same_may_count(was, reviews_in(logs), deck, now)
+  the_same_may_count(was, mended(was, reviews_in(logs)), reviews_in(logs), deck, now)
 
   counted = saved.progress.counted()
   if saved.progress.standing(deck) returns one and without.progress.standing(deck) returns other {
@@ -66,13 +69,19 @@ spec fn may_count(review: Review, was: Progress, deck: Deck, now: Moment) -> Boo
   was.counts(review) or is_ready(deck, was.start, review, now)
 }
 
-proof fn the_same_may_count(was: Progress, offered: [Review], deck: Deck, now: Moment) {
+proof fn the_same_may_count(
+  was: Progress,
+  history: [Review],
+  offered: [Review],
+  deck: Deck,
+  now: Moment,
+) {
   decreases offered.size
-  claim with_new(was.reviews, offered).filter(review => may_count(review, was, deck, now))
-    == with_new(was.reviews, not_ahead(offered, deck, now))
+  claim with_new(history, offered).filter(review => may_count(review, was, deck, now))
+    == with_new(history, not_ahead(offered, deck, now))
       .filter(review => may_count(review, was, deck, now))
 
   if offered.size > 0 {
-    the_same_may_count(was, offered[..offered.size - 1], deck, now)
+    the_same_may_count(was, history, offered[..offered.size - 1], deck, now)
   }
 }

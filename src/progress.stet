@@ -43,9 +43,18 @@ pub type Progress {
   claim every id in @passed_over { @positions_by_id.has(id) }
   claim every review in @reviews { @passed_over.has(review.id) or review.at.leaves_room() }
 
-  // Nothing rewrites the history.
+  // Nothing rewrites the history, apart from the time of a review that's passed over, and nothing
+  // stops a review from counting.
   claim every method {
-    identical(@start, old @start) and @reviews.starts_with(old @reviews)
+    identical(@start, old @start)
+      and @reviews.size >= (old @reviews).size
+      and every at, was in old @reviews {
+        if (old @passed_over).has(was.id) {
+          @reviews[at].is_same_but_for_time(was)
+        } else {
+          @reviews[at] == was and not @passed_over.has(was.id)
+        }
+      }
   }
 
 pub spec fn Progress.counts(self, review: Review) -> Bool {
@@ -226,6 +235,22 @@ pub fn Progress.pass_over(edit self, review: Review) -> Bool {
   @add(review)
   @passed_over.add(review.id)
   true
+}
+
+// The review that's passed over and differs from this one in nothing but its time, if at all.
+pub fn Progress.passed_over_like(self, review: Review) -> read Review? {
+  if not @passed_over.has(review.id) { return none }
+  saved = @reviews[@positions_by_id[review.id]]
+  if saved.is_same_but_for_time(review) { saved } else { none }
+}
+
+// Puts a review in the place of the one that's passed over with the wrong time.
+pub fn Progress.mend(edit self, review: Review) {
+  proved require @passed_over_like(review) is not none
+  claim @revision == old @revision and identical(@passed_over, old @passed_over)
+  claim @reviews == (old @reviews).map(saved => if saved.id == review.id { review } else { saved })
+
+  @reviews[@positions_by_id[review.id]] = review
 }
 
 // Lets each review that was passed over count, if it now can.

@@ -13,13 +13,13 @@ const byte_order_mark: [u8] = "\u{feff}"
 pub data Review { id: Line, at: StudyTime, revision: RevisionNumber, card: CardId, grade: Grade }
 pub Review is Json
 
+pub fn Review.is_same_but_for_time(self, other: Review) -> Bool {
+  @id == other.id and @revision == other.revision and @card == other.card and @grade == other.grade
+}
+
 // Whether one is a repeat of the other. A sync may have written its time in another offset.
 pub fn Review.is_same_as(self, other: Review) -> Bool {
-  @id == other.id
-    and @at.instant == other.at.instant
-    and @revision == other.revision
-    and @card == other.card
-    and @grade == other.grade
+  @is_same_but_for_time(other) and @at.instant == other.at.instant
 }
 
 pub spec fn includes(reviews: [Review], review: Review) -> Bool {

@@ -1,6 +1,6 @@
 // Proofs that skipping revisions gives the same cards as taking them one by one.
 import ./catching_up {
-  LogFile, added_in_turn, are_good, catch_up, is_caught_up, repeats_are_ignored, reviews_in,
+  LogFile, added_in_turn, are_good, catch_up, is_caught_up, mended, repeats_are_ignored, reviews_in,
   with_new,
 }
 import ./deck { Deck, RevisionNumber }
@@ -43,21 +43,24 @@ spec fn Run.reads(self, source: [u8]) -> Bool {
   is_update(source, @written, @deck, @revision, @logs, @now, @found, @saved)
 }
 
-// Each run reads the file that the one before it wrote.
+// The history that it found, with the times that it mended.
+spec fn Run.history(self) -> [Review] { mended(@found.progress, reviews_in(@logs)) }
+
+// Each run reads the file that the one before it wrote, and only the first may mend a time.
 spec fn follow_in_turn(runs: [Run], source: [u8]) -> Bool {
-  runs.size > 0
-    and runs[0].reads(source)
-    and every at in 1..runs.size { runs[at].reads(runs[at - 1].written) }
+  runs.size > 0 and runs[0].reads(source) and every at in 1..runs.size {
+    runs[at].reads(runs[at - 1].written) and runs[at].history() == runs[at].found.progress.reviews
+  }
 }
 
 spec fn offered_to(runs: [Run]) -> [Review] { runs.flat_map(run => reviews_in(run.logs)) }
 
 // Any number of updates, each with its own copy of the deck, end with the same history and cards as
-// a single one, if the same reviews arrive in the same order. Those may be shared out among the
-// logs in any way, and repeated. The same ones have to be passed over in the end, and the next
-// proof says when they are.
+// a single one, if the same times are mended and the same reviews arrive in the same order. Those
+// may be shared out among the logs in any way, and repeated. The same ones have to be passed over
+// in the end, and the next proof says when they are.
 pub proof fn stops_make_no_difference(source: [u8], steps: [Run], jump: Run) {
-  require follow_in_turn(steps, source), jump.reads(source)
+  require follow_in_turn(steps, source), jump.reads(source), steps[0].history() == jump.history()
 
   spec last = steps[steps.size - 1]
 
@@ -82,8 +85,8 @@ pub proof fn stops_make_no_difference(source: [u8], steps: [Run], jump: Run) {
   histories_add_up(source, steps)
   has_one_reading(source, first, jump.found)
   same_start(last.saved.progress.start, first.progress.start, jump.saved.progress.start)
-  repeats_are_ignored(first.progress.reviews, offered_to(steps))
-  repeats_are_ignored(first.progress.reviews, reviews_in(jump.logs))
+  repeats_are_ignored(jump.history(), offered_to(steps))
+  repeats_are_ignored(jump.history(), reviews_in(jump.logs))
   counted_alike(
     jump.saved.progress.reviews, last.saved.progress.passed_over, jump.saved.progress.passed_over,
   )
@@ -128,7 +131,7 @@ pub proof fn stops_make_no_difference(source: [u8], steps: [Run], jump: Run) {
 // What a stop passes over isn't lost. If the stops had no later deck or clock than the jump, and
 // the last one had the same, then both end up passing over the same reviews.
 pub proof fn the_same_reviews_wait(source: [u8], steps: [Run], jump: Run) {
-  require follow_in_turn(steps, source), jump.reads(source)
+  require follow_in_turn(steps, source), jump.reads(source), steps[0].history() == jump.history()
 
   spec last = steps[steps.size - 1]
 
@@ -142,8 +145,8 @@ pub proof fn the_same_reviews_wait(source: [u8], steps: [Run], jump: Run) {
   histories_add_up(source, steps)
   stops_count_nothing_early(source, steps, jump.deck, jump.now)
   has_one_reading(source, first, jump.found)
-  repeats_are_ignored(first.progress.reviews, offered_to(steps))
-  repeats_are_ignored(first.progress.reviews, reviews_in(jump.logs))
+  repeats_are_ignored(jump.history(), offered_to(steps))
+  repeats_are_ignored(jump.history(), reviews_in(jump.logs))
   prove every review in last.saved.progress.reviews {
     last.saved.progress.passed_over.has(review.id) == jump.saved.progress.passed_over.has(review.id)
   } by {
@@ -252,19 +255,20 @@ proof fn histories_add_up(source: [u8], runs: [Run]) {
   spec first = runs[0].found.progress
   spec last = runs[runs.size - 1]
   claim last.saved.progress.start == first.start
-  claim last.saved.progress.reviews == with_new(first.reviews, offered_to(runs))
+  claim last.saved.progress.reviews == with_new(runs[0].history(), offered_to(runs))
 
   if runs.size > 1 {
     earlier = runs[..runs.size - 1]
     histories_add_up(source, earlier)
     previous = earlier[earlier.size - 1]
     reads_as_written(previous.written, previous.deck, previous.saved, last.found)
-    added_in_turn(first.reviews, offered_to(earlier), reviews_in(last.logs))
+    added_in_turn(runs[0].history(), offered_to(earlier), reviews_in(last.logs))
   }
 }
 
 // Nor does a stop get a learner stuck. If a jump would be accepted, then the file that was saved at
 // a stop is accepted with the newer deck, and so are the rest of the reviews, and any repeats.
+// That's if none mends a time, since the stop may have counted the old one.
 pub proof fn a_stop_is_no_obstacle(
   earlier: Deck,
   deck: Deck,
