@@ -163,9 +163,39 @@ fn mend_times(edit progress: Progress, files: [LogFile]) {
   claim identical(progress.start, old progress.start) and progress.revision == old progress.revision
   claim identical(progress.passed_over, old progress.passed_over)
 
+  if progress.passed_over.is_empty() { return }
+  var mends = new_times(progress, files)
+  if mends.is_empty() { return }
+  drop_disputed(edit mends, progress, files)
+  progress.mend(mends)
+}
+
+spec fn new_time(saved: Review, progress: Progress, offered: [Review]) -> Review? {
+  if not progress.passed_over.has(saved.id) { return none }
+  offered.first_where(review => review.is_same_but_for_time(saved) and not review.is_same_as(saved))
+}
+
+// The first line that has another time, for each review that's passed over.
+fn new_times(progress: Progress, files: [LogFile]) -> Map<Line, Review> {
+  claim every saved in progress.reviews {
+    result.get(saved.id) == new_time(saved, progress, reviews_in(files))
+  }
+
   var mends = Map<Line, Review>()
-  for file in files {
-    for entry in file.log.entries {
+  for files_done, file in files {
+    invariant every saved in progress.reviews {
+      mends.get(saved.id) == new_time(saved, progress, reviews_in(files[..files_done]))
+    }
+
+    for done, entry in file.log.entries {
+      invariant every saved in progress.reviews {
+        mends.get(saved.id) == new_time(
+          saved,
+          progress,
+          reviews_in(files[..files_done]) + reviews_of(file.log.entries)[..done],
+        )
+      }
+
       saved = progress.passed_over_like(entry.review) else continue
       if not saved.is_same_as(entry.review) and not mends.has(saved.id) {
         mends[saved.id] = entry.review
@@ -173,15 +203,49 @@ fn mend_times(edit progress: Progress, files: [LogFile]) {
     }
   }
 
-  if mends.is_empty() { return }
-  for file in files {
-    for entry in file.log.entries {
+  mends
+}
+
+// Drops the new time of each review whose old time is still in a log.
+fn drop_disputed(edit mends: Map<Line, Review>, progress: Progress, files: [LogFile]) {
+  claim every saved in progress.reviews {
+    mends.get(saved.id)
+      == if progress.passed_over.has(saved.id) and includes(reviews_in(files), saved) {
+        none
+      } else {
+        (old mends).get(saved.id)
+      }
+  }
+
+  for files_done, file in files {
+    invariant every saved in progress.reviews {
+      mends.get(saved.id)
+        == if progress.passed_over.has(saved.id)
+            and includes(reviews_in(files[..files_done]), saved) {
+              none
+            } else {
+              (old mends).get(saved.id)
+            }
+    }
+
+    for done, entry in file.log.entries {
+      invariant every saved in progress.reviews {
+        mends.get(saved.id)
+          == if progress.passed_over.has(saved.id)
+              and includes(
+                reviews_in(files[..files_done]) + reviews_of(file.log.entries)[..done],
+                saved,
+              ) {
+                none
+              } else {
+                (old mends).get(saved.id)
+              }
+      }
+
       saved = progress.passed_over_like(entry.review) else continue
       if saved.is_same_as(entry.review) { mends.swap_remove(saved.id) }
     }
   }
-
-  for _, review in mends { progress.mend(review) }
 }
 
 fn take_in(edit progress: Progress, deck: Deck, files: [LogFile], now: Moment) {
@@ -250,6 +314,16 @@ fn offer(edit progress: Progress, deck: Deck, review: Review, now: Moment) {
   if progress.passed_over.has(review.id) and review.revision <= deck.latest() {
     progress.check_card(deck, review)
   }
+}
+
+pub proof fn good_ones_mend_nothing(deck: Deck, was: Progress, offered: [Review]) {
+  require are_good(deck, was, offered)
+  claim mended(was, offered) == was.reviews
+}
+
+pub proof fn mending_spares_what_counts(was: Progress, offered: [Review], review: Review) {
+  require was.counts(review)
+  claim includes(mended(was, offered), review)
 }
 
 // Offering two lots of reviews in turn is the same as offering them together.

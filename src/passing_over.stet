@@ -76,6 +76,7 @@ proof fn the_same_may_count(
   deck: Deck,
   now: Moment,
 ) {
+  require every review in was.reviews { was.passed_over.has(review.id) or history.has(review) }
   decreases offered.size
   claim with_new(history, offered).filter(review => may_count(review, was, deck, now))
     == with_new(history, not_ahead(offered, deck, now))

@@ -232,25 +232,36 @@ pub fn Progress.pass_over(edit self, review: Review) -> Bool {
   }
 
   if @has(review) { return false }
-  @add(review)
-  @passed_over.add(review.id)
+  @add(review, is_passed_over: true)
   true
 }
 
 // The review that's passed over and differs from this one in nothing but its time, if at all.
 pub fn Progress.passed_over_like(self, review: Review) -> read Review? {
+  claim if result is some(saved) { @reviews.has(saved) }
+  claim every saved in @reviews {
+    (result == saved) == (@passed_over.has(saved.id) and saved.is_same_but_for_time(review))
+  }
+
   if not @passed_over.has(review.id) { return none }
   saved = @reviews[@positions_by_id[review.id]]
   if saved.is_same_but_for_time(review) { saved } else { none }
 }
 
-// Puts a review in the place of the one that's passed over with the wrong time.
-pub fn Progress.mend(edit self, review: Review) {
-  proved require @passed_over_like(review) is not none
-  claim @revision == old @revision and identical(@passed_over, old @passed_over)
-  claim @reviews == (old @reviews).map(saved => if saved.id == review.id { review } else { saved })
+// Puts each of these reviews in the place of the one that's passed over with the wrong time.
+pub fn Progress.mend(edit self, mends: Map<Line, Review>) {
+  proved require every saved in @reviews {
+    if mends.get(saved.id) is some(review) {
+      @passed_over.has(saved.id) and review.is_same_but_for_time(saved)
+    }
+  }
 
-  @reviews[@positions_by_id[review.id]] = review
+  claim @revision == old @revision and identical(@passed_over, old @passed_over)
+  claim @reviews == (old @reviews).map(saved => mends.get(saved.id) else saved)
+
+  for edit saved in @reviews {
+    if mends.get(saved.id) is some(review) { saved = review }
+  }
 }
 
 // Lets each review that was passed over count, if it now can.
@@ -289,11 +300,12 @@ fn Progress.has(self, review: Review) -> Bool {
   fail refusal("a different review already has the id \"{review.id}\"")
 }
 
-fn Progress.add(edit self, review: Review) {
-  proved require not @positions_by_id.has(review.id)
+fn Progress.add(edit self, review: Review, is_passed_over: Bool = false) {
+  proved require not @positions_by_id.has(review.id), is_passed_over or review.at.leaves_room()
 
   @positions_by_id[review.id] = @reviews.size
   @reviews.push(review)
+  if is_passed_over { @passed_over.add(review.id) }
 }
 
 pub fn Progress.check_card(self, deck: Deck, review: Review) {

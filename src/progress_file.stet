@@ -68,7 +68,7 @@ pub spec fn Saved.fits(self, deck: Deck) -> Bool {
 // Whether progress that was saved with one copy of the deck goes with another. A shorter one needs
 // only the learner's revision. A longer one needs the cards of any reviews that were kept for the
 // revisions that it adds.
-spec fn goes_with(saved: Saved, writer: Deck, deck: Deck) -> Bool {
+pub spec fn goes_with(saved: Saved, writer: Deck, deck: Deck) -> Bool {
   progress = saved.progress
   saved.fits(writer)
     and ((is_later_copy(writer, deck) and progress.revision <= deck.latest())

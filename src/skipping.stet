@@ -1,14 +1,16 @@
 // Proofs that skipping revisions gives the same cards as taking them one by one.
 import ./catching_up {
-  LogFile, added_in_turn, are_good, catch_up, is_caught_up, mended, repeats_are_ignored, reviews_in,
-  with_new,
+  LogFile, added_in_turn, are_good, catch_up, good_ones_mend_nothing, is_caught_up, mended,
+  mending_spares_what_counts, repeats_are_ignored, reviews_in, with_new,
 }
 import ./deck { Deck, RevisionNumber }
 import ./growth { is_later_copy }
 import ./planning { Limit, plans_agree }
 import ./progress { counted_alike, is_ready, passed_over_alike }
-import ./progress_file { Saved, encode, has_one_reading, holds, parse, reads_as, reads_as_written }
-import ./reviews { Review }
+import ./progress_file {
+  Saved, encode, goes_with, has_one_reading, holds, parse, reads_as, reads_as_written,
+}
+import ./reviews { Review, includes }
 import ./tracing { Standing, cards_agree }
 
 // What `learner.update` is proved to do: it finds progress in `source`, catches that up with the
@@ -224,7 +226,8 @@ proof fn goes_on_counting(review: Review, source: [u8], runs: [Run]) {
     reads_as_written(previous.written, previous.deck, previous.saved, last.found)
   }
 
-  prove last.found.progress.counts(review)
+  mending_spares_what_counts(last.found.progress, reviews_in(last.logs), review)
+  prove includes(last.saved.progress.reviews, review)
 }
 
 proof fn stays_ready(
@@ -288,5 +291,12 @@ pub proof fn a_stop_is_no_obstacle(
   claim if catch_up(earlier, found, stop, early, then, early_limit) returns halfway
       and encode(earlier, halfway) returns written {
     catch_up(deck, parse(deck, written), revision, late, now, limit) succeeds
+  }
+
+  good_ones_mend_nothing(deck, found.progress, reviews_in(early))
+  if catch_up(earlier, found, stop, early, then, early_limit) returns halfway {
+    prove halfway.progress.reviews == with_new(found.progress.reviews, reviews_in(early))
+    prove goes_with(halfway, earlier, deck)
+    prove are_good(deck, halfway.progress, reviews_in(late))
   }
 }
