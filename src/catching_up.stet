@@ -206,41 +206,33 @@ fn new_times(progress: Progress, files: [LogFile]) -> Map<Line, Review> {
   mends
 }
 
+spec fn has_undisputed(
+  mends: Map<Line, Review>,
+  all_mends: Map<Line, Review>,
+  progress: Progress,
+  offered: [Review],
+) -> Bool {
+  every saved in progress.reviews {
+    is_disputed = progress.passed_over.has(saved.id) and includes(offered, saved)
+    mends.get(saved.id) == if is_disputed { none } else { all_mends.get(saved.id) }
+  }
+}
+
 // Drops the new time of each review whose old time is still in a log.
 fn drop_disputed(edit mends: Map<Line, Review>, progress: Progress, files: [LogFile]) {
-  claim every saved in progress.reviews {
-    mends.get(saved.id)
-      == if progress.passed_over.has(saved.id) and includes(reviews_in(files), saved) {
-        none
-      } else {
-        (old mends).get(saved.id)
-      }
-  }
+  claim has_undisputed(mends, old mends, progress, reviews_in(files))
 
   for files_done, file in files {
-    invariant every saved in progress.reviews {
-      mends.get(saved.id)
-        == if progress.passed_over.has(saved.id)
-            and includes(reviews_in(files[..files_done]), saved) {
-              none
-            } else {
-              (old mends).get(saved.id)
-            }
-    }
+    invariant has_undisputed(mends, old mends, progress, reviews_in(files[..files_done]))
 
+    spec earlier = reviews_in(files[..files_done])
     for done, entry in file.log.entries {
-      invariant every saved in progress.reviews {
-        mends.get(saved.id)
-          == if progress.passed_over.has(saved.id)
-              and includes(
-                reviews_in(files[..files_done]) + reviews_of(file.log.entries)[..done],
-                saved,
-              ) {
-                none
-              } else {
-                (old mends).get(saved.id)
-              }
-      }
+      invariant has_undisputed(
+        mends,
+        old mends,
+        progress,
+        earlier + reviews_of(file.log.entries)[..done],
+      )
 
       saved = progress.passed_over_like(entry.review) else continue
       if saved.is_same_as(entry.review) { mends.swap_remove(saved.id) }
