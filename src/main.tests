@@ -1577,3 +1577,21 @@ test "a review of a later revision can be mended while it's passed over, and not
     expect run_update().stdout.ends_with("2020-03-04  level 2  afal (word)\n")
   })
 }
+
+test "no revision is too late to be passed over" (drawn: Int) with scenarios {
+  revision = each(max(drawn, 3), Int.max_value())
+  with_laptop(
+    2,
+    [review("far", 1, revision, "ci", "again"), review("r1", 1, 2, "ci", "good")],
+    () => {
+      reason = "this copy of the deck ends at revision 2, before revision {revision}"
+      expect run_update() == CommandResult {
+        stdout: ci_moves_up("2020-03-08"),
+        stderr: passed_over(log_name, 1, reason),
+      }
+
+      expect run_update()
+        == CommandResult { stdout: nothing_new, stderr: passed_over(retired_name, 1, reason) }
+    },
+  )
+}
