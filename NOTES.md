@@ -49,6 +49,7 @@
   that it would apply to isn't known.
 - A review that was passed over keeps its id, and its place in the order of arrival. One that an
   update has accepted is never passed over later, even if the clock goes back.
+- A year of five digits, or a revision that doesn't fit in a signed 64-bit number, is damage.
 - If a log still has a review's old time, the refusal names the line with the new one. Of two new
   times, it names the later line.
 - An update that only mends a time to another that's ahead saves that, and says that nothing is new.

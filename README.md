@@ -140,7 +140,7 @@ off if it's planned for later than both today and its earned date:
 - A `carry` from before daily limits refuses progress that has one. `--per-day off` mends that.
 - A `carry` from before reviews were passed over refuses progress that has such a review, or had
   one before the last update that changed something. One from before the year 9999 was passed over
-  refuses progress that has a review of that year.
+  refuses progress that has a review of that year, or of a revision beyond 2^56.
 - There's no way to discard a review that has been saved. One from a clock that's ahead counts once
   its time comes, so [mend it](#reviews-that-are-ahead) before then.
 

@@ -320,7 +320,7 @@ pub fn Progress.check_card(self, deck: Deck, review: Review) {
   }
 }
 
-fn check_revision(deck: Deck, revision: RevisionNumber) {
+fn check_revision(deck: Deck, revision: Int) {
   if revision > deck.latest() {
     fail refusal(
       "this copy of the deck ends at revision {deck.latest()}, before revision {revision}"

@@ -1,7 +1,6 @@
 // The log that a study app writes, with one review on each line unless the app crashed.
 import json { Json }
 import time { Date, Timestamp }
-import ./deck { RevisionNumber }
 import ./deck_file { CardId, Line }
 import ./json_prefix { read_object, spaces }
 import ./refusal { describe, refusal }
@@ -9,8 +8,11 @@ import ./schedule { Grade }
 
 const byte_order_mark: [u8] = "\u{feff}"
 
+// It may be far beyond any that a deck could have.
+pub type ShownRevision = Int where it >= 0
+
 // `revision` is the one that the app was showing, so it says which version of `card` was studied.
-pub data Review { id: Line, at: StudyTime, revision: RevisionNumber, card: CardId, grade: Grade }
+pub data Review { id: Line, at: StudyTime, revision: ShownRevision, card: CardId, grade: Grade }
 pub Review is Json
 
 pub fn Review.is_same_but_for_time(self, other: Review) -> Bool {
