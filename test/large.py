@@ -1,6 +1,6 @@
 #!/usr/bin/env python3
-"""Updates a heavy learner of a large deck, in one jump, in stages, after crashes and with a deck that
-lags, and compares. Then gives them daily limits.
+"""Updates a heavy learner of a large deck, in one jump, in stages, after crashes, with a deck that
+lags and with times that are mended, and compares. Then gives them daily limits.
 
 The optional argument is the number of reviews.
 """
@@ -73,6 +73,7 @@ with open("jump/progress.json", "w") as file:
     json.dump({"deck": "Cymraeg", "revision": 0, "cards": {}}, file)
 shutil.copytree("jump", "stages")
 shutil.copytree("jump", "lagging")
+shutil.copytree("jump", "mended")
 
 # The same reviews on one line, each after a cut one, and after many cuts that seem to nest.
 shutil.copytree("jump", "crashes")
@@ -83,20 +84,31 @@ with open("jump/reviews.jsonl") as lines, open("crashes/reviews.jsonl", "w") as 
 
 heading = carry("update", "deck.json", "jump").splitlines()[0]
 assert heading == f"Cymraeg: moved from revision 0 to {REVISIONS} and applied {REVIEWS:,} reviews.", heading
-for revision in (1, REVISIONS // 2, REVISIONS):
-    carry("update", "deck.json", "stages", "--to", str(revision))
-assert carry("update", "deck.json", "crashes").splitlines()[0] == heading
-
-# Half of the reviews are ahead of this deck, and their log is gone before they count.
 with open("older.json", "w") as file:
     json.dump({"deck": "Cymraeg", "revisions": revisions[:REVISIONS // 2]}, file)
+
+# The older deck ends before half of the reviews that the first stage kept.
+for deck, revision in (("deck.json", 1), ("older.json", REVISIONS // 2), ("deck.json", REVISIONS)):
+    assert not run("update", deck, "stages", "--to", str(revision)).stderr
+assert carry("update", "deck.json", "crashes").splitlines()[0] == heading
+
+# Half of the reviews are ahead of the older deck, and their log is gone before they count.
 for _ in range(2):
     assert run("update", "older.json", "lagging").stderr.count(": passed over: ") == REVIEWS // 2
     open("lagging/reviews.jsonl", "w").close()
 assert f"applied {REVIEWS // 2:,} reviews." in carry("update", "deck.json", "lagging")
 
+# Every review has a time in the year 9999, and is mended in the retired log.
+with open("jump/reviews.retired.jsonl") as lines, open("mended/reviews.jsonl", "w") as log:
+    for review in map(json.loads, lines):
+        print(json.dumps({**review, "at": "9999-12-31T23:59:59-05:00"}), file=log)
+assert run("update", "deck.json", "mended").stderr.count(": passed over: ") == REVIEWS
+shutil.copy("jump/reviews.retired.jsonl", "mended")
+said = run("update", "deck.json", "mended")
+assert f"applied {REVIEWS:,} reviews." in said.stdout and not said.stderr
+
 dates = carry("show", "deck.json", "jump")
-assert dates == carry("show", "deck.json", "lagging")
+assert dates == carry("show", "deck.json", "lagging") == carry("show", "deck.json", "mended")
 assert dates == carry("show", "deck.json", "stages") == carry("show", "deck.json", "crashes")
 assert len(dates.splitlines()) == 1 + len(live)
 
