@@ -73,8 +73,8 @@
 - A split or a merge may reuse the id of a card that it ends. An id that's added again after it was
   retired is a new card, and starts unlearned.
 - Wording in a published revision may be mended. `update` only refuses an edit that would alter that
-  learner's levels or earned dates, even where a plan would hide it, and saved cards that were edited
-  by hand.
+  learner's levels or earned dates, even where a plan would hide it, and saved cards that were
+  edited by hand.
 - `check DECK --against PUBLISHED` refuses another name, or else the first published revision that's
   missing or differs in more than `welsh`, `english` and `note`. Even a harmless change of order is
   refused. Before that, each has to be a good deck, and DECK's fault is reported first.

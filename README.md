@@ -143,6 +143,14 @@ off if it's planned for later than both today and its earned date:
   refuses progress that has a review of that year, or of a revision beyond 2^56.
 - There's no way to discard a review that has been saved. One from a clock that's ahead counts once
   its time comes, so [mend it](#reviews-that-are-ahead) before then.
+- A review from a clock that's behind counts on the date that it gives, with no warning, and can't
+  be mended afterwards. If a clock was wrong, put the times right in the log before you update.
+- Putting back older progress silently loses the reviews whose logs have since been replaced. So
+  keep a copy of each log, and add those lines to reviews.jsonl again. Repeats do no harm.
+- The end of a review whose start or middle was overwritten by zeros is damage, and is refused. On
+  the line that the refusal names, write that review out again, or remove what's left of it.
+- The log mustn't be a link to the retired log, or later updates exit with 3. Keep it a plain file.
+  If an update has left the retired log as a link to itself, remove that link.
 
 ## What's proved
 The proofs are about runs that don't panic or run out of memory. That there are no panics is only
@@ -154,15 +162,19 @@ damage, are only tested. A card's date here is its earned date, unless a rule is
   fits the cards that are there. Its cards, and where each came from, are then just what the changes
   say ([src/changes.stet](src/changes.stet)). The spelling of the JSON is only tested.
 - **Each review counts once.** An update adds each review of the two logs that the history lacks, in
-  the order that they arrived, and drops none. A repeat of one that counts is never an error. The
-  retired log's reviews are never added to progress that has no history.
+  the order that they arrived and as it was first written, and drops none. A repeat of one that
+  counts is never an error, and no update alters or moves one that counts or is kept by `--to`. The
+  retired log's reviews are never added to progress that has no history. Telling whether two reviews
+  are the same, or differ only in time, is only tested.
+- **Mending a time.** A review that's passed over is replaced, in its place, by the first line that
+  gives it another time, unless a line still has the old one. That's before any review is let count.
 - **Which reviews are refused.** One that doesn't count yet is refused exactly if a different review
-  has its id, its revision is in the deck but didn't have its card, or that card changed before the
-  history began. So being ahead is no reason. That every time up to the end of 9999 is read as one
-  is only tested.
+  has its id (other than a saved one that it mends), its revision is in the deck but didn't have its
+  card, or that card changed before the history began. So being ahead is no reason. That a line is
+  read as a review however late its time or revision is only tested.
 - **Reviews that are ahead.** After an update, a review in the history counts exactly if it did
   before, or it isn't ahead and has a card to count for. The cards and the plan are those that the
-  update would give if the logs had no review that's ahead
+  update would give if the logs had no review that's ahead, unless such a line mends a time
   ([src/passing_over.stet](src/passing_over.stet)). For each review in the logs that's passed over,
   the update makes a warning with its line's number. That it names the right log and reason is only
   tested.
@@ -172,36 +184,40 @@ damage, are only tested. A card's date here is its earned date, unless a rule is
   right places, so that each whole review is found after a crash, is only tested.
 - **It counts for the card as it was.** Once the learner reaches the revision of a review that
   counts, it's applied to the version of the card that was in that revision, and to no other. A
-  version's reviews are applied in order of time, and ties in order of arrival. A review's day is the
-  date in its own offset. The cards that a learner started with begin with the progress that they had.
+  version's reviews are applied in order of time, and ties in order of arrival. A review's day is
+  the date in its own offset. The cards that a learner started with begin with the progress that
+  they had.
 - **Merges and new meanings.** For each change after the history starts, a merged card begins with
   the lowest level and the earliest date of all the cards that the merge names, and is unlearned
   exactly if one of them is. An added card and a `new` part begin unlearned. A reworded card and a
   `kept` part begin where the old card ended ([src/carrying.stet](src/carrying.stet)).
 - **Skipping revisions.** Several updates in a row end with the same reviews and cards as a single
   update to the same revision. That's if the same reviews arrive in the same order, the last update
-  has the single one's deck and clock, and no earlier one had a later deck or clock. Nor does
-  stopping on the way get a learner stuck: their file is still accepted once the deck has more
-  revisions, and so are the remaining reviews if a single update would take them
-  ([src/skipping.stet](src/skipping.stet)).
+  has the single one's deck and clock, no earlier one had a later deck or clock, and the first mends
+  the same times as the single one, and the others none. Nor does stopping on the way get a learner
+  stuck: if a single update would take their file and reviews with no time to mend, then so does the
+  one after the stop, even once the deck has more revisions
+  ([src/skipping.stet](src/skipping.stet)). Mending a time at a later stop is only tested.
 - **The plan.** Apart from cards just forgotten, which stay today, no day gets more cards than it
   has places. Every studied card keeps its level and gets a day, never before today or its earned
   date, and waits only through days that are full of cards ahead of it in the order above. No other
   card gets a date. A plan is refused only if it doesn't fit in the calendar
   ([src/planning_proofs.stet](src/planning_proofs.stet)). Finding the local date is only tested.
-- **Earlier plans leave no trace.** Whatever limits earlier updates had, the same reviews in the same
-  order come to the same earned cards, and with the same limit and today, to the same plan. An update
-  saves the limit that it was given, or else the remembered one. After `off`, it saves no limit, and
-  the cards have their earned dates.
+- **Earlier plans leave no trace.** On the same terms, whatever limits earlier updates had, the same
+  reviews in the same order come to the same earned cards, and with the same limit and today, to the
+  same plan. An update saves the limit that it was given, or else the remembered one. After `off`,
+  it saves no limit, and the cards have their earned dates.
 - **Published revisions.** Of two good decks, one passes the comparison of `--against` exactly if it
   has the other's name and revisions, apart from their wording. The same history then comes to the
   same levels and dates in both, earned or planned, at each published revision. Both have a card for
   the same reviews of those revisions, and progress that was saved with the published deck is still
-  accepted ([src/wording.stet](src/wording.stet)). That the command compares the two files that it
-  was given, and which revision it names, are only tested.
+  accepted, if the new revisions have the cards of any reviews that it keeps for them
+  ([src/wording.stet](src/wording.stet)). That the command compares the two files that it was given,
+  and which revision it names, are only tested.
 - **What's saved.** The saved file holds the whole history and the cards that it comes to, with any
-  limit and its plan, and reads back as that. A dry run and a refused update save nothing, and any
-  other that succeeds has saved. That an update with good files goes through is only tested.
+  limit and its plan, and reads back as that, even with a shorter copy of the deck if that has the
+  learner's revision. A dry run and a refused update save nothing, and any other that succeeds has
+  saved. That an update with good files goes through is only tested.
 - **Retiring the log.** The log is retired only after a save that holds every review that was read
   from both logs. The retired log is replaced only if Linux said, before it was read, that no app
   had it open for writing. An update that saves and succeeds has retired any log that it found,
@@ -215,12 +231,15 @@ damage, are only tested. A card's date here is its earned date, unless a rule is
 
 ## What's tested, or checked as it runs
 - Generated decks and logs are compared with a model that takes the revisions one by one. They have
-  merges and splits of up to five cards, times in three zones, ties, and late and repeated reviews.
-  One test runs the command on them, with the deck and the log growing between updates.
+  merges and splits of up to five cards, times in three zones, ties, late reviews, and repeats in
+  any offset. One test runs the command on them, with the deck and log growing between updates.
 - Plans are compared with a model that fills the days one by one. One test runs the command for a
   learner whose limit keeps changing, beside one who never has any.
-- One test runs the command for a learner whose deck lags behind their reviews, and whose app's clock
-  is sometimes wrong, beside one whose logs have no review that's ahead.
+- One test runs the command for a learner whose deck lags behind their reviews, and whose app's
+  clock is sometimes wrong, beside one whose logs have no review that's ahead.
+- One runs it for a learner who mends their times, and compares them with the model. Another gives a
+  learner with kept reviews shorter decks, beside one who has the longest. Others draw far-off times
+  and revisions, and spellings of the learner's folder.
 - Logs are generated from whole reviews, reviews cut at any byte, zeros and line ends, in any order,
   and have to read back as just the whole reviews.
 - A kill, a power cut and a failing disk are simulated at each file operation of an update, and so
@@ -230,6 +249,6 @@ damage, are only tested. A card's date here is its earned date, unless a rule is
   compared with the saved ones.
 - Whenever progress with a history is read, its cards are checked against that history, and against
   its plan if it has one.
-- With 20,000 cards, 1,000 revisions and a million reviews, a run takes 2 to 3 s and 800 MB, with or
-  without a daily limit, and even if half of the reviews are ahead. That was measured by hand, and a
-  script checks the answers for 200,000 reviews.
+- With 20,000 cards, 1,000 revisions and a million reviews, a run takes 2 to 6 s and up to 850 MB,
+  with or without a daily limit, and even if every review is ahead or mended. That was measured by
+  hand, and a script checks the answers for 200,000 reviews.
