@@ -223,8 +223,6 @@ fn drop_disputed(edit mends: Map<Line, Review>, progress: Progress, files: [LogF
   claim has_undisputed(mends, old mends, progress, reviews_in(files))
 
   for files_done, file in files {
-    invariant has_undisputed(mends, old mends, progress, reviews_in(files[..files_done]))
-
     spec earlier = reviews_in(files[..files_done])
     for done, entry in file.log.entries {
       invariant has_undisputed(
