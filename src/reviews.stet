@@ -145,7 +145,11 @@ proof fn year_before_is_written(seconds: Int, fraction: [u8], offset: time.Offse
   require 0 <= last_second - seconds_in_year - (seconds + offset * 60) < seconds_in_day
   claim time.timestamp_text(seconds, fraction, offset).starts_with(year_before)
 
-  time.epoch_day_round_trip(Date { year: 9998, month: 12, day: 31 })
+  // Without these the proof is slow.
+  date = Date { year: 9998, month: 12, day: 31 }
+  time.epoch_day_round_trip(date)
+  prove time.date_text(date) == year_before.bytes
+  prove time.timestamp_text(seconds, fraction, offset)[..10] == time.date_text(date)
 }
 
 proof fn last_day_is_read(text: [u8]) {
