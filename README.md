@@ -77,6 +77,22 @@ An unlearned card is answered from level 0. The next practice is this long after
 |-|-|-|-|-|-|-|-|-|-|-|
 | Days | 0 | 1 | 3 | 7 | 14 | 30 | 60 | 120 | 240 | 365 |
 
+## What becomes of a review
+A learner's **history** is the cards that they had before their first update, and every review
+since. It's saved in progress.json, which grows with it, and each update works the cards out from it
+afresh. So a review that arrives late still counts for the card as it was, and is carried forward.
+
+Each review in the history is in one of three states:
+
+- It's **counted** if it has been applied to its card, on the date in its own offset.
+- It's **kept** if it's for a later revision than the learner's, which happens when `--to` stops
+  short. It counts when they get there. Until then it needs no warning, even with a copy of the deck
+  that ends before its revision.
+- It's **passed over** if it arrived **ahead**, which means that this copy of the deck didn't have
+  its revision yet, or its time was more than 24 hours after this machine's clock.
+
+A review that's counted or kept has been **accepted**. That's final, even if the clock goes back.
+
 ## Reviews that are ahead
 A new review is ahead if this copy of the deck doesn't have its revision yet, or its time is more
 than 24 hours after this machine's clock. The update goes on as if it weren't in the log, and warns:
@@ -94,7 +110,8 @@ both logs, and update. If neither log has it any more, find it by its id under `
 are listed under `passed_over`. Don't edit progress.json itself.
 
 The id, revision, card and grade have to stay the same. The mended review keeps its place in the
-order of arrival, and counts once it isn't ahead. The old time never counts. Two lines that disagree
+order of arrival, and counts once it isn't ahead. The old time is forgotten, so it doesn't count
+unless [its line comes back](#limits) while the review is still passed over. Two lines that disagree
 are refused, and so is a new time for a review that has counted or is kept by `--to`.
 
 A review that `--to` keeps for a later revision isn't ahead. It stays kept, with no warning, even
@@ -143,6 +160,11 @@ off if it's planned for later than both today and its earned date:
   refuses progress that has a review of that year, or of a revision beyond 2^56.
 - There's no way to discard a review that has been saved. One from a clock that's ahead counts once
   its time comes, so [mend it](#reviews-that-are-ahead) before then.
+- A mended review's old time isn't remembered. If its old line comes back, as from a sync, once the
+  review has counted or is kept, updates are refused until you remove that line. While the review is
+  still passed over, the line is treated as another mend, so mend the time again.
+- A passed-over review's revision may arrive without its card. Updates are then refused until you
+  remove its line from the logs. After that it just stays passed over.
 - A review from a clock that's behind counts on the date that it gives, with no warning, and can't
   be mended afterwards. If a clock was wrong, put the times right in the log before you update.
 - Putting back older progress silently loses the reviews whose logs have since been replaced. So
