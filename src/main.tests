@@ -10,7 +10,7 @@ import server/scenarios {
 import ./model { Event, Model, Pick, expect_same, played }
 import ./planning { Limit, model_plan }
 import ./samples {
-  deck_json, example_deck, example_log, example_progress, retire, review, review_at,
+  blank_progress, deck_json, example_deck, example_log, example_progress, retire, review, review_at,
 }
 import ./tracing { Standing }
 
@@ -38,6 +38,21 @@ fn learner_files() -> List<Text?> {
   ["sian/progress.json", log_name, retired_name].map(name => read_file(name))
 }
 
+fn saved_cards(learner: Str) -> Standing {
+  json.decode<Standing>(read_file("{learner}/progress.json") else "")
+}
+
+fn append(name: Str, lines: [Text]) {
+  if not lines.is_empty() {
+    write_file(name, ((read_file(name) else "").bytes) + lines.join(""))
+  }
+}
+
+// The lines of this output that give a card's practice date.
+fn date_lines(output: Str) -> List<Text> {
+  output.lines().filter(line => line.starts_with("  2")).map(line => "{line}")
+}
+
 fn with_example(scene: fn()) {
   files: [(Str, [u8])] = [
     ("deck.json", example_deck),
@@ -47,9 +62,55 @@ fn with_example(scene: fn()) {
   scenarios.run(main, autostart: false, files: files, scene)
 }
 
+const nothing_new = "Nothing is new at revision 2. `carry explain` repeats the last update.\n"
+const dry_run_heading = "This is a dry run, so nothing was saved.\n"
+
 fn refused(reason: Str) -> CommandResult {
   CommandResult { exit_code: 1, stderr: "carry: {reason}\n" }
 }
+
+fn refused_line(log: Str, line_number: Int, reason: Str) -> CommandResult {
+  refused("{log}: line {line_number}: {reason}")
+}
+
+fn id_is_taken(id: Str) -> Text { "a different review already has the id \"{id}\"" }
+
+// Neither has studied yet. Huw is there to be compared with Sian.
+fn with_new_learners(scene: fn()) {
+  with_example(() => {
+    for learner in ["sian", "huw"] { write_file("{learner}/progress.json", blank_progress()) }
+    write_file(log_name, "")
+    scene()
+  })
+}
+
+// A generated deck and log that grow between a learner's visits.
+data Story { world: Model, lines_delivered: Size = 0 }
+
+// Plays what happens before the next visit, publishes a revision, and delivers both.
+fn Story.go_on(edit self, events: [Event]) -> List<Text> {
+  for event in events { @world.play(event) }
+  @world.publish()
+  @deliver()
+}
+
+// Writes the deck as it now stands, and returns the lines that haven't been logged yet.
+fn Story.deliver(edit self) -> List<Text> {
+  write_file("deck.json", @world.deck_json())
+  lines = copy @world.log[@lines_delivered..]
+  @lines_delivered = @world.log.size
+  lines
+}
+
+// The log that a study app adds to. One that it opened before the last update has been retired.
+fn app_log(has_old_log_open: Bool) -> Str {
+  if has_old_log_open and read_file(retired_name) is not none { retired_name } else { log_name }
+}
+
+// Generated reviews are all in March 2020.
+type MarchDay = Int where 1 <= it <= 28
+
+fn in_march(day: MarchDay) -> Date { Date { year: 2020, month: 3, day } }
 
 test "check says where a deck stands, or what's wrong with it" with scenarios {
   with_example(() => {
@@ -155,7 +216,7 @@ test "a dry run says what the update will, and changes no file" with scenarios {
     stop = each("", "--to 2")
     preview = run_update("--dry-run {stop}").stdout
     expect learner_files() == files
-    expect preview == "This is a dry run, so nothing was saved.\n{run_update(stop).stdout}"
+    expect preview == dry_run_heading + run_update(stop).stdout
   })
 }
 
@@ -163,17 +224,17 @@ test "a refused update changes no file" with scenarios {
   with_example(() => {
     (line, reason) = each(
       (review("x", 9, 2, "de", "good"), `revision 2 has no card "de"`),
-      (review("phone-1", 9, 1, "ci", "good"), `a different review already has the id "phone-1"`),
+      (review("phone-1", 9, 1, "ci", "good"), id_is_taken("phone-1")),
       // Being ahead excuses none of these.
       (review("x", 9, 2, "de", "good").replace("2020", "2999"), `revision 2 has no card "de"`),
-      (review("phone-1", 9, 4, "ci", "good"), `a different review already has the id "phone-1"`),
+      (review("phone-1", 9, 4, "ci", "good"), id_is_taken("phone-1")),
       (review("x", 9, 4, "ci", "good").replace("grade", "mark"), "grade: is needed"),
       (review("x", 9, 1, "ci", "good").replace("grade", "mark"), "grade: is needed"),
     )
 
     write_file(log_name, concat([example_log, line]))
     files = learner_files()
-    expect run_update() == refused("{log_name}: line 5: {reason}")
+    expect run_update() == refused_line(log_name, 5, reason)
     expect learner_files() == files
   })
 }
@@ -221,7 +282,7 @@ test "missing progress isn't taken for a new learner's" with scenarios {
       stderr: "carry: huw/progress.json: no such file or folder\n",
     }
 
-    write_file("huw/progress.json", `{"deck": "Cymraeg", "revision": 0, "cards": {}}`)
+    write_file("huw/progress.json", blank_progress())
     expect run_command("update deck.json huw").exit_code == 0
     expect run_command("show deck.json huw").stdout.contains("2020-03-02  level 1  de (south)")
   })
@@ -268,10 +329,7 @@ const small_deck = """
 fn with_small_deck(revision: Int, log: Str, scene: fn()) {
   with_example(() => {
     write_file("deck.json", small_deck)
-    write_file(
-      "sian/progress.json",
-      `{"deck": "Cymraeg", "revision": N, "cards": {}}`.replace("N", "{revision}"),
-    )
+    write_file("sian/progress.json", blank_progress(revision))
     write_file(log_name, log)
     scene()
   })
@@ -303,10 +361,8 @@ test "a review that's written straight after a cut one counts once" with scenari
     warning = "line 2: this is unfinished, and wasn't counted: {cut}\n"
     expect run_update()
       == CommandResult { stdout: expected, stderr: "carry: {log_name}: {warning}" }
-    expect run_update() == CommandResult {
-      stdout: "Nothing is new at revision 2. `carry explain` repeats the last update.\n",
-      stderr: "carry: {retired_name}: {warning}",
-    }
+    expect run_update()
+      == CommandResult { stdout: nothing_new, stderr: "carry: {retired_name}: {warning}" }
   })
 }
 
@@ -356,7 +412,7 @@ test "a bad review or other damage after a crash is refused by its line in the f
   first = `{"id": "x` + review("a", 1, 2, "ci", "again").trim() + review("b", 1, 2, "ci", "easy")
   with_small_deck(2, first + line, () => {
     files = learner_files()
-    expect run_update() == refused("{log_name}: line 2: {reason}")
+    expect run_update() == refused_line(log_name, 2, reason)
     expect learner_files() == files
   })
 }
@@ -512,33 +568,14 @@ data Visit {
 
 type Visits = List<Visit> where it.size <= 5
 
-fn append(name: Str, lines: [Text]) {
-  if not lines.is_empty() {
-    write_file(name, ((read_file(name) else "").bytes) + lines.join(""))
-  }
-}
-
-// The lines of this output that give a card's practice date.
-fn date_lines(output: Str) -> List<Text> {
-  output.lines().filter(line => line.starts_with("  2")).map(line => "{line}")
-}
-
 test "a learner who keeps coming back ends like one who comes back once" (visits: Visits)
     with scenarios {
-  with_example(() => {
-    new_learner = `{"deck": "Cymraeg", "revision": 0, "cards": {}}`
-    write_file("sian/progress.json", new_learner)
-    write_file(log_name, "")
-    var world = played([]), logged = 0, revision = 0
+  with_new_learners(() => {
+    var story = Story { world: played([]) }, revision = 0
     for visit in visits {
-      for event in visit.events { world.play(event) }
-      world.publish()
-      write_file("deck.json", world.deck_json())
-      is_late = visit.app_has_old_log_open and read_file(retired_name) is not none
-      append(if is_late { retired_name } else { log_name }, world.log[logged..])
-      logged = world.log.size
-
-      revision = max(world.revisions.size - visit.stops_short_by, revision)
+      lines = story.go_on(visit.events)
+      append(app_log(visit.app_has_old_log_open), lines)
+      revision = max(story.world.revisions.size - visit.stops_short_by, revision)
       before = date_lines(dates())
       said = run_update("--to {revision}")
       expect said.exit_code == 0
@@ -552,22 +589,20 @@ test "a learner who keeps coming back ends like one who comes back once" (visits
         expect run_command("explain deck.json sian") == said
       }
 
-      standing = json.decode<Standing>(read_file("sian/progress.json") else "")
+      standing = saved_cards("sian")
       expect standing.revision == revision
-      expect_same(world, standing)
+      expect_same(story.world, standing)
     }
 
-    write_file("deck.json", world.deck_json())
-    append(log_name, world.log[logged..])
-    write_file("huw/progress.json", new_learner)
-    append("huw/reviews.jsonl", world.log)
+    append(log_name, story.deliver())
+    append("huw/reviews.jsonl", story.world.log)
     expect run_update().exit_code == 0 and run_command("update deck.json huw").exit_code == 0
-    expect_same(world, json.decode<Standing>(read_file("huw/progress.json") else ""))
+    expect_same(story.world, saved_cards("huw"))
     expect run_command("show deck.json huw") == CommandResult { stdout: dates() }
   })
 }
 
-// The learner of the daily limit's ticket, who is back after three months.
+// The deck of a learner who is back after three months, with most of their cards overdue.
 const returning_deck = """
   \{"deck": "Cymraeg", "revisions": [
     \{"revision": 1, "changes": [
@@ -602,9 +637,6 @@ const two_a_day = "--per-day 2 --today 2020-06-01"
 
 const two_a_day_ending =
   "\nAt most 2 a day: 2 to practise on 2020-06-01, and 3 put off, the last to 2020-06-03.\n"
-
-const nothing_new = "Nothing is new at revision 2. `carry explain` repeats the last update.\n"
-const dry_run_heading = "This is a dry run, so nothing was saved.\n"
 
 fn with_returning_learner(scene: fn()) {
   files: [(Str, [u8])] = [("deck.json", returning_deck), ("sian/progress.json", returning_progress)]
@@ -707,8 +739,8 @@ test "a review that's kept for a later revision takes one of today's places" wit
       review_at("c", "2020-06-01T23:30:00-03:00", 2, "afal", "good"),
     ])
     files = learner_files()
-    expect run_update("--to 1 --dry-run --per-day 3 --today 2020-06-01").stdout == """
-      This is a dry run, so nothing was saved.
+    said = run_update("--to 1 --dry-run --per-day 3 --today 2020-06-01").stdout
+    expect said == dry_run_heading + """
       Cymraeg: stayed at revision 1 and applied 2 reviews, keeping 1 for a later revision.
 
       Reviews
@@ -801,30 +833,17 @@ test "whatever fails, a limit and its plan are saved with the update or not at a
 // A visit by a learner who may set, keep or remove a limit.
 data LimitedVisit { events: List<Event>, stops_short_by: Pick, choice: Choice, today: MarchDay }
 type Choice = one | two | keep | off
-type MarchDay = Int where 1 <= it <= 28
 type LimitedVisits = List<LimitedVisit> where it.size <= 4
-
-fn saved_cards(learner: Str) -> Standing {
-  json.decode<Standing>(read_file("{learner}/progress.json") else "")
-}
 
 test "a learner with limits has the plan for the cards of one who never had any" (
   visits: LimitedVisits,
 ) with scenarios {
-  with_example(() => {
-    for learner in ["sian", "huw"] {
-      write_file("{learner}/progress.json", `{"deck": "Cymraeg", "revision": 0, "cards": {}}`)
-    }
-
-    write_file(log_name, "")
-    var world = played([]), logged = 0, revision = 0, per_day: Int? = none
+  with_new_learners(() => {
+    var story = Story { world: played([]) }, revision = 0, per_day: Int? = none
     for visit in visits {
-      for event in visit.events { world.play(event) }
-      world.publish()
-      write_file("deck.json", world.deck_json())
-      for name in [log_name, "huw/reviews.jsonl"] { append(name, world.log[logged..]) }
-      logged = world.log.size
-      revision = max(world.revisions.size - visit.stops_short_by, revision)
+      lines = story.go_on(visit.events)
+      for name in [log_name, "huw/reviews.jsonl"] { append(name, lines) }
+      revision = max(story.world.revisions.size - visit.stops_short_by, revision)
 
       (option, limited_to): (Str, Int?) = match visit.choice {
         :one => ("--per-day 1", 1)
@@ -834,14 +853,14 @@ test "a learner with limits has the plan for the cards of one who never had any"
       }
 
       per_day = limited_to
-      today = Date { year: 2020, month: 3, day: visit.today }
+      today = in_march(visit.today)
       said = run_update("--to {revision} --today {today} {option}")
       unlimited = run_command("update deck.json huw --to {revision}")
       expect said.exit_code == 0 and unlimited.exit_code == 0
       if per_day is some(number) {
         limit = Limit { per_day: number, today }
         expect saved_cards("sian").cards
-          == model_plan(saved_cards("huw").cards, world.studied_on(visit.today), limit)
+          == model_plan(saved_cards("huw").cards, story.world.studied_on(visit.today), limit)
       } else {
         expect read_file("sian/progress.json") == read_file("huw/progress.json")
       }
@@ -857,7 +876,7 @@ test "a learner with limits has the plan for the cards of one who never had any"
 
 fn without_dates(lines: [Text]) -> List<Text> { lines.map(line => "{line[12..]}").sorted() }
 
-// The deck of the ticket on reviews that are ahead, and then a copy with a third revision.
+// A laptop's copy of a deck, which lacks the third revision that the learner's phone may have.
 const laptop_deck = """
   \{"deck": "Cymraeg", "revisions": [
     \{"revision": 1, "changes": [
@@ -948,8 +967,7 @@ test "a dry run warns of a review that's ahead, and doesn't say that it's kept" 
   ]
   with_laptop(1, log, () => {
     files = learner_files()
-    stdout = """
-      This is a dry run, so nothing was saved.
+    stdout = dry_run_heading + """
       Cymraeg: stayed at revision 1 and applied 1 review, keeping 1 for a later revision.
 
       Reviews
@@ -1068,8 +1086,7 @@ test "a different review can't have the id of one that was passed over" with sce
   with_laptop(2, [review("r1", 7, 3, "ci", "again")], () => {
     expect run_update().exit_code == 0 and replace_retired_log().exit_code == 0
     write_file(log_name, review("r1", 8, each(2, 3), "ci", "good"))
-    expect run_update()
-      == refused("{log_name}: line 1: a different review already has the id \"r1\"")
+    expect run_update() == refused_line(log_name, 1, id_is_taken("r1"))
   })
 }
 
@@ -1080,7 +1097,7 @@ test "a review whose revision turns out to lack its card refuses updates until i
     publish_third_revision()
     files = learner_files()
     reason = `revision 3 has no card "oren"`
-    expect run_update() == refused("{retired_name}: line 1: {reason}")
+    expect run_update() == refused_line(retired_name, 1, reason)
     expect learner_files() == files and dates().starts_with("Cymraeg, revision 2 of 3")
 
     write_file(retired_name, "")
@@ -1135,29 +1152,20 @@ test "reviews that are ahead change nothing until they count as if they never ha
   visits: LaggingVisits,
   has_limit: Bool,
 ) with scenarios {
-  with_example(() => {
-    for learner in ["sian", "huw"] {
-      write_file("{learner}/progress.json", `{"deck": "Cymraeg", "revision": 0, "cards": {}}`)
-    }
-
-    write_file(log_name, "")
-    var world = played([]), logged = 0, latest = 1
+  with_new_learners(() => {
+    var story = Story { world: played([]) }, latest = 1
     for number, visit in visits {
-      for event in visit.events { world.play(event) }
-      world.publish()
-      latest = max(world.revisions.size - visit.deck_behind_by, latest)
-      known = world.up_to(latest)
+      var lines = story.go_on(visit.events)
+      latest = max(story.world.revisions.size - visit.deck_behind_by, latest)
+      known = story.world.up_to(latest)
       write_file("deck.json", known.deck_json())
-      var lines = copy world.log[logged..]
-      logged = world.log.size
       if visit.has_wrong_clock {
         lines.insert(0, review_at("wrong{number}", "2999-01-01T09:00:00Z", 1, "a", "again"))
       }
 
-      is_late = visit.app_has_old_log_open and read_file(retired_name) is not none
-      append(if is_late { retired_name } else { log_name }, lines)
+      append(app_log(visit.app_has_old_log_open), lines)
       warnings = warnings_for(retired_name, latest) + warnings_for(log_name, latest)
-      today = Date { year: 2020, month: 3, day: visit.today }
+      today = in_march(visit.today)
       options = if has_limit { "--per-day 1 --today {today}" } else { "" }
       said = run_update(options)
       expect said.exit_code == 0 and said.stderr.starts_with(warnings)
@@ -1173,10 +1181,9 @@ test "reviews that are ahead change nothing until they count as if they never ha
       expect_same(known, saved_cards("sian"))
     }
 
-    write_file("deck.json", world.deck_json())
-    append(log_name, world.log[logged..])
+    append(log_name, story.deliver())
     expect run_update().exit_code == 0
-    expect_same(world, saved_cards("sian"))
+    expect_same(story.world, saved_cards("sian"))
   })
 }
 
@@ -1383,11 +1390,10 @@ test "any copy of the deck that has my revision does what the longest does with 
   visits: OlderVisits,
   has_limit: Bool,
 ) with scenarios {
-  with_example(() => {
+  with_new_learners(() => {
     world = played(events)
     write_file("longest.json", world.deck_json())
     for learner in ["sian", "huw"] {
-      write_file("{learner}/progress.json", `{"deck": "Cymraeg", "revision": 0, "cards": {}}`)
       write_file("{learner}/reviews.jsonl", world.log.join(""))
       expect run_command("update longest.json {learner} --to 0").exit_code == 0
     }
@@ -1401,7 +1407,7 @@ test "any copy of the deck that has my revision does what the longest does with 
         write_file(name, if visit.log_comes_back { world.log.join("") } else { "" })
       }
 
-      today = Date { year: 2020, month: 3, day: visit.today }
+      today = in_march(visit.today)
       options = "--to {revision} " + if has_limit { "--per-day 2 --today {today}" } else { "" }
       said = run_update(options)
       expect said
@@ -1435,10 +1441,6 @@ fn with_wrong_time_saved(scene: fn()) {
   })
 }
 
-fn id_is_taken(log: Str, line_number: Int) -> CommandResult {
-  refused("{log}: line {line_number}: a different review already has the id \"r2\"")
-}
-
 test "a review that was passed over counts once its time is mended, and then can't be altered"
     with scenarios {
   with_wrong_time_saved(() => {
@@ -1457,7 +1459,7 @@ test "a review that was passed over counts once its time is mended, and then can
     expect run_update() == CommandResult { stdout }
     expect run_command("explain deck.json sian") == CommandResult { stdout }
     write_file(retired_name, log_with_time(each("2020-03-02T09:00:00Z", wrong_time)).join(""))
-    expect run_update() == id_is_taken(retired_name, 2)
+    expect run_update() == refused_line(retired_name, 2, id_is_taken("r2"))
   })
 }
 
@@ -1490,10 +1492,9 @@ test "a learner who mends their times ends like one whose clock was always right
   events: List<Event>,
   mending: Mending,
 ) with scenarios {
-  with_example(() => {
+  with_new_learners(() => {
     world = played(events)
     write_file("deck.json", world.deck_json())
-    write_file("sian/progress.json", `{"deck": "Cymraeg", "revision": 0, "cards": {}}`)
     write_file(log_name, mending.log_at(world, Clock.now() + 30h))
     expect run_update().exit_code == 0
     if mending.gets_it_wrong_first {
@@ -1526,17 +1527,17 @@ test "whatever fails, a mended review counts once" with scenarios {
 
 test "two lines that disagree are refused, whichever log has them" with scenarios {
   with_wrong_time_saved(() => {
-    (older, newer, refusal) = each(
-      (wrong_time, right_time, id_is_taken(log_name, 2)),
-      (right_time, wrong_time, id_is_taken(retired_name, 2)),
-      (right_time, "2020-03-02T09:00:00Z", id_is_taken(log_name, 2)),
-      ("2999-01-01T10:00:00+01:00", right_time, id_is_taken(log_name, 2)),
+    (older, newer, blamed) = each(
+      (wrong_time, right_time, log_name),
+      (right_time, wrong_time, retired_name),
+      (right_time, "2020-03-02T09:00:00Z", log_name),
+      ("2999-01-01T10:00:00+01:00", right_time, log_name),
     )
 
     write_file(retired_name, log_with_time(older).join(""))
     write_file(log_name, log_with_time(newer).join(""))
     files = learner_files()
-    expect run_update() == refusal and learner_files() == files
+    expect run_update() == refused_line(blamed, 2, id_is_taken("r2")) and learner_files() == files
   })
 }
 
@@ -1544,7 +1545,7 @@ test "only a review's time can be mended" with scenarios {
   with_wrong_time_saved(() => {
     (revision, card, grade) = each((1, "cath", "easy"), (2, "ci", "easy"), (2, "cath", "good"))
     write_file(retired_name, review_at("r2", each(right_time, wrong_time), revision, card, grade))
-    expect run_update() == id_is_taken(retired_name, 1)
+    expect run_update() == refused_line(retired_name, 1, id_is_taken("r2"))
   })
 }
 
@@ -1570,7 +1571,7 @@ test "a review of a later revision can be mended while it's passed over, and not
     expect run_update("--to 2").stdout.contains("keeping 1 for a later revision")
     if each(true, false) { write_file("deck.json", laptop_deck) }
     write_file(retired_name, review("r2", 2, 3, "afal", "easy"))
-    expect run_update("--to 2") == id_is_taken(retired_name, 1)
+    expect run_update("--to 2") == refused_line(retired_name, 1, id_is_taken("r2"))
 
     write_file(retired_name, "")
     publish_third_revision()

@@ -1,4 +1,4 @@
-// Compares plans with a model that fills the days one by one, as the ticket words it.
+// Compares plans with a model that fills the days one by one, as README.md words the rule.
 import ./reviews { parse_log }
 import ./samples { review_at }
 import ./schedule { Level }

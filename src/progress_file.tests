@@ -142,7 +142,7 @@ test "what's passed over has to fit the history" {
 
 test "a kept review's card is checked by a deck that has its revision, and by no other" {
   longer = decks.parse(deck_json([add("a"), add("b")]))
-  var saved = parse(longer, `{"deck": "Cymraeg", "revision": 1, "cards": {}}`)
+  var saved = parse(longer, samples.blank_progress(1))
   _ = saved.progress.record(longer, parse_log(review("r", 1, 2, "b", "good")).entries[0].review)
   source = encode(longer, saved)
   expect problem(deck_json([add("a")]), source) == "none"

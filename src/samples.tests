@@ -33,6 +33,11 @@ pub fn split(card: Str, parts: [(Str, Str)]) -> Text {
   "\{\"type\":\"split\",\"card\":\"{card}\",\"into\":[{into}]}"
 }
 
+// The progress of a learner who has studied nothing.
+pub fn blank_progress(revision: Int = 0) -> Text {
+  "\{\"deck\": \"Cymraeg\", \"revision\": {revision}, \"cards\": \{}}"
+}
+
 // A line of a log. `day` is in March 2020, which is before any clock that a test runs under.
 pub fn review(id: Str, day: Int, revision: Int, card: Str, grade: Str) -> Text {
   review_at(id, "2020-03-{day.zero_pad(2)}T12:00:00Z", revision, card, grade)
