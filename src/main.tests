@@ -1,25 +1,77 @@
-// These tests run the real main on a simulated machine.
+// How the tests in end_to_end/ run the command, look at its files and word its usual messages.
+// Each file there has one subject. The learner is Sian, unless a test says otherwise.
 import json
 import sim
 import tasks
 import time { Offset }
 import server/scenarios {
-  CommandResult, check_all_or_nothing, check_concurrent, main_host, read_file, run_command,
-  write_file,
+  CommandResult, check_all_or_nothing, check_concurrent, read_file, run_command, write_file,
 }
 import ./model { Event, Model, Pick, expect_same, played }
 import ./planning { Limit, model_plan }
-import ./samples {
-  blank_progress, deck_json, example_deck, example_log, example_progress, retire, review, review_at,
-}
+import ./samples { blank_progress, example_deck, example_log, example_progress, review, review_at }
 import ./tracing { Standing }
 
-const example_explanation: [u8] = embed "../example/explanation.txt"
-const log_name = "sian/reviews.jsonl"
-const retired_name = "sian/reviews.retired.jsonl"
+pub const log_name = "sian/reviews.jsonl"
+pub const retired_name = "sian/reviews.retired.jsonl"
+
+const two_a_day = "--per-day 2 --today 2020-06-01"
+
+// Plays the scene on a simulated machine that has these files, where commands run the real main.
+fn with_files(files: [(Str, [u8])], scene: fn()) {
+  scenarios.run(main, autostart: false, files: files, scene)
+}
+
+pub fn run_update(options: Str = "") -> CommandResult {
+  run_command("update deck.json sian {options}")
+}
+
+pub fn dates() -> Text { run_command("show deck.json sian").stdout }
+
+// Updates with an empty log, which takes the place of the retired one.
+pub fn replace_retired_log() -> CommandResult {
+  write_file(log_name, "")
+  run_update()
+}
+
+pub fn learner_files() -> List<Text?> {
+  ["sian/progress.json", log_name, retired_name].map(name => read_file(name))
+}
+
+fn saved_cards(learner: Str) -> Standing {
+  json.decode<Standing>(read_file("{learner}/progress.json") else "")
+}
+
+pub fn append(name: Str, lines: [Text]) {
+  if not lines.is_empty() {
+    write_file(name, ((read_file(name) else "").bytes) + lines.join(""))
+  }
+}
+
+// The lines of this output that give a card's practice date.
+fn date_lines(output: Str) -> List<Text> {
+  output.lines().filter(line => line.starts_with("  2")).map(line => "{line}")
+}
+
+pub const nothing_new = "Nothing is new at revision 2. `carry explain` repeats the last update.\n"
+pub const dry_run_heading = "This is a dry run, so nothing was saved.\n"
+
+pub fn refused(reason: Str) -> CommandResult {
+  CommandResult { exit_code: 1, stderr: "carry: {reason}\n" }
+}
+
+pub fn refused_line(log: Str, line_number: Int, reason: Str) -> CommandResult {
+  refused("{log}: line {line_number}: {reason}")
+}
+
+pub fn id_is_taken(id: Str) -> Text { "a different review already has the id \"{id}\"" }
+
+pub fn passed_over(log: Str, line_number: Int, reason: Str) -> Text {
+  "carry: {log}: line {line_number}: passed over: {reason}\n"
+}
 
 // The example's cards after its log and every revision, worked out by hand.
-const final_dates = """
+pub const final_dates = """
   Cymraeg, revision 3 of 3
     2020-03-03  level 1  llaeth, llefrith (milk)
     2020-03-08  level 3  de (south)
@@ -31,49 +83,14 @@ const final_dates = """
 
   """
 
-fn run_update(options: Str = "") -> CommandResult { run_command("update deck.json sian {options}") }
-fn dates() -> Text { run_command("show deck.json sian").stdout }
-
-fn learner_files() -> List<Text?> {
-  ["sian/progress.json", log_name, retired_name].map(name => read_file(name))
-}
-
-fn saved_cards(learner: Str) -> Standing {
-  json.decode<Standing>(read_file("{learner}/progress.json") else "")
-}
-
-fn append(name: Str, lines: [Text]) {
-  if not lines.is_empty() {
-    write_file(name, ((read_file(name) else "").bytes) + lines.join(""))
-  }
-}
-
-// The lines of this output that give a card's practice date.
-fn date_lines(output: Str) -> List<Text> {
-  output.lines().filter(line => line.starts_with("  2")).map(line => "{line}")
-}
-
-fn with_example(scene: fn()) {
+pub fn with_example(scene: fn()) {
   files: [(Str, [u8])] = [
     ("deck.json", example_deck),
     ("sian/progress.json", example_progress),
     (log_name, example_log),
   ]
-  scenarios.run(main, autostart: false, files: files, scene)
+  with_files(files, scene)
 }
-
-const nothing_new = "Nothing is new at revision 2. `carry explain` repeats the last update.\n"
-const dry_run_heading = "This is a dry run, so nothing was saved.\n"
-
-fn refused(reason: Str) -> CommandResult {
-  CommandResult { exit_code: 1, stderr: "carry: {reason}\n" }
-}
-
-fn refused_line(log: Str, line_number: Int, reason: Str) -> CommandResult {
-  refused("{log}: line {line_number}: {reason}")
-}
-
-fn id_is_taken(id: Str) -> Text { "a different review already has the id \"{id}\"" }
 
 // Neither has studied yet. Huw is there to be compared with Sian.
 fn with_new_learners(scene: fn()) {
@@ -112,92 +129,6 @@ type MarchDay = Int where 1 <= it <= 28
 
 fn in_march(day: MarchDay) -> Date { Date { year: 2020, month: 3, day } }
 
-test "check says where a deck stands, or what's wrong with it" with scenarios {
-  with_example(() => {
-    expect run_command("check deck.json")
-      == CommandResult { stdout: "Cymraeg is at revision 3, with 7 cards.\n" }
-
-    write_file("deck.json", deck_json([retire("ci")]))
-    expect run_command("check deck.json")
-      == refused(`deck.json: revision 1, change 1: there's no card "ci" by then`)
-    expect run_command("check gone.json")
-      == CommandResult { exit_code: 3, stderr: "carry: gone.json: no such file or folder\n" }
-    expect run_command("check").exit_code == 2
-  })
-}
-
-test "show lists the practice dates, soonest first, and then the unlearned cards" with scenarios {
-  with_example(() => {
-    write_file(
-      "sian/progress.json",
-      example_progress.replace(`"ci": {"level": 5, "due": "2020-03-20"},`, ""),
-    )
-    expected = """
-      Cymraeg, revision 1 of 3
-        2020-02-28  level 1  ffacs (fax)
-        2020-03-01  level 2  de (south; right)
-        2020-03-02  level 3  llefrith (milk)
-        2020-03-12  level 4  ysgol (school)
-        2020-04-25  level 6  llaeth (milk)
-        unlearned            ci (dog)
-
-      """
-
-    expect run_command("show deck.json sian") == CommandResult { stdout: expected }
-  })
-}
-
-test "an update replaces the progress and retires the log" with scenarios {
-  with_example(() => {
-    expect run_update().exit_code == 0
-    expect dates() == final_dates
-    expect read_file(log_name) is none and read_file(retired_name) == example_log.utf8_lossy()
-  })
-}
-
-test "a log that comes back after it was retired changes nothing" with scenarios {
-  with_example(() => {
-    expect run_update().exit_code == 0
-    files = learner_files()
-    write_file(log_name, example_log)
-    expect run_update().stdout.starts_with("Nothing is new")
-    expect learner_files() == files
-  })
-}
-
-test "progress that has lost its history doesn't count the retired log again" with scenarios {
-  with_example(() => {
-    write_file(log_name, review("r", 20, 3, "ci", "good"))
-    expect run_update().exit_code == 0
-    write_file(
-      "sian/progress.json",
-      `{"deck": "Cymraeg", "revision": 3, "cards": {"ci": {"level": 6, "due": "2020-05-19"}}}`,
-    )
-    files = learner_files()
-    expect run_update() == refused(
-      "{retired_name}: the progress has no history, so it may have counted these reviews already. Remove this file, or to count them, move its lines to {log_name}"
-    )
-    expect learner_files() == files
-
-    main_host().edit_disk(disk => { _ = disk.files.swap_remove(retired_name) })
-    expect run_update().exit_code == 0
-    expect dates().contains("2020-05-19  level 6  ci (dog)")
-  })
-}
-
-test "progress that's put back as it first was can be given the retired reviews" with scenarios {
-  with_example(() => {
-    expect run_update().exit_code == 0
-    write_file("sian/progress.json", example_progress)
-    expect run_update().exit_code == 1
-
-    write_file(retired_name, "")
-    write_file(log_name, example_log)
-    expect run_update().exit_code == 0
-    expect dates() == final_dates
-  })
-}
-
 test "taking the revisions one by one ends with the same dates" with scenarios {
   with_example(() => {
     for revision in 1..=3 {
@@ -210,60 +141,6 @@ test "taking the revisions one by one ends with the same dates" with scenarios {
   })
 }
 
-test "a dry run says what the update will, and changes no file" with scenarios {
-  with_example(() => {
-    files = learner_files()
-    stop = each("", "--to 2")
-    preview = run_update("--dry-run {stop}").stdout
-    expect learner_files() == files
-    expect preview == dry_run_heading + run_update(stop).stdout
-  })
-}
-
-test "a refused update changes no file" with scenarios {
-  with_example(() => {
-    (line, reason) = each(
-      (review("x", 9, 2, "de", "good"), `revision 2 has no card "de"`),
-      (review("phone-1", 9, 1, "ci", "good"), id_is_taken("phone-1")),
-      // Being ahead excuses none of these.
-      (review("x", 9, 2, "de", "good").replace("2020", "2999"), `revision 2 has no card "de"`),
-      (review("phone-1", 9, 4, "ci", "good"), id_is_taken("phone-1")),
-      (review("x", 9, 4, "ci", "good").replace("grade", "mark"), "grade: is needed"),
-      (review("x", 9, 1, "ci", "good").replace("grade", "mark"), "grade: is needed"),
-    )
-
-    write_file(log_name, concat([example_log, line]))
-    files = learner_files()
-    expect run_update() == refused_line(log_name, 5, reason)
-    expect learner_files() == files
-  })
-}
-
-test "an update that's refused for its progress or its retired log changes no file" with scenarios {
-  with_two_logs(() => {
-    (name, right, wrong, reason) = each(
-      ("sian/progress.json", "Cymraeg", "Gaeilge", `it's for the deck "Gaeilge", not "Cymraeg"`),
-      (retired_name, `"grade":"good"}`, `"mark":"good"}`, "line 5: grade: is needed"),
-      (retired_name, `"card":"ysgol"`, `"card":"dwr"`, `line 5: revision 1 has no card "dwr"`),
-    )
-
-    write_file(name, (read_file(name) else "").replace(right, wrong))
-    files = learner_files()
-    expect run_update() == refused("{name}: {reason}")
-    expect learner_files() == files
-  })
-}
-
-test "of two reviews at one instant, the one in the retired log came first" with scenarios {
-  with_example(() => {
-    expect run_update().exit_code == 0
-    write_file(retired_name, review("z", 20, 3, "ci", "again"))
-    write_file(log_name, review("a", 20, 3, "ci", "good"))
-    expect run_update().exit_code == 0
-    expect dates().contains("2020-03-21  level 1  ci (dog)")
-  })
-}
-
 test "a review may be up to a day ahead of this machine's clock" with scenarios {
   with_example(() => {
     (ahead, counts) = each((24h - 1m, true), (24h, true), (24h + 1m, false))
@@ -271,20 +148,6 @@ test "a review may be up to a day ahead of this machine's clock" with scenarios 
     said = run_update()
     expect said.exit_code == 0 and said.stderr.is_empty() == counts
     expect dates().contains("level 6  ci (dog)") == counts
-  })
-}
-
-test "missing progress isn't taken for a new learner's" with scenarios {
-  with_example(() => {
-    write_file("huw/reviews.jsonl", example_log)
-    expect run_command("update deck.json huw") == CommandResult {
-      exit_code: 3,
-      stderr: "carry: huw/progress.json: no such file or folder\n",
-    }
-
-    write_file("huw/progress.json", blank_progress())
-    expect run_command("update deck.json huw").exit_code == 0
-    expect run_command("show deck.json huw").stdout.contains("2020-03-02  level 1  de (south)")
   })
 }
 
@@ -314,7 +177,7 @@ test "an unfinished line is reported before the retired log that has it is repla
 }
 
 // "de" is split in revision 2, which also adds "dwr".
-const small_deck = """
+pub const small_deck = """
   \{"deck": "Cymraeg", "revisions": [
     \{"revision": 1, "changes": [
       \{"type": "add", "card": "ci", "welsh": "ci", "english": "dog"},
@@ -417,77 +280,6 @@ test "a bad review or other damage after a crash is refused by its line in the f
   })
 }
 
-fn check_against(draft: Str, published: Str) -> CommandResult {
-  write_file("new.json", draft)
-  write_file("published.json", published)
-  run_command("check new.json --against published.json")
-}
-
-test "check --against catches an id that's given another meaning" with scenarios {
-  with_example(() => {
-    tower = `{"type": "add", "card": "dwr", "welsh": "twr", "english": "tower"}`
-    edited = small_deck.replace(`"water"}`, "\"water\"}, {retire("dwr")}, {tower}")
-    expect check_against(edited, small_deck)
-      == refused("revision 2 was published, so only its wording may be edited")
-    expect run_command("check new.json").exit_code == 0
-  })
-}
-
-test "check --against allows mended wording and new revisions, but no lost one" with scenarios {
-  with_example(() => {
-    third = "\{\"revision\": 3, \"changes\": [{samples.add("cath")}]}"
-    newer = small_deck
-      .replace(`"right"`, `"right-hand side"`)
-      .replace(`"welsh": "dwr"`, `"welsh": "dŵr"`)
-      .replace(`"water"}]}`, `"water"}], "note": "one meaning to a card"}, ` + third)
-    expect check_against(newer, small_deck)
-      == CommandResult { stdout: "Cymraeg is at revision 3, with 5 cards.\n" }
-    expect check_against(small_deck, newer) == refused("revision 3 was published, but is missing")
-  })
-}
-
-test "check --against needs two good decks" with scenarios {
-  with_example(() => {
-    bad = deck_json([retire("ci")])
-    reason = `revision 1, change 1: there's no card "ci" by then`
-    expect check_against(bad, bad) == refused("new.json: {reason}")
-    expect check_against(small_deck, bad) == refused("published.json: {reason}")
-    expect run_command("check deck.json --against gone.json")
-      == CommandResult { exit_code: 3, stderr: "carry: gone.json: no such file or folder\n" }
-    expect run_command("check deck.json --against").exit_code == 2
-  })
-}
-
-test "an update explains what changed, and explain repeats that" with scenarios {
-  with_example(() => {
-    expect run_command("explain deck.json sian").stdout == "No update has changed anything yet.\n"
-    expected = CommandResult { stdout: example_explanation.utf8_lossy() }
-    expect run_update() == expected
-    expect run_update().stdout.starts_with("Nothing is new at revision 3.")
-    expect run_command("explain deck.json sian") == expected
-  })
-}
-
-test "a late review is explained with every card that it reaches" with scenarios {
-  with_example(() => {
-    expect run_update().exit_code == 0
-    write_file(log_name, review("tablet-1", 5, 1, "de", "again"))
-    expected = """
-      Cymraeg: stayed at revision 3 and applied 1 review.
-
-      Reviews
-        de (south; right), as it was before revision 2: 1 review, from level 3 to level 0
-
-      New practice dates
-        2020-03-05  level 0  de (south)
-        2020-03-11  level 2  de (right-hand side)
-
-      """
-
-    expect run_update() == CommandResult { stdout: expected }
-  })
-}
-
 test "a review that waits for its revision is explained when it's applied" with scenarios {
   with_example(() => {
     expect run_update("--to 1").stdout.starts_with(
@@ -500,7 +292,7 @@ test "a review that waits for its revision is explained when it's applied" with 
 }
 
 // The hardest update: each log has a review that's nowhere else, and one log replaces the other.
-fn with_two_logs(scene: fn()) {
+pub fn with_two_logs(scene: fn()) {
   with_example(() => {
     expect run_update("--to 2").exit_code == 0
     write_file(retired_name, concat([example_log, review("late", 9, 1, "ysgol", "good")]))
@@ -633,14 +425,12 @@ const returning_progress = """
     "llefrith": \{"level": 2, "due": "2020-02-20"}}}
   """
 
-const two_a_day = "--per-day 2 --today 2020-06-01"
-
 const two_a_day_ending =
   "\nAt most 2 a day: 2 to practise on 2020-06-01, and 3 put off, the last to 2020-06-03.\n"
 
 fn with_returning_learner(scene: fn()) {
   files: [(Str, [u8])] = [("deck.json", returning_deck), ("sian/progress.json", returning_progress)]
-  scenarios.run(main, autostart: false, files: files, scene)
+  with_files(files, scene)
 }
 
 test "a daily limit spreads the cards out, and update, explain and show say how" with scenarios {
@@ -891,7 +681,7 @@ const laptop_deck = """
 
 const no_third_revision = "this copy of the deck ends at revision 2, before revision 3"
 
-fn with_laptop(revision: Int, log: [Text], scene: fn()) {
+pub fn with_laptop(revision: Int, log: [Text], scene: fn()) {
   source = """
     \{"deck": "Cymraeg", "revision": {revision}, "cards": \{
       "ci": \{"level": 2, "due": "2020-03-01"},
@@ -904,10 +694,6 @@ fn with_laptop(revision: Int, log: [Text], scene: fn()) {
     write_file(log_name, log.join(""))
     scene()
   })
-}
-
-fn passed_over(log: Str, line_number: Int, reason: Str) -> Text {
-  "carry: {log}: line {line_number}: passed over: {reason}\n"
 }
 
 test "an update goes on without a review that's in the future" with scenarios {
@@ -1018,12 +804,6 @@ test "a --to that's beyond the deck is still refused" with scenarios {
 fn publish_third_revision() {
   third = "\{\"revision\": 3, \"changes\": [{samples.add("afal")}]}"
   write_file("deck.json", laptop_deck.trim_suffix("]}") + ", {third}]}")
-}
-
-// Updates with an empty log, which takes the place of the retired one.
-fn replace_retired_log() -> CommandResult {
-  write_file(log_name, "")
-  run_update()
 }
 
 test "reviews that were passed over outlive their log, and count once the deck has caught up"
@@ -1188,7 +968,7 @@ test "reviews that are ahead change nothing until they count as if they never ha
 }
 
 // What the laptop's learner is told of one `good` for "ci", whose practice is then on this date.
-fn ci_moves_up(due: Str) -> Text {
+pub fn ci_moves_up(due: Str) -> Text {
   """
     Cymraeg: stayed at revision 2 and applied 1 review.
 
@@ -1199,36 +979,6 @@ fn ci_moves_up(due: Str) -> Text {
       {due}  level 3  ci (dog)
 
     """
-}
-
-test "a learner's folder may be written with /. at its end" with scenarios {
-  with_laptop(2, [review("r1", 1, 2, "ci", "good")], () => {
-    expect run_command("update deck.json sian/.")
-      == CommandResult { stdout: ci_moves_up("2020-03-08") }
-  })
-}
-
-// What can be added to a folder's path without leading anywhere else.
-table Detour | written: Str {
-  slash      | "/"
-  dot        | "/."
-  out_and_in | "/../sian"
-}
-
-type Detours = List<Detour> where it.size <= 3
-
-test "every command does the same, however the learner's folder is spelled" (detours: Detours)
-    with scenarios {
-  with_example(() => {
-    write_file("huw/progress.json", example_progress)
-    write_file("huw/reviews.jsonl", example_log)
-    folder = each("sian", "./sian") + detours.map(detour => detour.written).join("")
-    for command in ["update --dry-run", "update", "explain", "show"] {
-      expect run_command("{command} deck.json {folder}") == run_command("{command} deck.json huw")
-    }
-
-    expect learner_files() == [read_file("huw/progress.json"), none, example_log.utf8_lossy()]
-  })
 }
 
 test "a review in the year 9999 is passed over" with scenarios {
@@ -1292,37 +1042,6 @@ test "nor is either end of the calendar's last year, in any offset" (offset: Off
   expect_passed_over(
     FarTime { year: 9999, day, second, has_fraction: second > 0, offset }.written()
   )
-}
-
-test "a review that's sent again in another offset is a repeat, and the first gives its day"
-    with scenarios {
-  phone = review_at("r1", "2020-06-02T00:30:00+01:00", 2, "ci", "good")
-  sync = review_at("r1", "2020-06-01T23:30:00Z", 2, "ci", "good")
-  (first, second, due) = each((phone, sync, "2020-06-09"), (sync, phone, "2020-06-08"))
-  with_laptop(2, [first, second], () => {
-    expect run_update() == CommandResult { stdout: ci_moves_up(due) }
-    saved = read_file("sian/progress.json")
-    expect replace_retired_log().exit_code == 0
-    append(log_name, [second])
-    expect run_update() == CommandResult { stdout: nothing_new }
-    expect read_file("sian/progress.json") == saved
-  })
-}
-
-test "a review that's passed over may be repeated in another offset too" with scenarios {
-  times: [Str] = ["9999-12-31T23:30:00-01:00", "9999-12-31T22:30:00-02:00"]
-  with_laptop(2, times.map(at => review_at("r1", at, 2, "ci", "good")), () => {
-    expect run_update() == CommandResult {
-      stdout: nothing_new,
-      stderr: passed_over(log_name, 1, "{times[0]} is in the future")
-        + passed_over(log_name, 2, "{times[1]} is in the future"),
-    }
-
-    expect replace_retired_log().exit_code == 0
-    expect run_update().stderr.ends_with(
-      "keeping 1 review from earlier logs. The last, \"r1\", is still passed over: {times[0]} is in the future\n"
-    )
-  })
 }
 
 test "a review that's kept by --to doesn't lock out an older deck" with scenarios {

@@ -1,0 +1,57 @@
+// What `update`, `explain` and `show` print.
+import server/scenarios { CommandResult, run_command, write_file }
+import ../main { log_name, run_update, with_example }
+import ../samples { example_progress, review }
+
+const example_explanation: [u8] = embed "../../example/explanation.txt"
+
+test "show lists the practice dates, soonest first, and then the unlearned cards" with scenarios {
+  with_example(() => {
+    write_file(
+      "sian/progress.json",
+      example_progress.replace(`"ci": {"level": 5, "due": "2020-03-20"},`, ""),
+    )
+    expected = """
+      Cymraeg, revision 1 of 3
+        2020-02-28  level 1  ffacs (fax)
+        2020-03-01  level 2  de (south; right)
+        2020-03-02  level 3  llefrith (milk)
+        2020-03-12  level 4  ysgol (school)
+        2020-04-25  level 6  llaeth (milk)
+        unlearned            ci (dog)
+
+      """
+
+    expect run_command("show deck.json sian") == CommandResult { stdout: expected }
+  })
+}
+
+test "an update explains what changed, and explain repeats that" with scenarios {
+  with_example(() => {
+    expect run_command("explain deck.json sian").stdout == "No update has changed anything yet.\n"
+    expected = CommandResult { stdout: example_explanation.utf8_lossy() }
+    expect run_update() == expected
+    expect run_update().stdout.starts_with("Nothing is new at revision 3.")
+    expect run_command("explain deck.json sian") == expected
+  })
+}
+
+test "a late review is explained with every card that it reaches" with scenarios {
+  with_example(() => {
+    expect run_update().exit_code == 0
+    write_file(log_name, review("tablet-1", 5, 1, "de", "again"))
+    expected = """
+      Cymraeg: stayed at revision 3 and applied 1 review.
+
+      Reviews
+        de (south; right), as it was before revision 2: 1 review, from level 3 to level 0
+
+      New practice dates
+        2020-03-05  level 0  de (south)
+        2020-03-11  level 2  de (right-hand side)
+
+      """
+
+    expect run_update() == CommandResult { stdout: expected }
+  })
+}
