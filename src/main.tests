@@ -1,12 +1,9 @@
 // How the tests in end_to_end/ run the command, look at its files and word its usual messages.
 // Each file there has one subject. The learner is Sian, unless a test says otherwise.
 import json
-import sim
 import tasks
 import time { Offset }
-import server/scenarios {
-  CommandResult, check_all_or_nothing, check_concurrent, read_file, run_command, write_file,
-}
+import server/scenarios { CommandResult, read_file, run_command, write_file }
 import ./model { Event, Model, Pick, expect_same, played }
 import ./planning { Limit, model_plan }
 import ./samples { blank_progress, example_deck, example_log, example_progress, review, review_at }
@@ -15,7 +12,7 @@ import ./tracing { Standing }
 pub const log_name = "sian/reviews.jsonl"
 pub const retired_name = "sian/reviews.retired.jsonl"
 
-const two_a_day = "--per-day 2 --today 2020-06-01"
+pub const two_a_day = "--per-day 2 --today 2020-06-01"
 
 // Plays the scene on a simulated machine that has these files, where commands run the real main.
 fn with_files(files: [(Str, [u8])], scene: fn()) {
@@ -151,31 +148,6 @@ test "a review may be up to a day ahead of this machine's clock" with scenarios 
   })
 }
 
-test "an unfinished line is reported, and counts once the app has finished it" with scenarios {
-  with_example(() => {
-    line = review("x", 20, 1, "ci", "again")
-    write_file(log_name, concat([example_log, line.first_bytes(9)]))
-    expect run_update().stderr
-      == "carry: {log_name}: line 5: this is unfinished, and wasn't counted: {line.first_bytes(9)}\n"
-    expect dates() == final_dates
-
-    write_file(retired_name, concat([example_log, line]))
-    expect run_update().stderr == ""
-    expect dates().contains("2020-03-20  level 0  ci (dog)")
-  })
-}
-
-test "an unfinished line is reported before the retired log that has it is replaced"
-    with scenarios {
-  with_two_logs(() => {
-    append(retired_name, [`{"id":"older`])
-    append(log_name, [`{"id":"newer`])
-    warning = "this is unfinished, and wasn't counted: \{\"id\":"
-    expect run_update().stderr
-      == "carry: {retired_name}: line 6: {warning}\"older\ncarry: {log_name}: line 2: {warning}\"newer\n"
-  })
-}
-
 // "de" is split in revision 2, which also adds "dwr".
 pub const small_deck = """
   \{"deck": "Cymraeg", "revisions": [
@@ -189,94 +161,12 @@ pub const small_deck = """
       \{"type": "add", "card": "dwr", "welsh": "dwr", "english": "water"}]}]}
   """
 
-fn with_small_deck(revision: Int, log: Str, scene: fn()) {
+pub fn with_small_deck(revision: Int, log: Str, scene: fn()) {
   with_example(() => {
     write_file("deck.json", small_deck)
     write_file("sian/progress.json", blank_progress(revision))
     write_file(log_name, log)
     scene()
-  })
-}
-
-test "a review that's written straight after a cut one counts once" with scenarios {
-  cut = `{"id": "p2", "at": "2020-03-0`
-  log = review("p1", 1, 1, "ci", "good") + cut + review("p3", 3, 1, "de", "easy")
-  with_small_deck(1, log, () => {
-    expected = """
-      Cymraeg: moved from revision 1 to 2 and applied 2 reviews.
-
-      Reviews
-        ci (dog): 1 review, from unlearned to level 1
-        de (south), as it was before revision 2: 1 review, from unlearned to level 2
-
-      Revision 2
-        Split de (south)
-          into de (south): still level 2
-          into de (right): a new meaning, so unlearned
-        Added dwr (water): unlearned
-
-      New practice dates
-        2020-03-02  level 1  ci (dog)
-        2020-03-06  level 2  de (south)
-
-      """
-
-    warning = "line 2: this is unfinished, and wasn't counted: {cut}\n"
-    expect run_update()
-      == CommandResult { stdout: expected, stderr: "carry: {log_name}: {warning}" }
-    expect run_update()
-      == CommandResult { stdout: nothing_new, stderr: "carry: {retired_name}: {warning}" }
-  })
-}
-
-test "each line that crashes left gets one warning, and its whole reviews count in order"
-    with scenarios {
-  no_brace = review("c", 2, 2, "ci", "again").replace("}\n", "")
-  repeated = review("d", 4, 2, "dwr", "good")
-  lines = [
-    review("a", 1, 2, "ci", "again").trim() + review("b", 1, 2, "ci", "easy"),
-    no_brace + "\n",
-    "\u{0}".repeat(4) + repeated,
-    `{"id": "x", "a{"id": ` + review("e", 5, 2, "dwr", "easy"),
-    "\{\"i\u{0}\u{0}" + repeated,
-  ]
-  with_small_deck(2, lines.join(""), () => {
-    stdout = """
-      Cymraeg: stayed at revision 2 and applied 4 reviews.
-
-      Reviews
-        ci (dog): 2 reviews, from unlearned to level 2
-        dwr (water): 2 reviews, from unlearned to level 3
-
-      New practice dates
-        2020-03-04  level 2  ci (dog)
-        2020-03-12  level 3  dwr (water)
-
-      """
-
-    cuts = [no_brace, "(4 zero bytes)", `{"id": "x", "a{"id": `, `{"i ... (2 zero bytes)`]
-    var stderr = ""
-    for index, cut in cuts {
-      stderr.add(
-        "carry: {log_name}: line {index + 2}: this is unfinished, and wasn't counted: {cut}\n"
-      )
-    }
-
-    expect run_update() == CommandResult { stdout, stderr }
-  })
-}
-
-test "a bad review or other damage after a crash is refused by its line in the file"
-    with scenarios {
-  (line, reason) = each(
-    (`{"id": "x` + review("f", 3, 2, "cath", "good"), `revision 2 has no card "cath"`),
-    ("oops " + review("f", 3, 2, "ci", "good"), "must be JSON, but has a syntax error at byte 0"),
-  )
-  first = `{"id": "x` + review("a", 1, 2, "ci", "again").trim() + review("b", 1, 2, "ci", "easy")
-  with_small_deck(2, first + line, () => {
-    files = learner_files()
-    expect run_update() == refused_line(log_name, 2, reason)
-    expect learner_files() == files
   })
 }
 
@@ -298,56 +188,6 @@ pub fn with_two_logs(scene: fn()) {
     write_file(retired_name, concat([example_log, review("late", 9, 1, "ysgol", "good")]))
     write_file(log_name, review("new", 10, 2, "ysgol-ladder", "good"))
     scene()
-  })
-}
-
-const state_commands: List<Text> = ["show deck.json sian", "explain deck.json sian"]
-
-test "whatever fails in a first update, it happens completely or not at all" with scenarios {
-  with_example(() => check_all_or_nothing("update deck.json sian", reads: state_commands))
-}
-
-test "whatever fails in a later update, it happens completely or not at all" with scenarios {
-  with_two_logs(() => check_all_or_nothing("update deck.json sian", reads: state_commands))
-}
-
-table Concurrent      | arguments: Str {
-  update              | "update deck.json sian"
-  update_reviews_only | "update deck.json sian --to 2"
-  dry_run             | "update deck.json sian --dry-run"
-  set_limit           | "update deck.json sian --per-day 1 --today 2020-06-01"
-  plan_afresh         | "update deck.json sian --today 2020-06-05"
-  show                | "show deck.json sian"
-}
-
-test "two commands at once act as if one ran after the other" (
-  first: Concurrent,
-  second: Concurrent,
-) with scenarios {
-  with_two_logs(() => check_concurrent(first.arguments, second.arguments, reads: state_commands))
-}
-
-const max_file_operations = 80
-
-test "a review that an app adds at any point of an update counts once" with scenarios {
-  with_two_logs(() => {
-    operation = each(1..=max_file_operations)
-    (first, added) = sim.pause_at_file_operation(
-      operation,
-      1m,
-      () => run_update(),
-      _ => write_file(log_name, concat([
-        read_file(log_name) else "",
-        review("racing", 20, 3, "ci", "good"),
-      ])),
-    )
-
-    if operation == max_file_operations { expect added is none }  // So no operation was left out.
-    if added is none { return }
-    expect first.exit_code == 0 and run_update().exit_code == 0
-    expect dates().contains("2020-05-19  level 6  ci (dog)")
-    expect dates().contains("2020-04-08  level 5  ysgol (school)")
-    expect dates().contains("2020-03-11  level 1  ysgol (ladder)")
   })
 }
 
@@ -610,16 +450,6 @@ test "--today doesn't change which reviews are in the future" with scenarios {
   })
 }
 
-test "whatever fails, a limit and its plan are saved with the update or not at all" with scenarios {
-  set_time_limit(120s)
-  with_two_logs(() => {
-    expect run_update("--to 2 {two_a_day}").exit_code == 0
-    write_file(log_name, review("newer", 11, 2, "ci", "again"))
-    options = each("--per-day 1 --today 2020-06-05", "--per-day off")
-    check_all_or_nothing("update deck.json sian {options}", reads: state_commands)
-  })
-}
-
 // A visit by a learner who may set, keep or remove a limit.
 data LimitedVisit { events: List<Event>, stops_short_by: Pick, choice: Choice, today: MarchDay }
 type Choice = one | two | keep | off
@@ -667,7 +497,7 @@ test "a learner with limits has the plan for the cards of one who never had any"
 fn without_dates(lines: [Text]) -> List<Text> { lines.map(line => "{line[12..]}").sorted() }
 
 // A laptop's copy of a deck, which lacks the third revision that the learner's phone may have.
-const laptop_deck = """
+pub const laptop_deck = """
   \{"deck": "Cymraeg", "revisions": [
     \{"revision": 1, "changes": [
       \{"type": "add", "card": "ci", "welsh": "ci", "english": "dog"},
@@ -801,7 +631,7 @@ test "a --to that's beyond the deck is still refused" with scenarios {
   })
 }
 
-fn publish_third_revision() {
+pub fn publish_third_revision() {
   third = "\{\"revision\": 3, \"changes\": [{samples.add("afal")}]}"
   write_file("deck.json", laptop_deck.trim_suffix("]}") + ", {third}]}")
 }
@@ -884,20 +714,6 @@ test "a review whose revision turns out to lack its card refuses updates until i
     said = run_update()
     expect said.stdout.starts_with("Cymraeg: moved from revision 2 to 3 and applied 0 reviews.")
     expect said.stderr.ends_with("is still passed over: {reason}\n")
-  })
-}
-
-test "whatever fails, a review that's passed over is kept, and later counts" with scenarios {
-  set_time_limit(120s)
-  with_laptop(2, [review("r1", 7, 3, "afal", "easy")], () => {
-    expect run_update().exit_code == 0
-    append(log_name, [review("r2", 8, 3, "afal", "good"), review("r3", 8, 2, "ci", "good")])
-    write_file("older.json", laptop_deck)
-    publish_third_revision()
-    check_all_or_nothing("update {each("older.json", "deck.json")} sian", reads: [
-      "show deck.json sian",
-      "update deck.json sian --dry-run --to 3",
-    ])
   })
 }
 
@@ -1142,7 +958,7 @@ test "any copy of the deck that has my revision does what the longest does with 
 }
 
 // A log whose second review has this time.
-fn log_with_time(at: Str) -> List<Text> {
+pub fn log_with_time(at: Str) -> List<Text> {
   [
     review("r1", 1, 2, "ci", "good"),
     review_at("r2", at, 2, "cath", "easy"),
@@ -1151,9 +967,9 @@ fn log_with_time(at: Str) -> List<Text> {
 }
 
 const wrong_time = "2999-01-01T09:00:00Z"
-const right_time = "2020-03-03T09:00:00Z"
+pub const right_time = "2020-03-03T09:00:00Z"
 
-fn with_wrong_time_saved(scene: fn()) {
+pub fn with_wrong_time_saved(scene: fn()) {
   with_laptop(2, log_with_time(wrong_time), () => {
     expect run_update().stderr == passed_over(log_name, 2, "{wrong_time} is in the future")
     scene()
@@ -1231,16 +1047,6 @@ test "a learner who mends their times ends like one whose clock was always right
     write_file(log_name, world.log.join(""))
     expect run_update().stdout.starts_with("Nothing is new")
     expect_same(world, saved_cards("sian"))
-  })
-}
-
-test "whatever fails, a mended review counts once" with scenarios {
-  set_time_limit(120s)
-  with_wrong_time_saved(() => {
-    write_file(retired_name, "")
-    write_file(log_name, review("r4", 9, 2, "ci", "good"))
-    append(each(retired_name, log_name), log_with_time(right_time))
-    check_all_or_nothing("update deck.json sian", reads: state_commands)
   })
 }
 
