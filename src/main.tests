@@ -5,7 +5,6 @@ import tasks
 import time { Offset }
 import server/scenarios { CommandResult, read_file, run_command, write_file }
 import ./model { Event, Model, Pick, expect_same, played }
-import ./planning { Limit, model_plan }
 import ./samples { blank_progress, example_deck, example_log, example_progress, review, review_at }
 import ./tracing { Standing }
 
@@ -15,7 +14,7 @@ pub const retired_name = "sian/reviews.retired.jsonl"
 pub const two_a_day = "--per-day 2 --today 2020-06-01"
 
 // Plays the scene on a simulated machine that has these files, where commands run the real main.
-fn with_files(files: [(Str, [u8])], scene: fn()) {
+pub fn with_files(files: [(Str, [u8])], scene: fn()) {
   scenarios.run(main, autostart: false, files: files, scene)
 }
 
@@ -35,7 +34,7 @@ pub fn learner_files() -> List<Text?> {
   ["sian/progress.json", log_name, retired_name].map(name => read_file(name))
 }
 
-fn saved_cards(learner: Str) -> Standing {
+pub fn saved_cards(learner: Str) -> Standing {
   json.decode<Standing>(read_file("{learner}/progress.json") else "")
 }
 
@@ -46,7 +45,7 @@ pub fn append(name: Str, lines: [Text]) {
 }
 
 // The lines of this output that give a card's practice date.
-fn date_lines(output: Str) -> List<Text> {
+pub fn date_lines(output: Str) -> List<Text> {
   output.lines().filter(line => line.starts_with("  2")).map(line => "{line}")
 }
 
@@ -90,7 +89,7 @@ pub fn with_example(scene: fn()) {
 }
 
 // Neither has studied yet. Huw is there to be compared with Sian.
-fn with_new_learners(scene: fn()) {
+pub fn with_new_learners(scene: fn()) {
   with_example(() => {
     for learner in ["sian", "huw"] { write_file("{learner}/progress.json", blank_progress()) }
     write_file(log_name, "")
@@ -99,17 +98,17 @@ fn with_new_learners(scene: fn()) {
 }
 
 // A generated deck and log that grow between a learner's visits.
-data Story { world: Model, lines_delivered: Size = 0 }
+pub data Story { world: Model, lines_delivered: Size = 0 }
 
 // Plays what happens before the next visit, publishes a revision, and delivers both.
-fn Story.go_on(edit self, events: [Event]) -> List<Text> {
+pub fn Story.go_on(edit self, events: [Event]) -> List<Text> {
   for event in events { @world.play(event) }
   @world.publish()
   @deliver()
 }
 
 // Writes the deck as it now stands, and returns the lines that haven't been logged yet.
-fn Story.deliver(edit self) -> List<Text> {
+pub fn Story.deliver(edit self) -> List<Text> {
   write_file("deck.json", @world.deck_json())
   lines = copy @world.log[@lines_delivered..]
   @lines_delivered = @world.log.size
@@ -117,26 +116,14 @@ fn Story.deliver(edit self) -> List<Text> {
 }
 
 // The log that a study app adds to. One that it opened before the last update has been retired.
-fn app_log(has_old_log_open: Bool) -> Str {
+pub fn app_log(has_old_log_open: Bool) -> Str {
   if has_old_log_open and read_file(retired_name) is not none { retired_name } else { log_name }
 }
 
 // Generated reviews are all in March 2020.
-type MarchDay = Int where 1 <= it <= 28
+pub type MarchDay = Int where 1 <= it <= 28
 
-fn in_march(day: MarchDay) -> Date { Date { year: 2020, month: 3, day } }
-
-test "taking the revisions one by one ends with the same dates" with scenarios {
-  with_example(() => {
-    for revision in 1..=3 {
-      expect run_update("--to {revision}").exit_code == 0
-      expect dates().starts_with("Cymraeg, revision {revision} of 3")
-    }
-
-    expect dates() == final_dates
-    expect run_update("--to 2") == refused("the progress is at revision 3, and can't go back to 2")
-  })
-}
+pub fn in_march(day: MarchDay) -> Date { Date { year: 2020, month: 3, day } }
 
 test "a review may be up to a day ahead of this machine's clock" with scenarios {
   with_example(() => {
@@ -170,17 +157,6 @@ pub fn with_small_deck(revision: Int, log: Str, scene: fn()) {
   })
 }
 
-test "a review that waits for its revision is explained when it's applied" with scenarios {
-  with_example(() => {
-    expect run_update("--to 1").stdout.starts_with(
-      "Cymraeg: stayed at revision 1 and applied 3 reviews, keeping 1 for a later revision.\n"
-    )
-    expect run_update("--to 2").stdout.starts_with(
-      "Cymraeg: moved from revision 1 to 2 and applied 1 review.\n\nReviews\n  de (right): 1 review, from level 3 to level 5\n"
-    )
-  })
-}
-
 // The hardest update: each log has a review that's nowhere else, and one log replaces the other.
 pub fn with_two_logs(scene: fn()) {
   with_example(() => {
@@ -190,311 +166,6 @@ pub fn with_two_logs(scene: fn()) {
     scene()
   })
 }
-
-// What happens while a learner is away, and how they update when they're back.
-data Visit {
-  events: List<Event>,
-  stops_short_by: Pick,
-  app_has_old_log_open: Bool,  // So it adds to the retired log.
-}
-
-type Visits = List<Visit> where it.size <= 5
-
-test "a learner who keeps coming back ends like one who comes back once" (visits: Visits)
-    with scenarios {
-  with_new_learners(() => {
-    var story = Story { world: played([]) }, revision = 0
-    for visit in visits {
-      lines = story.go_on(visit.events)
-      append(app_log(visit.app_has_old_log_open), lines)
-      revision = max(story.world.revisions.size - visit.stops_short_by, revision)
-      before = date_lines(dates())
-      said = run_update("--to {revision}")
-      expect said.exit_code == 0
-
-      // The learner is told of each date or level that has changed, and of no wrong one.
-      told = date_lines(said.stdout)
-      after = date_lines(dates())
-      expect after.all(line => before.has(line) or told.has(line))
-      expect told.all(line => after.has(line))
-      if not said.stdout.starts_with("Nothing is new") {
-        expect run_command("explain deck.json sian") == said
-      }
-
-      standing = saved_cards("sian")
-      expect standing.revision == revision
-      expect_same(story.world, standing)
-    }
-
-    append(log_name, story.deliver())
-    append("huw/reviews.jsonl", story.world.log)
-    expect run_update().exit_code == 0 and run_command("update deck.json huw").exit_code == 0
-    expect_same(story.world, saved_cards("huw"))
-    expect run_command("show deck.json huw") == CommandResult { stdout: dates() }
-  })
-}
-
-// The deck of a learner who is back after three months, with most of their cards overdue.
-const returning_deck = """
-  \{"deck": "Cymraeg", "revisions": [
-    \{"revision": 1, "changes": [
-      \{"type": "add", "card": "ci", "welsh": "ci", "english": "dog"},
-      \{"type": "add", "card": "cath", "welsh": "cath", "english": "cat"},
-      \{"type": "add", "card": "de", "welsh": "de", "english": "south; right"},
-      \{"type": "add", "card": "ty", "welsh": "tŷ", "english": "house"},
-      \{"type": "add", "card": "dwr", "welsh": "dŵr", "english": "water"},
-      \{"type": "add", "card": "llaeth", "welsh": "llaeth", "english": "milk"},
-      \{"type": "add", "card": "llefrith", "welsh": "llefrith", "english": "milk"}]},
-    \{"revision": 2, "changes": [
-      \{"type": "split", "card": "de", "into": [
-        \{"card": "de-south", "welsh": "de", "english": "south", "meaning": "kept"},
-        \{"card": "de-right", "welsh": "de", "english": "right", "meaning": "kept"}]},
-      \{"type": "merge", "cards": ["llaeth", "llefrith"],
-        "into": \{"card": "llaeth", "welsh": "llaeth, llefrith", "english": "milk"}},
-      \{"type": "add", "card": "afal", "welsh": "afal", "english": "apple"}]}]}
-  """
-
-const returning_progress = """
-  \{"deck": "Cymraeg", "revision": 1, "cards": \{
-    "ci": \{"level": 5, "due": "2020-03-20"},
-    "cath": \{"level": 1, "due": "2020-03-10"},
-    "de": \{"level": 2, "due": "2020-03-01"},
-    "ty": \{"level": 1, "due": "2020-06-02"},
-    "dwr": \{"level": 7, "due": "2020-09-01"},
-    "llaeth": \{"level": 6, "due": "2020-04-25"},
-    "llefrith": \{"level": 2, "due": "2020-02-20"}}}
-  """
-
-const two_a_day_ending =
-  "\nAt most 2 a day: 2 to practise on 2020-06-01, and 3 put off, the last to 2020-06-03.\n"
-
-fn with_returning_learner(scene: fn()) {
-  files: [(Str, [u8])] = [("deck.json", returning_deck), ("sian/progress.json", returning_progress)]
-  with_files(files, scene)
-}
-
-test "a daily limit spreads the cards out, and update, explain and show say how" with scenarios {
-  with_returning_learner(() => {
-    explanation = """
-      Cymraeg: moved from revision 1 to 2 and applied 0 reviews.
-
-      Revision 2
-        Split de (south; right)
-          into de (south): still level 2
-          into de (right): still level 2
-        Merged into llaeth, llefrith (milk): level 2, the weakest of
-          llaeth (milk): level 6
-          llefrith (milk): level 2
-        Added afal (apple): unlearned
-
-      New practice dates
-        2020-06-01  level 2  llaeth, llefrith (milk)
-        2020-06-02  level 2  de (right)
-        2020-06-03  level 2  de (south)
-
-      """
-
-    shown = """
-      Cymraeg, revision 2 of 2
-        2020-06-01  level 1  cath (cat)
-        2020-06-01  level 2  llaeth, llefrith (milk)
-        2020-06-02  level 1  tŷ (house)
-        2020-06-02  level 2  de (right)
-        2020-06-03  level 5  ci (dog)
-        2020-06-03  level 2  de (south)
-        2020-09-01  level 7  dŵr (water)
-        unlearned            afal (apple)
-
-      """
-
-    expect run_update(two_a_day) == CommandResult { stdout: explanation + two_a_day_ending }
-    expect run_command("explain deck.json sian").stdout == explanation + two_a_day_ending
-    expect dates() == shown + two_a_day_ending
-  })
-}
-
-test "the limit is remembered, and each update plans afresh until it's off" with scenarios {
-  with_returning_learner(() => {
-    expect run_update(two_a_day).exit_code == 0
-    append(log_name, [
-      review_at("a", "2020-06-01T09:00:00Z", 2, "cath", "again"),
-      review_at("b", "2020-06-01T09:05:00Z", 2, "llaeth", "good"),
-    ])
-    explanation = """
-      Cymraeg: stayed at revision 2 and applied 2 reviews.
-
-      Reviews
-        cath (cat): 1 review, from level 1 to level 0
-        llaeth, llefrith (milk): 1 review, from level 2 to level 3
-
-      New practice dates
-        2020-06-01  level 0  cath (cat)
-        2020-06-08  level 3  llaeth, llefrith (milk)
-
-      """
-
-    expect run_update("--today 2020-06-01").stdout
-      == "{explanation}\nAt most 2 a day: 1 to practise on 2020-06-01, and 3 put off, the last to 2020-06-03.\n"
-
-    ending =
-      "\nAt most 2 a day: 2 to practise on 2020-06-05, and 3 put off, the last to 2020-06-07.\n"
-    expect run_update("--today 2020-06-05").stdout == nothing_new + ending
-    expect run_command("explain deck.json sian").stdout
-      == explanation.replace("2020-06-01", "2020-06-05") + ending
-
-    expect run_update("--per-day 10000 --today 2020-06-05").stdout
-      == "{nothing_new}\nAt most 10,000 a day: 5 to practise on 2020-06-05, and none put off.\n"
-
-    expect run_update("--per-day off").stdout == "{nothing_new}\nThere's no daily limit.\n"
-    expect dates() == """
-      Cymraeg, revision 2 of 2
-        2020-03-01  level 2  de (south)
-        2020-03-01  level 2  de (right)
-        2020-03-20  level 5  ci (dog)
-        2020-06-01  level 0  cath (cat)
-        2020-06-02  level 1  tŷ (house)
-        2020-06-08  level 3  llaeth, llefrith (milk)
-        2020-09-01  level 7  dŵr (water)
-        unlearned            afal (apple)
-
-      """
-  })
-}
-
-test "a review that's kept for a later revision takes one of today's places" with scenarios {
-  with_returning_learner(() => {
-    append(log_name, [
-      review_at("a", "2020-06-01T00:20:00+01:00", 1, "ci", "again"),
-      review_at("b", "2020-06-01T00:30:00+01:00", 1, "ci", "good"),
-      review_at("c", "2020-06-01T23:30:00-03:00", 2, "afal", "good"),
-    ])
-    files = learner_files()
-    said = run_update("--to 1 --dry-run --per-day 3 --today 2020-06-01").stdout
-    expect said == dry_run_heading + """
-      Cymraeg: stayed at revision 1 and applied 2 reviews, keeping 1 for a later revision.
-
-      Reviews
-        ci (dog): 2 reviews, from level 5 to level 1
-
-      New practice dates
-        2020-06-02  level 1  ci (dog)
-
-      At most 3 a day: 1 to practise on 2020-06-01, and 3 put off, the last to 2020-06-03.
-
-      """
-    expect learner_files() == files
-  })
-}
-
-test "with nothing new, a dry run says that it saved nothing if it speaks of a limit"
-    with scenarios {
-  with_returning_learner(() => {
-    expect run_update().exit_code == 0
-    expect run_update("-n --today 2020-06-01").stdout == nothing_new
-    expect run_update("-n {two_a_day}").stdout == dry_run_heading + nothing_new + two_a_day_ending
-
-    expect run_update(two_a_day).exit_code == 0
-    files = learner_files()
-    expect run_update("-n --today 2020-06-01").stdout
-      == dry_run_heading + nothing_new + two_a_day_ending
-    expect run_update("-n --per-day off").stdout
-      == "{dry_run_heading}{nothing_new}\nThere's no daily limit.\n"
-    expect learner_files() == files
-  })
-}
-
-test "explain gives the plan even if no update has changed anything else" with scenarios {
-  with_returning_learner(() => {
-    expect run_update("--to 1 {two_a_day}").stdout.starts_with("Nothing is new at revision 1.")
-    expect run_command("explain deck.json sian").stdout
-      == "No update has changed anything yet.\n{two_a_day_ending}"
-  })
-}
-
-test "a bad limit or date is a wrong command line" with scenarios {
-  with_returning_learner(() => {
-    files = learner_files()
-    result = run_update(
-      each(
-        "--per-day 0",
-        "--per-day 10001",
-        "--per-day -1",
-        "--per-day 1.5",
-        "--per-day none",
-        "--per-day 99999999999999999999",
-        "--per-day",
-        "--today 2021-02-29",
-        "--today 2020-6-1",
-      )
-    )
-    expect result.exit_code == 2 and result.stdout == "" and learner_files() == files
-  })
-}
-
-test "a plan that would run past the calendar refuses the update" with scenarios {
-  with_example(() => {
-    files = learner_files()
-    expect run_update("--per-day 2 --today 9999-12-30 {each("", "--dry-run")}")
-      == refused("at 2 a day, the plan would run past 9999-12-31")
-    expect learner_files() == files
-    expect run_update("--per-day 2 --today 9999-12-29").stdout
-      .ends_with("the last to 9999-12-31.\n")
-  })
-}
-
-test "--today doesn't change which reviews are in the future" with scenarios {
-  with_example(() => {
-    expect run_update("--per-day 2 --today 2000-01-01").exit_code == 0
-    write_file(log_name, review_at("x", "2999-01-01T12:00:00Z", 3, "ci", "good"))
-    expect run_update("--today 2999-01-01").stderr.ends_with("is in the future\n")
-  })
-}
-
-// A visit by a learner who may set, keep or remove a limit.
-data LimitedVisit { events: List<Event>, stops_short_by: Pick, choice: Choice, today: MarchDay }
-type Choice = one | two | keep | off
-type LimitedVisits = List<LimitedVisit> where it.size <= 4
-
-test "a learner with limits has the plan for the cards of one who never had any" (
-  visits: LimitedVisits,
-) with scenarios {
-  with_new_learners(() => {
-    var story = Story { world: played([]) }, revision = 0, per_day: Int? = none
-    for visit in visits {
-      lines = story.go_on(visit.events)
-      for name in [log_name, "huw/reviews.jsonl"] { append(name, lines) }
-      revision = max(story.world.revisions.size - visit.stops_short_by, revision)
-
-      (option, limited_to): (Str, Int?) = match visit.choice {
-        :one => ("--per-day 1", 1)
-        :two => ("--per-day 2", 2)
-        :keep => ("", per_day)
-        :off => ("--per-day off", none)
-      }
-
-      per_day = limited_to
-      today = in_march(visit.today)
-      said = run_update("--to {revision} --today {today} {option}")
-      unlimited = run_command("update deck.json huw --to {revision}")
-      expect said.exit_code == 0 and unlimited.exit_code == 0
-      if per_day is some(number) {
-        limit = Limit { per_day: number, today }
-        expect saved_cards("sian").cards
-          == model_plan(saved_cards("huw").cards, story.world.studied_on(visit.today), limit)
-      } else {
-        expect read_file("sian/progress.json") == read_file("huw/progress.json")
-      }
-
-      // The same cards are listed, at the same levels, and each with the date that `show` gives it.
-      told = date_lines(said.stdout)
-      expect told.map(line => line[..12]).is_sorted()
-        and told.all(line => date_lines(dates()).has(line))
-      expect without_dates(told) == without_dates(date_lines(unlimited.stdout))
-    }
-  })
-}
-
-fn without_dates(lines: [Text]) -> List<Text> { lines.map(line => "{line[12..]}").sorted() }
 
 // A laptop's copy of a deck, which lacks the third revision that the learner's phone may have.
 pub const laptop_deck = """
@@ -509,7 +180,7 @@ pub const laptop_deck = """
         \{"card": "de-right", "welsh": "de", "english": "right", "meaning": "kept"}]}]}]}
   """
 
-const no_third_revision = "this copy of the deck ends at revision 2, before revision 3"
+pub const no_third_revision = "this copy of the deck ends at revision 2, before revision 3"
 
 pub fn with_laptop(revision: Int, log: [Text], scene: fn()) {
   source = """
@@ -622,12 +293,6 @@ test "a review that's ahead takes none of today's places" with scenarios {
     expect run_update(two_a_day)
       == CommandResult { stdout, stderr: passed_over(log_name, 1, no_third_revision) }
     expect run_command("explain deck.json sian") == CommandResult { stdout }
-  })
-}
-
-test "a --to that's beyond the deck is still refused" with scenarios {
-  with_laptop(2, [review("r1", 1, 3, "ci", "good")], () => {
-    expect run_update("--to 3") == refused(no_third_revision)
   })
 }
 
@@ -858,103 +523,6 @@ test "nor is either end of the calendar's last year, in any offset" (offset: Off
   expect_passed_over(
     FarTime { year: 9999, day, second, has_fraction: second > 0, offset }.written()
   )
-}
-
-test "a review that's kept by --to doesn't lock out an older deck" with scenarios {
-  with_laptop(2, [review("r1", 1, 2, "ci", "good"), review("r2", 2, 3, "afal", "easy")], () => {
-    publish_third_revision()
-    expect run_update("--to 2").exit_code == 0
-
-    write_file("deck.json", laptop_deck)
-    write_file(log_name, review("r3", 4, 2, "cath", "good"))
-    explained = CommandResult {
-      stdout: """
-        Cymraeg: stayed at revision 2 and applied 1 review, keeping 1 for a later revision.
-
-        Reviews
-          cath (cat): 1 review, from level 1 to level 2
-
-        New practice dates
-          2020-03-07  level 2  cath (cat)
-
-        """,
-    }
-
-    expect run_update() == explained and run_command("explain deck.json sian") == explained
-    expect dates() == """
-      Cymraeg, revision 2 of 2
-        2020-03-05  level 3  de (south)
-        2020-03-07  level 2  cath (cat)
-        2020-03-08  level 3  ci (dog)
-        unlearned            de (right)
-
-      """
-
-    publish_third_revision()
-    stdout = """
-      Cymraeg: moved from revision 2 to 3 and applied 1 review.
-
-      Reviews
-        afal (word): 1 review, from unlearned to level 2
-
-      Revision 3
-        Added afal (word): unlearned
-
-      New practice dates
-        2020-03-05  level 2  afal (word)
-
-      """
-
-    expect run_update() == CommandResult { stdout }
-
-    // Now the progress itself is beyond the older deck.
-    write_file("deck.json", laptop_deck)
-    for command in ["update", "show", "explain"] {
-      expect run_command("{command} deck.json sian")
-        == refused("sian/progress.json: {no_third_revision}")
-    }
-  })
-}
-
-// An update with a copy of the deck that has at least the learner's revision.
-data OlderVisit { moves_on_by: Pick, deck_ahead_by: Pick, log_comes_back: Bool, today: MarchDay }
-type OlderVisits = List<OlderVisit> where 1 <= it.size <= 3
-
-test "any copy of the deck that has my revision does what the longest does with --to" (
-  events: List<Event>,
-  visits: OlderVisits,
-  has_limit: Bool,
-) with scenarios {
-  with_new_learners(() => {
-    world = played(events)
-    write_file("longest.json", world.deck_json())
-    for learner in ["sian", "huw"] {
-      write_file("{learner}/reviews.jsonl", world.log.join(""))
-      expect run_command("update longest.json {learner} --to 0").exit_code == 0
-    }
-
-    var revision = 0
-    for visit in visits {
-      revision = min(revision + visit.moves_on_by, world.revisions.size)
-      latest = min(revision + visit.deck_ahead_by, world.revisions.size)
-      write_file("deck.json", world.up_to(latest).deck_json())
-      for name in [log_name, "huw/reviews.jsonl"] {
-        write_file(name, if visit.log_comes_back { world.log.join("") } else { "" })
-      }
-
-      today = in_march(visit.today)
-      options = "--to {revision} " + if has_limit { "--per-day 2 --today {today}" } else { "" }
-      said = run_update(options)
-      expect said
-        == CommandResult { stdout: run_command("update longest.json huw {options}").stdout }
-      expect read_file("sian/progress.json") == read_file("huw/progress.json")
-      expect run_command("explain deck.json sian") == run_command("explain longest.json huw")
-      expect dates().cut('\n').1 == run_command("show longest.json huw").stdout.cut('\n').1
-    }
-
-    expect run_command("update longest.json sian --per-day off").exit_code == 0
-    expect_same(world, saved_cards("sian"))
-  })
 }
 
 // A log whose second review has this time.
