@@ -1,7 +1,8 @@
 // Checking a deck, by itself and against the published one.
 import server/scenarios { CommandResult, run_command, write_file }
-import ../main { refused, small_deck, with_example }
+import ../main { refused }
 import ../samples { deck_json, retire }
+import ./learners { small_deck, with_example }
 
 fn check_against(draft: Str, published: Str) -> CommandResult {
   write_file("new.json", draft)

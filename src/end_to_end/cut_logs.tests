@@ -1,10 +1,10 @@
 // Logs in which a study app's crashes have left cut reviews and zeros.
 import server/scenarios { CommandResult, write_file }
 import ../main {
-  append, dates, final_dates, learner_files, log_name, nothing_new, refused_line, retired_name,
-  run_update, with_example, with_small_deck, with_two_logs,
+  append, dates, learner_files, log_name, nothing_new, refused_line, retired_name, run_update,
 }
 import ../samples { example_log, review }
+import ./learners { final_dates, with_example, with_small_deck, with_two_logs }
 
 test "an unfinished line is reported, and counts once the app has finished it" with scenarios {
   with_example(() => {

@@ -1,13 +1,14 @@
 // Setting, keeping and removing a daily limit.
 import server/scenarios { CommandResult, read_file, run_command, write_file }
 import ../main {
-  MarchDay, Story, append, date_lines, dates, dry_run_heading, in_march, learner_files, log_name,
-  nothing_new, refused, run_update, saved_cards, two_a_day, with_example, with_files,
-  with_new_learners,
+  append, date_lines, dates, dry_run_heading, learner_files, log_name, nothing_new, refused,
+  run_update, saved_cards, two_a_day, with_files,
 }
 import ../model { Event, Pick, played }
 import ../planning { Limit, model_plan }
 import ../samples { review_at }
+import ./learners { with_example, with_new_learners }
+import ./stories { MarchDay, Story, in_march }
 
 // The deck of a learner who is back after three months, with most of their cards overdue.
 const returning_deck = """

@@ -1,7 +1,8 @@
 // What `update`, `explain` and `show` print.
 import server/scenarios { CommandResult, run_command, write_file }
-import ../main { log_name, run_update, with_example }
+import ../main { log_name, run_update }
 import ../samples { example_progress, review }
+import ./learners { with_example }
 
 const example_explanation: [u8] = embed "../../example/explanation.txt"
 

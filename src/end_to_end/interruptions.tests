@@ -1,12 +1,12 @@
 // Updates that are killed, lose power, meet a failing disk or race with another program.
 import sim
 import server/scenarios { check_all_or_nothing, check_concurrent, read_file, write_file }
-import ../main {
-  append, dates, laptop_deck, log_name, log_with_time, publish_third_revision, retired_name,
-  right_time, run_update, two_a_day, with_example, with_laptop, with_two_logs,
-  with_wrong_time_saved,
-}
+import ../main { append, dates, log_name, retired_name, run_update, two_a_day }
 import ../samples { review }
+import ./learners {
+  laptop_deck, log_with_time, publish_third_revision, right_time, with_example, with_laptop,
+  with_two_logs, with_wrong_time_saved,
+}
 
 const state_commands: List<Text> = ["show deck.json sian", "explain deck.json sian"]
 

@@ -1,10 +1,10 @@
 // Updates that can't go ahead with the files as they are.
 import server/scenarios { CommandResult, main_host, read_file, run_command, write_file }
 import ../main {
-  dates, final_dates, id_is_taken, learner_files, log_name, refused, refused_line, retired_name,
-  run_update, with_example, with_two_logs,
+  dates, id_is_taken, learner_files, log_name, refused, refused_line, retired_name, run_update,
 }
 import ../samples { blank_progress, example_log, example_progress, review }
+import ./learners { final_dates, with_example, with_two_logs }
 
 test "a refused update changes no file" with scenarios {
   with_example(() => {

@@ -1,10 +1,10 @@
 // Reviews that turn up more than once.
 import server/scenarios { CommandResult, read_file, write_file }
 import ../main {
-  append, ci_moves_up, learner_files, log_name, nothing_new, passed_over, replace_retired_log,
-  run_update, with_example, with_laptop,
+  append, learner_files, log_name, nothing_new, passed_over, replace_retired_log, run_update,
 }
 import ../samples { example_log, review_at }
+import ./learners { ci_moves_up, with_example, with_laptop }
 
 test "a log that comes back after it was retired changes nothing" with scenarios {
   with_example(() => {

@@ -4,13 +4,16 @@ import tasks
 import time { Date, Offset }
 import server/scenarios { CommandResult, read_file, run_command, write_file }
 import ../main {
-  MarchDay, Story, app_log, append, ci_moves_up, dates, dry_run_heading, id_is_taken, in_march,
-  learner_files, log_name, no_third_revision, nothing_new, passed_over, publish_third_revision,
-  refused_line, replace_retired_log, retired_name, run_update, saved_cards, two_a_day, with_example,
-  with_laptop, with_new_learners,
+  append, dates, dry_run_heading, id_is_taken, learner_files, log_name, nothing_new, passed_over,
+  refused_line, replace_retired_log, retired_name, run_update, saved_cards, two_a_day,
 }
 import ../model { Event, Pick, expect_same, played }
 import ../samples { review, review_at }
+import ./learners {
+  ci_moves_up, no_third_revision, publish_third_revision, with_example, with_laptop,
+  with_new_learners,
+}
+import ./stories { MarchDay, Story, app_log, in_march }
 
 // A time that's far ahead, and often at an end of its year, where an offset takes it into another.
 data FarTime {

@@ -1,12 +1,13 @@
 // Updates that stop short with `--to`, and the reviews that are kept for later revisions.
 import server/scenarios { CommandResult, read_file, run_command, write_file }
-import ../main {
-  MarchDay, Story, app_log, append, date_lines, dates, final_dates, in_march, laptop_deck, log_name,
-  no_third_revision, publish_third_revision, refused, run_update, saved_cards, with_example,
-  with_laptop, with_new_learners,
-}
+import ../main { append, date_lines, dates, log_name, refused, run_update, saved_cards }
 import ../model { Event, Pick, expect_same, played }
 import ../samples { review }
+import ./learners {
+  final_dates, laptop_deck, no_third_revision, publish_third_revision, with_example, with_laptop,
+  with_new_learners,
+}
+import ./stories { MarchDay, Story, app_log, in_march }
 
 // What happens while a learner is away, and how they update when they're back.
 data Visit {

@@ -1,10 +1,8 @@
 // An ordinary update: the folder that it's given, the files that it changes, and a dry run.
 import server/scenarios { CommandResult, read_file, run_command, write_file }
-import ../main {
-  ci_moves_up, dates, dry_run_heading, final_dates, learner_files, log_name, retired_name,
-  run_update, with_example, with_laptop,
-}
+import ../main { dates, dry_run_heading, learner_files, log_name, retired_name, run_update }
 import ../samples { example_log, example_progress, review }
+import ./learners { ci_moves_up, final_dates, with_example, with_laptop }
 
 // What can be added to a folder's path without leading anywhere else.
 table Detour | written: Str {
