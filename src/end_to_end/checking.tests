@@ -2,7 +2,7 @@
 import server/scenarios { CommandResult, run_command, write_file }
 import ../main { refused }
 import ../samples { deck_json, retire }
-import ./learners { small_deck, with_example }
+import ./learners { small_deck, with_example, with_tidied_deck }
 
 fn check_against(draft: Str, published: Str) -> CommandResult {
   write_file("new.json", draft)
@@ -21,6 +21,13 @@ test "check says where a deck stands, or what's wrong with it" with scenarios {
     expect run_command("check gone.json")
       == CommandResult { exit_code: 3, stderr: "carry: gone.json: no such file or folder\n" }
     expect run_command("check").exit_code == 2
+  })
+}
+
+test "check doesn't count the cards that were merged away or retired" with scenarios {
+  with_tidied_deck(() => {
+    expect run_command("check deck.json")
+      == CommandResult { stdout: "Cymraeg is at revision 2, with 3 cards.\n" }
   })
 }
 

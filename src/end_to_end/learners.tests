@@ -66,6 +66,28 @@ pub fn with_small_deck(revision: Int, log: Str, scene: fn()) {
   })
 }
 
+// Its second revision has a rewording, a merge and a retirement.
+const tidied_deck = """
+  \{"deck": "Cymraeg", "revisions": [
+    \{"revision": 1, "changes": [
+      \{"type": "add", "card": "ci", "welsh": "ci", "english": "dog"},
+      \{"type": "add", "card": "cath", "welsh": "cath", "english": "cat"},
+      \{"type": "add", "card": "llaeth", "welsh": "llaeth", "english": "milk"},
+      \{"type": "add", "card": "llefrith", "welsh": "llefrith", "english": "milk"},
+      \{"type": "add", "card": "ffacs", "welsh": "ffacs", "english": "fax"}]},
+    \{"revision": 2, "note": "tidying up", "changes": [
+      \{"type": "reword", "card": "ci", "welsh": "ci", "english": "dog, hound"},
+      \{"type": "merge", "cards": ["llaeth", "llefrith"],
+        "into": \{"card": "llaeth", "welsh": "llaeth, llefrith", "english": "milk"}},
+      \{"type": "retire", "card": "ffacs"}]}]}
+  """
+
+// Sian has no files yet.
+pub fn with_tidied_deck(scene: fn()) {
+  files: [(Str, [u8])] = [("deck.json", tidied_deck)]
+  with_files(files, scene)
+}
+
 // A laptop's copy of a deck, which lacks the third revision that the learner's phone may have.
 pub const laptop_deck = """
   \{"deck": "Cymraeg", "revisions": [

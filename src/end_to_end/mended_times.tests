@@ -2,7 +2,7 @@
 import json
 import tasks
 import time
-import server/scenarios { CommandResult, run_command, write_file }
+import server/scenarios { CommandResult, read_file, run_command, write_file }
 import ../main {
   id_is_taken, learner_files, log_name, nothing_new, passed_over, refused_line, retired_name,
   run_update, saved_cards,
@@ -11,7 +11,7 @@ import ../model { Event, Model, Pick, expect_same, played }
 import ../samples { review, review_at }
 import ./learners {
   laptop_deck, log_with_time, no_third_revision, publish_third_revision, right_time, with_laptop,
-  with_new_learners, with_wrong_time_saved, wrong_time,
+  with_new_learners, with_tidied_deck, with_wrong_time_saved, wrong_time,
 }
 
 // Which reviews had a wrong clock, and how the learner goes about putting them right.
@@ -112,6 +112,39 @@ test "a review of a later revision can be mended while it's passed over, and not
     write_file(retired_name, "")
     publish_third_revision()
     expect run_update().stdout.ends_with("2020-03-04  level 2  afal (word)\n")
+  })
+}
+
+test "a time that could count by now can still be mended to one that's ahead" with scenarios {
+  progress = """
+    \{"deck": "Cymraeg", "revision": 1, "cards": \{}, "history": \{
+      "start": \{"revision": 1, "cards": \{}},
+      "before_last_update": \{"revision": 1, "reviews": 0},
+      "passed_over": ["r1"],
+      "reviews": [{review_at("r1", "2020-03-01T09:00:00Z", 2, "ci", "good")}]}}
+    """
+  with_tidied_deck(() => {
+    write_file("sian/progress.json", progress)
+    write_file(log_name, review_at("r1", wrong_time, 2, "ci", "good"))
+    expect run_update("--to 1") == CommandResult {
+      stdout: nothing_new.replace("revision 2", "revision 1"),
+      stderr: passed_over(log_name, 1, "{wrong_time} is in the future"),
+    }
+  })
+}
+
+test "an old line that comes back while its review is passed over is another mend" with scenarios {
+  with_wrong_time_saved(() => {
+    write_file(retired_name, log_with_time("2998-01-01T09:00:00Z").join(""))
+    expect run_update().exit_code == 0
+
+    // As with any mend, no line may still have the time that's saved.
+    write_file(log_name, log_with_time(wrong_time).join(""))
+    expect run_update() == refused_line(log_name, 2, id_is_taken("r2"))
+
+    write_file(retired_name, "")
+    expect run_update().stderr == passed_over(log_name, 2, "{wrong_time} is in the future")
+    expect (read_file("sian/progress.json") else "").contains(wrong_time)
   })
 }
 

@@ -3,8 +3,10 @@ import server/scenarios { CommandResult, main_host, read_file, run_command, writ
 import ../main {
   dates, id_is_taken, learner_files, log_name, refused, refused_line, retired_name, run_update,
 }
-import ../samples { blank_progress, example_log, example_progress, review }
-import ./learners { final_dates, with_example, with_two_logs }
+import ../samples { blank_progress, example_log, example_progress, review, review_at }
+import ./learners { final_dates, with_example, with_tidied_deck, with_two_logs }
+
+const no_history = "{retired_name}: the progress has no history, so it may have counted these reviews already. Remove this file, or to count them, move its lines to {log_name}"
 
 test "a refused update changes no file" with scenarios {
   with_example(() => {
@@ -54,6 +56,26 @@ test "missing progress isn't taken for a new learner's" with scenarios {
   })
 }
 
+test "a log isn't retired while the progress is missing" with scenarios {
+  with_tidied_deck(() => {
+    write_file(log_name, review_at("r1", "2020-03-01T09:00:00Z", 1, "cath", "good"))
+    files = learner_files()
+    stderr = "carry: sian/progress.json: no such file or folder\n"
+    expect run_update() == CommandResult { exit_code: 3, stderr } and learner_files() == files
+  })
+}
+
+test "progress with no history doesn't move on while the retired log has reviews" with scenarios {
+  with_tidied_deck(() => {
+    write_file(
+      "sian/progress.json",
+      `{"deck": "Cymraeg", "revision": 1, "cards": {"cath": {"level": 1, "due": "2020-03-02"}}}`,
+    )
+    write_file(retired_name, review_at("r1", "2020-03-01T09:00:00Z", 1, "cath", "good"))
+    expect run_update() == refused(no_history)
+  })
+}
+
 test "progress that has lost its history doesn't count the retired log again" with scenarios {
   with_example(() => {
     write_file(log_name, review("r", 20, 3, "ci", "good"))
@@ -63,9 +85,7 @@ test "progress that has lost its history doesn't count the retired log again" wi
       `{"deck": "Cymraeg", "revision": 3, "cards": {"ci": {"level": 6, "due": "2020-05-19"}}}`,
     )
     files = learner_files()
-    expect run_update() == refused(
-      "{retired_name}: the progress has no history, so it may have counted these reviews already. Remove this file, or to count them, move its lines to {log_name}"
-    )
+    expect run_update() == refused(no_history)
     expect learner_files() == files
 
     main_host().edit_disk(disk => { _ = disk.files.swap_remove(retired_name) })
