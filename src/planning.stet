@@ -3,6 +3,7 @@
 part planning_proofs
 
 import time { Date }
+import ./calendar { first_day_number, last_day_number }
 import ./deck_file { CardId }
 import ./refusal { refusal }
 import ./reviews { Review }
@@ -61,7 +62,7 @@ pub fn plan(earned: Map<CardId, Memory>, reviews: [Review], limit: Limit) -> Pla
   prove every other: Map<CardId, Memory> {
     every same: Map<CardId, Memory> {
       if same == earned and is_plan(other, same, reviews, limit) {
-        every day in days { -719_528 <= day <= 2_932_896 }
+        every day in days { first_day_number <= day <= last_day_number }
       }
     }
   } by {
