@@ -5,15 +5,8 @@ import ./planning { Limit }
 import ./progress { Progress, is_ahead, is_ready, may_have_card }
 import ./progress_file { Saved }
 import ./refusal { refusal }
-import ./reviews { Entry, Review, includes }
-
-pub data LogFile { name: Text, log: reviews.ReviewLog }
-
-pub spec fn reviews_in(files: [LogFile]) -> [Review] {
-  files.flat_map(file => reviews_of(file.log.entries))
-}
-
-pub spec fn reviews_of(entries: [Entry]) -> [Review] { entries.map(entry => entry.review) }
+import ./review_log { LogFile, reviews_in, reviews_of }
+import ./reviews { Review, includes }
 
 // The history with each offered review that it lacks, once, in the order of arrival, and as it
 // was first written.

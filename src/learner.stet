@@ -10,13 +10,14 @@ import io
 import system
 import time { Date }
 import zone
-import ./catching_up { LogFile, catch_up }
+import ./catching_up { catch_up }
 import ./deck { Deck, RevisionNumber }
 import ./planning { Limit, LimitChange, Plan }
 import ./progress { Progress }
 import ./progress_file { Saved, holds, keeps_history }
 import ./refusal { Refusal, refusal }
-import ./reviews { Entry, Review, includes, parse_log }
+import ./review_log { Entry, LogFile, parse_log }
+import ./reviews { Review, includes }
 import ./skipping { is_update }
 
 fn progress_path(folder: Path) -> Path { "{folder}/progress.json" }

@@ -3,7 +3,7 @@
 import time
 import ./deck as decks
 import ./progress { Progress }
-import ./reviews { parse_log }
+import ./review_log { parse_log }
 import ./samples
 import ./tracing { Standing }
 

@@ -1,9 +1,10 @@
 // A proof that a review that's ahead changes nothing in the update that passes over it.
-import ./catching_up { LogFile, is_caught_up, mended, reviews_in, with_new }
+import ./catching_up { is_caught_up, mended, with_new }
 import ./deck { Deck, RevisionNumber }
 import ./planning { plans_agree }
 import ./progress { Progress, is_ahead, is_ready }
 import ./progress_file { Saved }
+import ./review_log { LogFile, reviews_in }
 import ./reviews { Review }
 import ./tracing { cards_agree }
 

@@ -1,5 +1,5 @@
 // Compares plans with a model that fills the days one by one, as README.md words the rule.
-import ./reviews { parse_log }
+import ./review_log { parse_log }
 import ./samples { review_at }
 import ./schedule { Level }
 

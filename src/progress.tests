@@ -1,5 +1,5 @@
 import ./deck as decks
-import ./reviews { parse_log }
+import ./review_log { parse_log }
 import ./samples { add, deck_json, retire, review, reword }
 
 // "a" never changes, "b" is reworded in revision 2, and "c" is retired in revision 3.

@@ -1,5 +1,5 @@
 import ./deck as decks
-import ./reviews { parse_log }
+import ./review_log { parse_log }
 import ./samples { add, deck_json, example_deck, example_progress, retire, review, split }
 
 fn text_of(bytes: [u8]) -> Text { bytes.utf8_lossy() }

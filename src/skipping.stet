@@ -1,7 +1,7 @@
 // Proofs that skipping revisions gives the same cards as taking them one by one.
 import ./catching_up {
-  LogFile, added_in_turn, are_good, catch_up, good_ones_mend_nothing, is_caught_up, mended,
-  mending_spares_what_counts, repeats_are_ignored, reviews_in, with_new,
+  added_in_turn, are_good, catch_up, good_ones_mend_nothing, is_caught_up, mended,
+  mending_spares_what_counts, repeats_are_ignored, with_new,
 }
 import ./deck { Deck, RevisionNumber }
 import ./growth { is_later_copy }
@@ -10,6 +10,7 @@ import ./progress { counted_alike, is_ready, passed_over_alike }
 import ./progress_file {
   Saved, encode, goes_with, has_one_reading, holds, parse, reads_as, reads_as_written,
 }
+import ./review_log { LogFile, reviews_in }
 import ./reviews { Review, includes }
 import ./tracing { Standing, cards_agree }
 

@@ -1,6 +1,6 @@
 import time
 import ./deck as decks
-import ./reviews { parse_log }
+import ./review_log { parse_log }
 import ./samples { add, deck_json, merge, retire, review, reword, split }
 
 // Describes each studied card after the last revision, for a learner who had "a" at level 5.
