@@ -1,6 +1,6 @@
 // What an update does to a learner's progress, between reading their files and writing them.
 import ./deck { Deck, RevisionNumber }
-import ./deck_file { Line }
+import ./mending { mend_times, mended }
 import ./planning { Limit }
 import ./progress { Progress, is_ahead, is_ready, may_have_card }
 import ./progress_file { Saved }
@@ -18,18 +18,6 @@ pub spec fn with_new(history: [Review], offered: [Review]) -> [Review] {
   last = offered.last() else return history
   before = with_new(history, offered[..offered.size - 1])
   if includes(before, last) { before } else { before + [last] }
-}
-
-// The history, with the first new time that's offered for each review that's passed over, unless
-// its old time is offered too.
-pub spec fn mended(was: Progress, offered: [Review]) -> [Review] {
-  was.reviews.map(saved => {
-    if was.passed_over.has(saved.id) and not includes(offered, saved) {
-      offered.first_where(review => review.is_same_but_for_time(saved)) else saved
-    } else {
-      saved
-    }
-  })
 }
 
 // Whether each review that doesn't count yet has an id of its own, and a card to count for if the
@@ -140,95 +128,12 @@ pub fn catch_up(
   before = saved.progress.mark()
   saved.progress.move_to(deck, revision)
 
-  // This comes first, since an old time may have come by now.
-
   // Mending comes first, or an old time that has come by now would count.
   mend_times(edit saved.progress, files)
   take_in(edit saved.progress, deck, files, now)
   if not saved.progress.mark().is_level_with(before) { saved.before_last_update = before }
   saved.limit = limit
   saved
-}
-
-// A line that disagrees with what this leaves is refused when its log is folded in.
-fn mend_times(edit progress: Progress, files: [LogFile]) {
-  claim progress.reviews == mended(old progress, reviews_in(files))
-  claim identical(progress.start, old progress.start) and progress.revision == old progress.revision
-  claim identical(progress.passed_over, old progress.passed_over)
-
-  if progress.passed_over.is_empty() { return }
-  var mends = new_times(progress, files)
-  if mends.is_empty() { return }
-  drop_disputed(edit mends, progress, files)
-  progress.mend(mends)
-}
-
-spec fn new_time(saved: Review, progress: Progress, offered: [Review]) -> Review? {
-  if not progress.passed_over.has(saved.id) { return none }
-  offered.first_where(review => review.is_same_but_for_time(saved) and not review.is_same_as(saved))
-}
-
-// The first line that has another time, for each review that's passed over.
-fn new_times(progress: Progress, files: [LogFile]) -> Map<Line, Review> {
-  claim every saved in progress.reviews {
-    result.get(saved.id) == new_time(saved, progress, reviews_in(files))
-  }
-
-  var mends = Map<Line, Review>()
-  for files_done, file in files {
-    invariant every saved in progress.reviews {
-      mends.get(saved.id) == new_time(saved, progress, reviews_in(files[..files_done]))
-    }
-
-    for done, entry in file.log.entries {
-      invariant every saved in progress.reviews {
-        mends.get(saved.id) == new_time(
-          saved,
-          progress,
-          reviews_in(files[..files_done]) + reviews_of(file.log.entries)[..done],
-        )
-      }
-
-      saved = progress.passed_over_like(entry.review) else continue
-      if not saved.is_same_as(entry.review) and not mends.has(saved.id) {
-        mends[saved.id] = entry.review
-      }
-    }
-  }
-
-  mends
-}
-
-spec fn has_undisputed(
-  mends: Map<Line, Review>,
-  all_mends: Map<Line, Review>,
-  progress: Progress,
-  offered: [Review],
-) -> Bool {
-  every saved in progress.reviews {
-    is_disputed = progress.passed_over.has(saved.id) and includes(offered, saved)
-    mends.get(saved.id) == if is_disputed { none } else { all_mends.get(saved.id) }
-  }
-}
-
-// Drops the new time of each review whose old time is still in a log.
-fn drop_disputed(edit mends: Map<Line, Review>, progress: Progress, files: [LogFile]) {
-  claim has_undisputed(mends, old mends, progress, reviews_in(files))
-
-  for files_done, file in files {
-    spec earlier = reviews_in(files[..files_done])
-    for done, entry in file.log.entries {
-      invariant has_undisputed(
-        mends,
-        old mends,
-        progress,
-        earlier + reviews_of(file.log.entries)[..done],
-      )
-
-      saved = progress.passed_over_like(entry.review) else continue
-      if saved.is_same_as(entry.review) { mends.swap_remove(saved.id) }
-    }
-  }
 }
 
 fn take_in(edit progress: Progress, deck: Deck, files: [LogFile], now: Moment) {
@@ -302,11 +207,6 @@ fn offer(edit progress: Progress, deck: Deck, review: Review, now: Moment) {
 pub proof fn good_ones_mend_nothing(deck: Deck, was: Progress, offered: [Review]) {
   require are_good(deck, was, offered)
   claim mended(was, offered) == was.reviews
-}
-
-pub proof fn mending_spares_what_counts(was: Progress, offered: [Review], review: Review) {
-  require was.counts(review)
-  claim includes(mended(was, offered), review)
 }
 
 // Offering two lots of reviews in turn is the same as offering them together.

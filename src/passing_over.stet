@@ -1,6 +1,7 @@
 // A proof that a review that's ahead changes nothing in the update that passes over it.
-import ./catching_up { is_caught_up, mended, with_new }
+import ./catching_up { is_caught_up, with_new }
 import ./deck { Deck, RevisionNumber }
+import ./mending { mended }
 import ./planning { plans_agree }
 import ./progress { Progress, is_ahead, is_ready }
 import ./progress_file { Saved }

@@ -1,10 +1,11 @@
 // Proofs that skipping revisions gives the same cards as taking them one by one.
 import ./catching_up {
-  added_in_turn, are_good, catch_up, good_ones_mend_nothing, is_caught_up, mended,
-  mending_spares_what_counts, repeats_are_ignored, with_new,
+  added_in_turn, are_good, catch_up, good_ones_mend_nothing, is_caught_up, repeats_are_ignored,
+  with_new,
 }
 import ./deck { Deck, RevisionNumber }
 import ./growth { is_later_copy }
+import ./mending { mended, mending_spares_what_counts }
 import ./planning { Limit, plans_agree }
 import ./progress { counted_alike, is_ready, passed_over_alike }
 import ./progress_file {
