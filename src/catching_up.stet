@@ -1,4 +1,5 @@
 // What an update does to a learner's progress, between reading their files and writing them.
+// The reviews in its logs are said to be offered, since it may yet refuse them.
 import ./deck { Deck, RevisionNumber }
 import ./mending { mend_times, mended }
 import ./planning { Limit }
@@ -22,7 +23,7 @@ pub spec fn with_new(history: [Review], offered: [Review]) -> [Review] {
 
 // Whether each review that doesn't count yet has an id of its own, and a card to count for if the
 // deck has its revision. It may share its id with one that it mends. The clock has no part in this.
-pub spec fn are_acceptable(deck: Deck, was: Progress, offered: [Review]) -> Bool {
+pub spec fn are_valid_with_mending(deck: Deck, was: Progress, offered: [Review]) -> Bool {
   every review in offered {
     was.counts(review)
       or (may_have_card(deck, was.start, review)
@@ -35,8 +36,8 @@ pub spec fn are_acceptable(deck: Deck, was: Progress, offered: [Review]) -> Bool
   }
 }
 
-// The same, if none of them mends a time.
-pub spec fn are_good(deck: Deck, was: Progress, offered: [Review]) -> Bool {
+// The same, except that none may share its id with one that it would mend.
+pub spec fn are_valid_without_mending(deck: Deck, was: Progress, offered: [Review]) -> Bool {
   every review in offered {
     was.counts(review)
       or (may_have_card(deck, was.start, review)
@@ -88,7 +89,8 @@ pub fn catch_up(
 ) -> Saved {
   spec was = (old saved).progress
   claim succeeds
-    == (was.revision <= revision <= deck.latest() and are_acceptable(deck, was, reviews_in(files)))
+    == (was.revision <= revision <= deck.latest()
+      and are_valid_with_mending(deck, was, reviews_in(files)))
   claim if succeeds { is_caught_up(result, old saved, deck, revision, files, now) }
   claim if succeeds { result.limit == limit }
   claim if succeeds and (old saved).fits(deck) { result.fits(deck) }
@@ -130,25 +132,25 @@ pub fn catch_up(
 
   // Mending comes first, or an old time that has come by now would count.
   mend_times(edit saved.progress, files)
-  take_in(edit saved.progress, deck, files, now)
+  take_in_all_logs(edit saved.progress, deck, files, now)
   if not saved.progress.mark().is_level_with(before) { saved.before_last_update = before }
   saved.limit = limit
   saved
 }
 
-fn take_in(edit progress: Progress, deck: Deck, files: [LogFile], now: Moment) {
+fn take_in_all_logs(edit progress: Progress, deck: Deck, files: [LogFile], now: Moment) {
   spec was = old progress
-  claim succeeds == are_good(deck, was, reviews_in(files))
+  claim succeeds == are_valid_without_mending(deck, was, reviews_in(files))
   claim progress.revision == was.revision
   claim if succeeds { has_taken_in(progress, was, reviews_in(files), deck, now) }
 
   progress.count_ready(deck, now)
   for done, file in files {
     invariant has_taken_in(progress, was, reviews_in(files[..done]), deck, now)
-    invariant are_good(deck, was, reviews_in(files[..done]))
+    invariant are_valid_without_mending(deck, was, reviews_in(files[..done]))
 
     proof added_in_turn(was.reviews, reviews_in(files[..done]), reviews_of(file.log.entries))
-    proof accepted_in_turn(
+    proof valid_in_turn(
       deck,
       was,
       progress,
@@ -156,7 +158,7 @@ fn take_in(edit progress: Progress, deck: Deck, files: [LogFile], now: Moment) {
       reviews_of(file.log.entries),
       now,
     )
-    fold_in(edit progress, deck, file, now)
+    take_in_log(edit progress, deck, file, now)
   }
 }
 
@@ -166,29 +168,29 @@ spec fn has_none_ready(progress: Progress, deck: Deck, now: Moment) -> Bool {
   }
 }
 
-fn fold_in(edit progress: Progress, deck: Deck, file: LogFile, now: Moment) {
+fn take_in_log(edit progress: Progress, deck: Deck, file: LogFile, now: Moment) {
   spec was = old progress
   spec offered = reviews_of(file.log.entries)
   proved require has_none_ready(progress, deck, now)
-  claim succeeds == are_good(deck, was, offered)
+  claim succeeds == are_valid_without_mending(deck, was, offered)
   claim progress.revision == was.revision
   claim if succeeds { has_taken_in(progress, was, offered, deck, now) }
 
   for done, entry in file.log.entries {
     // The claims hold of the reviews so far.
     invariant has_taken_in(progress, was, offered[..done], deck, now)
-      and are_good(deck, was, offered[..done])
+      and are_valid_without_mending(deck, was, offered[..done])
 
-    proof accepted_in_turn(deck, was, progress, offered[..done], [entry.review], now)
-    offer(edit progress, deck, entry.review, now) catch e {
+    proof valid_in_turn(deck, was, progress, offered[..done], [entry.review], now)
+    take_in_review(edit progress, deck, entry.review, now) catch e {
       fail refusal("{file.name}: line {entry.line_number}: {e.reason}")
     }
   }
 }
 
-fn offer(edit progress: Progress, deck: Deck, review: Review, now: Moment) {
+fn take_in_review(edit progress: Progress, deck: Deck, review: Review, now: Moment) {
   proved require has_none_ready(progress, deck, now)
-  claim succeeds == are_good(deck, old progress, [review])
+  claim succeeds == are_valid_without_mending(deck, old progress, [review])
   claim progress.revision == old progress.revision
   claim if succeeds { has_taken_in(progress, old progress, [review], deck, now) }
 
@@ -204,8 +206,8 @@ fn offer(edit progress: Progress, deck: Deck, review: Review, now: Moment) {
   }
 }
 
-pub proof fn good_ones_mend_nothing(deck: Deck, was: Progress, offered: [Review]) {
-  require are_good(deck, was, offered)
+pub proof fn nothing_is_mended(deck: Deck, was: Progress, offered: [Review]) {
+  require are_valid_without_mending(deck, was, offered)
   claim mended(was, offered) == was.reviews
 }
 
@@ -214,7 +216,7 @@ pub proof fn added_in_turn(history: [Review], first: [Review], second: [Review])
   claim with_new(with_new(history, first), second) == with_new(history, first + second)
 }
 
-pub proof fn accepted_in_turn(
+pub proof fn valid_in_turn(
   deck: Deck,
   was: Progress,
   halfway: Progress,
@@ -222,8 +224,9 @@ pub proof fn accepted_in_turn(
   second: [Review],
   now: Moment,
 ) {
-  require are_good(deck, was, first), has_taken_in(halfway, was, first, deck, now)
-  claim are_good(deck, was, first + second) == are_good(deck, halfway, second)
+  require are_valid_without_mending(deck, was, first), has_taken_in(halfway, was, first, deck, now)
+  claim are_valid_without_mending(deck, was, first + second)
+    == are_valid_without_mending(deck, halfway, second)
 }
 
 // Repeats among the offered reviews make no difference.

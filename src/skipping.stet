@@ -1,7 +1,7 @@
 // Proofs that skipping revisions gives the same cards as taking them one by one.
 import ./catching_up {
-  added_in_turn, are_good, catch_up, good_ones_mend_nothing, is_caught_up, repeats_are_ignored,
-  with_new,
+  added_in_turn, are_valid_without_mending, catch_up, nothing_is_mended, is_caught_up,
+  repeats_are_ignored, with_new,
 }
 import ./deck { Deck, RevisionNumber }
 import ./growth { is_later_copy }
@@ -289,16 +289,16 @@ pub proof fn a_stop_is_no_obstacle(
 ) {
   require is_later_copy(deck, earlier), found.fits(earlier), found.fits(deck)
   require stop <= revision <= deck.latest()
-  require are_good(deck, found.progress, reviews_in(early) + reviews_in(late))
+  require are_valid_without_mending(deck, found.progress, reviews_in(early) + reviews_in(late))
   claim if catch_up(earlier, found, stop, early, then, early_limit) returns halfway
       and encode(earlier, halfway) returns written {
     catch_up(deck, parse(deck, written), revision, late, now, limit) succeeds
   }
 
-  good_ones_mend_nothing(deck, found.progress, reviews_in(early))
+  nothing_is_mended(deck, found.progress, reviews_in(early))
   if catch_up(earlier, found, stop, early, then, early_limit) returns halfway {
     prove halfway.progress.reviews == with_new(found.progress.reviews, reviews_in(early))
     prove goes_with(halfway, earlier, deck)
-    prove are_good(deck, halfway.progress, reviews_in(late))
+    prove are_valid_without_mending(deck, halfway.progress, reviews_in(late))
   }
 }
