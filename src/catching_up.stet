@@ -21,11 +21,11 @@ pub spec fn with_new(history: [Review], offered: [Review]) -> [Review] {
   if includes(before, last) { before } else { before + [last] }
 }
 
-// Whether each review that doesn't count yet has an id of its own, and a card to count for if the
-// deck has its revision. It may share its id with one that it mends. The clock has no part in this.
+// Whether each review that isn't accepted yet has an id of its own, and its card if the deck has
+// its revision. It may share its id with one that it mends. The clock has no part in this.
 pub spec fn are_valid_with_mending(deck: Deck, was: Progress, offered: [Review]) -> Bool {
   every review in offered {
-    was.counts(review)
+    was.has_accepted(review)
       or (may_have_card(deck, was.start, review)
         and (every other in was.reviews {
           other.id != review.id
@@ -39,18 +39,18 @@ pub spec fn are_valid_with_mending(deck: Deck, was: Progress, offered: [Review])
 // The same, except that none may share its id with one that it would mend.
 pub spec fn are_valid_without_mending(deck: Deck, was: Progress, offered: [Review]) -> Bool {
   every review in offered {
-    was.counts(review)
+    was.has_accepted(review)
       or (may_have_card(deck, was.start, review)
         and (every other in was.reviews { other.id != review.id or other.is_same_as(review) })
         and every other in offered { other.id != review.id or other.is_same_as(review) })
   }
 }
 
-// Whether the progress counts just the reviews that it did before and those that are ready.
-spec fn counts_those_ready(progress: Progress, was: Progress, deck: Deck, now: Moment) -> Bool {
+// Whether the accepted reviews are just those that were before, and those that are ready.
+spec fn accepts_those_ready(progress: Progress, was: Progress, deck: Deck, now: Moment) -> Bool {
   identical(progress.start, was.start) and every review in progress.reviews {
     progress.passed_over.has(review.id)
-      != (was.counts(review) or is_ready(deck, was.start, review, now))
+      != (was.has_accepted(review) or is_ready(deck, was.start, review, now))
   }
 }
 
@@ -62,7 +62,7 @@ pub spec fn has_taken_in(
   now: Moment,
 ) -> Bool {
   progress.reviews == with_new(was.reviews, offered)
-    and counts_those_ready(progress, was, deck, now)
+    and accepts_those_ready(progress, was, deck, now)
 }
 
 pub spec fn is_caught_up(
@@ -76,7 +76,7 @@ pub spec fn is_caught_up(
   saved.progress.revision == revision
     and saved.progress.reviews
       == with_new(mended(was.progress, reviews_in(files)), reviews_in(files))
-    and counts_those_ready(saved.progress, was.progress, deck, now)
+    and accepts_those_ready(saved.progress, was.progress, deck, now)
 }
 
 pub fn catch_up(
@@ -102,18 +102,18 @@ pub fn catch_up(
     }
   }
 
-  // Nothing alters a review that has counted or is kept, or moves it in the order of arrival.
+  // Nothing alters a review that has been accepted, or moves it in the order of arrival.
   claim if succeeds {
     every at, review in was.reviews {
       was.passed_over.has(review.id)
-        or (result.progress.reviews.get(at) == review and result.progress.counts(review))
+        or (result.progress.reviews.get(at) == review and result.progress.has_accepted(review))
     }
   }
 
   // None in the logs is passed over unless it's ahead.
   claim if succeeds {
     every review in reviews_in(files) {
-      result.progress.counts(review) or is_ahead(deck, review, now)
+      result.progress.has_accepted(review) or is_ahead(deck, review, now)
     }
   }
 
@@ -144,7 +144,7 @@ fn take_in_all_logs(edit progress: Progress, deck: Deck, files: [LogFile], now: 
   claim progress.revision == was.revision
   claim if succeeds { has_taken_in(progress, was, reviews_in(files), deck, now) }
 
-  progress.count_ready(deck, now)
+  progress.accept_ready(deck, now)
   for done, file in files {
     invariant has_taken_in(progress, was, reviews_in(files[..done]), deck, now)
     invariant are_valid_without_mending(deck, was, reviews_in(files[..done]))

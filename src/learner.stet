@@ -172,7 +172,10 @@ pub fn update(
   plan = saved.plan(deck)
   var warnings = logs.flat_map(unfinished_warnings)
   warnings.append(passed_over_warnings(deck, saved.progress, logs, now))
-  if kept_warning(deck, saved.progress, logs, now, path) is some(warning) { warnings.push(warning) }
+  if unlogged_passed_over_warning(deck, saved.progress, logs, now, path) is some(warning) {
+    warnings.push(warning)
+  }
+
   if has_log and not will_retire { warnings.push(unretired_warning(folder)) }
   if not is_dry_run {
     // Save even if nothing changed: a run that was killed may not have got its save to the disk.
@@ -207,7 +210,7 @@ fn next_limit(saved: Limit?, options: LimitOptions, now: Moment) -> Limit? {
 }
 
 // It's false where Linux can't tell whether the file is open. The log then stays where it is, which
-// does no harm, since the history knows which of its reviews have been counted.
+// does no harm, since its reviews are repeats the next time.
 fn can_replace(retired: Path) -> Bool {
   is_open = io.is_open_for_writing(retired) else return false
   if is_open { fail RetiredLogInUse { path: retired.display() } }
@@ -273,7 +276,13 @@ fn passed_over_warnings(
 }
 
 // The reviews whose logs are gone share one warning, since a wrong clock's may wait for years.
-fn kept_warning(deck: Deck, progress: Progress, logs: [LogFile], now: Moment, path: Path) -> Text? {
+fn unlogged_passed_over_warning(
+  deck: Deck,
+  progress: Progress,
+  logs: [LogFile],
+  now: Moment,
+  path: Path,
+) -> Text? {
   var unlogged = copy progress.passed_over
   for file in logs {
     for entry in file.log.entries { unlogged.swap_remove(entry.review.id) }
@@ -286,7 +295,7 @@ fn kept_warning(deck: Deck, progress: Progress, logs: [LogFile], now: Moment, pa
 }
 
 fn why_passed_over(deck: Deck, progress: Progress, review: Review, now: Moment) -> Text {
-  progress.obstacle(deck, review, now) else panic("a review that could count was passed over")
+  progress.why_not_ready(deck, review, now) else panic("a review that could count was passed over")
 }
 
 fn unretired_warning(folder: Path) -> Text {

@@ -97,7 +97,7 @@ fn drop_disputed(edit mends: Map<Line, Review>, progress: Progress, files: [LogF
   }
 }
 
-pub proof fn mending_spares_what_counts(was: Progress, offered: [Review], review: Review) {
-  require was.counts(review)
+pub proof fn mending_spares_the_accepted(was: Progress, offered: [Review], review: Review) {
+  require was.has_accepted(review)
   claim includes(mended(was, offered), review)
 }

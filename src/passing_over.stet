@@ -9,7 +9,7 @@ import ./review_log { LogFile, reviews_in }
 import ./reviews { Review }
 import ./tracing { cards_agree }
 
-// An update counts the same reviews, and comes to the same cards and plan, as it would if the logs
+// An update accepts the same reviews, and comes to the same cards and plan, as it would if the logs
 // had none that's ahead. That's unless one of those mends a time, and so stops the old one
 // counting.
 pub proof fn being_ahead_is_being_absent(
@@ -29,7 +29,7 @@ pub proof fn being_ahead_is_being_absent(
   require mended(found.progress, reviews_in(logs))
     == mended(found.progress, reviews_in(shorter_logs))
 
-  claim saved.progress.counted() == without.progress.counted()
+  claim saved.progress.accepted() == without.progress.accepted()
   claim if saved.progress.standing(deck) returns one
       and without.progress.standing(deck) returns other {
     one == other
@@ -43,23 +43,23 @@ pub proof fn being_ahead_is_being_absent(
   filter_same(
     saved.progress.reviews,
     review => not saved.progress.passed_over.has(review.id),
-    review => may_count(review, was, deck, now),
+    review => gets_accepted(review, was, deck, now),
   )
   filter_same(
     without.progress.reviews,
     review => not without.progress.passed_over.has(review.id),
-    review => may_count(review, was, deck, now),
+    review => gets_accepted(review, was, deck, now),
   )
-  the_same_may_count(was, mended(was, reviews_in(logs)), reviews_in(logs), deck, now)
+  the_same_get_accepted(was, mended(was, reviews_in(logs)), reviews_in(logs), deck, now)
 
-  counted = saved.progress.counted()
+  accepted = saved.progress.accepted()
   if saved.progress.standing(deck) returns one and without.progress.standing(deck) returns other {
-    cards_agree(one.cards, other.cards, deck, deck, was.start, was.start, counted, revision)
+    cards_agree(one.cards, other.cards, deck, deck, was.start, was.start, accepted, revision)
   }
 
   if saved.plan(deck) returns some(one) and without.plan(deck) returns some(other) {
-    cards_agree(one.earned, other.earned, deck, deck, was.start, was.start, counted, revision)
-    plans_agree(one.planned, other.planned, one.earned, other.earned, counted, one.limit)
+    cards_agree(one.earned, other.earned, deck, deck, was.start, was.start, accepted, revision)
+    plans_agree(one.planned, other.planned, one.earned, other.earned, accepted, one.limit)
   }
 }
 
@@ -67,11 +67,11 @@ spec fn not_ahead(reviews: [Review], deck: Deck, now: Moment) -> [Review] {
   reviews.filter(review => not is_ahead(deck, review, now))
 }
 
-spec fn may_count(review: Review, was: Progress, deck: Deck, now: Moment) -> Bool {
-  was.counts(review) or is_ready(deck, was.start, review, now)
+spec fn gets_accepted(review: Review, was: Progress, deck: Deck, now: Moment) -> Bool {
+  was.has_accepted(review) or is_ready(deck, was.start, review, now)
 }
 
-proof fn the_same_may_count(
+proof fn the_same_get_accepted(
   was: Progress,
   history: [Review],
   offered: [Review],
@@ -80,11 +80,11 @@ proof fn the_same_may_count(
 ) {
   require every review in was.reviews { was.passed_over.has(review.id) or history.has(review) }
   decreases offered.size
-  claim with_new(history, offered).filter(review => may_count(review, was, deck, now))
+  claim with_new(history, offered).filter(review => gets_accepted(review, was, deck, now))
     == with_new(history, not_ahead(offered, deck, now))
-      .filter(review => may_count(review, was, deck, now))
+      .filter(review => gets_accepted(review, was, deck, now))
 
   if offered.size > 0 {
-    the_same_may_count(was, history, offered[..offered.size - 1], deck, now)
+    the_same_get_accepted(was, history, offered[..offered.size - 1], deck, now)
   }
 }

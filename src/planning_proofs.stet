@@ -30,7 +30,7 @@ spec fn Places.on(self, day: Int) -> Int {
   if day == @today { @left_today } else { @per_day }
 }
 
-spec fn is_ahead(one: Waiting, other: Waiting) -> Bool {
+spec fn goes_before(one: Waiting, other: Waiting) -> Bool {
   one.level < other.level
     or (one.level == other.level
       and (one.earned < other.earned or (one.earned == other.earned and one.card < other.card)))
@@ -38,7 +38,7 @@ spec fn is_ahead(one: Waiting, other: Waiting) -> Bool {
 
 spec fn is_in_order(queue: [Waiting]) -> Bool {
   every j in 0..queue.size {
-    every i in 0..j { is_ahead(queue[i], queue[j]) }
+    every i in 0..j { goes_before(queue[i], queue[j]) }
   }
 }
 
@@ -65,7 +65,7 @@ spec fn are_full(from: Int, until: Int, days: [Int], places: Places) -> Bool {
   every day in from..until { times(day, days) >= places.on(day) }
 }
 
-// Each card has the first day, from today and its earned date, that those ahead of it didn't fill.
+// Each card has the first day, from today and its earned date, that those before it didn't fill.
 spec fn are_days(days: [Int], queue: [Waiting], places: Places) -> Bool {
   days.size == queue.size and every at, day in days {
     first = max(places.today, queue[at].earned)

@@ -1,8 +1,15 @@
-// A learner's progress: where they started, every review since, and the revision that they're at.
-// The cards are always worked out from those three, so it can't matter when updates were run.
+// A learner's progress: their history, which is where they started and every review since, and the
+// revision that they're at. The cards are always worked out from those, so it can't matter when
+// updates were run.
 //
-// A review that's passed over doesn't count yet. It's kept among the others, because its log will
-// be replaced, and because its place in the order of arrival settles ties.
+// Each review in the history is in one of three states:
+// - Counted: it has been applied to its card.
+// - Kept: it's of a later revision than the learner's, and is counted when they get there.
+// - Passed over: it was ahead of the deck or the clock when it arrived, and has no effect. It's in
+//   the history because its log will be replaced, and because its place there settles ties.
+//
+// A review that's counted or kept is accepted, and that's final. One that's passed over is accepted
+// once it's ready, which is when it's no longer ahead and has its card.
 import json { Json }
 import ./deck { Deck, RevisionNumber }
 import ./deck_file { Line }
@@ -20,7 +27,7 @@ pub type ReviewIds = Set<Line>
 pub data Mark { revision: RevisionNumber, reviews: Size, passed_over: ReviewIds = Set() }
 pub Mark is Json { omits_defaults = true }
 
-// Whether both have the same revision and as many reviews that count.
+// Whether both have the same revision and as many accepted reviews.
 pub fn Mark.is_level_with(self, other: Mark) -> Bool {
   @revision == other.revision
     and @reviews - @passed_over.size == other.reviews - other.passed_over.size
@@ -43,8 +50,8 @@ pub type Progress {
   claim every id in @passed_over { @positions_by_id.has(id) }
   claim every review in @reviews { @passed_over.has(review.id) or review.at.leaves_room() }
 
-  // Nothing rewrites the history, apart from the time of a review that's passed over, and nothing
-  // stops a review from counting.
+  // Nothing rewrites the history, apart from the time of a review that's passed over, and an
+  // accepted review stays accepted.
   claim every method {
     identical(@start, old @start)
       and @reviews.size >= (old @reviews).size
@@ -57,17 +64,22 @@ pub type Progress {
       }
   }
 
-pub spec fn Progress.counts(self, review: Review) -> Bool {
+pub spec fn Progress.has_accepted(self, review: Review) -> Bool {
   includes(@reviews, review) and not @passed_over.has(review.id)
 }
 
-pub spec fn counted_in(reviews: [Review], passed_over: ReviewIds) -> [Review] {
+// Whether this review, which is in the history, is kept for a later revision.
+pub fn Progress.is_kept(self, review: Review) -> Bool {
+  review.revision > @revision and not @passed_over.has(review.id)
+}
+
+pub spec fn accepted_in(reviews: [Review], passed_over: ReviewIds) -> [Review] {
   reviews.filter(review => not passed_over.has(review.id))
 }
 
-pub proof fn counted_alike(reviews: [Review], one: ReviewIds, other: ReviewIds) {
+pub proof fn accepted_alike(reviews: [Review], one: ReviewIds, other: ReviewIds) {
   require one == other
-  claim identical(counted_in(reviews, one), counted_in(reviews, other))
+  claim identical(accepted_in(reviews, one), accepted_in(reviews, other))
 }
 
 pub proof fn passed_over_alike(one: Progress, other: Progress) {
@@ -79,8 +91,8 @@ pub proof fn passed_over_alike(one: Progress, other: Progress) {
   claim one.passed_over == other.passed_over
 }
 
-// Calls `use` with the reviews that count. That's usually all of them, which are too many to copy.
-pub fn with_counted<R: Owned, E>(
+// Calls `use` with the accepted reviews. That's usually all of them, which are too many to copy.
+pub fn with_accepted<R: Owned, E>(
   reviews: [Review],
   passed_over: ReviewIds,
   use: fn([Review]) -> R fails E,
@@ -89,7 +101,7 @@ pub fn with_counted<R: Owned, E>(
   use(reviews.filter(review => not passed_over.has(review.id)))
 }
 
-pub spec fn Progress.counted(self) -> [Review] { counted_in(@reviews, @passed_over) }
+pub spec fn Progress.accepted(self) -> [Review] { accepted_in(@reviews, @passed_over) }
 
 spec fn has_card(deck: Deck, card: Str, revision: RevisionNumber) -> Bool {
   any version in deck.versions { version.face.card == card and version.is_in(revision) }
@@ -102,7 +114,7 @@ pub spec fn can_start(deck: Deck, start: Standing) -> Bool {
 
 // Whether the review's revision had its card, and that card was still the same when the history
 // started, if it's older.
-pub spec fn can_count(deck: Deck, start: Standing, review: Review) -> Bool {
+pub spec fn has_its_card(deck: Deck, start: Standing, review: Review) -> Bool {
   review.revision <= deck.latest() and any version in deck.versions {
     version.face.card == review.card
       and version.is_in(review.revision)
@@ -123,12 +135,12 @@ pub fn is_ahead(deck: Deck, review: Review, now: Moment) -> Bool {
 }
 
 pub spec fn is_ready(deck: Deck, start: Standing, review: Review, now: Moment) -> Bool {
-  not is_ahead(deck, review, now) and can_count(deck, start, review)
+  not is_ahead(deck, review, now) and has_its_card(deck, start, review)
 }
 
 // Whether the deck has a card for the review, or ends too soon to tell.
 pub spec fn may_have_card(deck: Deck, start: Standing, review: Review) -> Bool {
-  review.revision > deck.latest() or can_count(deck, start, review)
+  review.revision > deck.latest() or has_its_card(deck, start, review)
 }
 
 // Whether this deck has the learner's revision, and every card that the progress is about, apart
@@ -159,9 +171,9 @@ pub fn Progress.mark(self) -> Mark {
 
 pub fn Progress.standing(self, deck: Deck) -> Standing {
   claim result.revision == @revision
-  claim are_cards(result.cards, deck, @start, @counted(), @revision)
+  claim are_cards(result.cards, deck, @start, @accepted(), @revision)
 
-  with_counted(@reviews, @passed_over, reviews => standing_at(deck, @start, reviews, @revision))
+  with_accepted(@reviews, @passed_over, reviews => standing_at(deck, @start, reviews, @revision))
 }
 
 pub fn Progress.move_to(edit self, deck: Deck, revision: RevisionNumber) {
@@ -195,7 +207,7 @@ pub fn Progress.record(edit self, deck: Deck, review: Review) -> Bool {
   // for its practice date.
   claim if not includes(old @reviews, review) {
     succeeds
-      == (can_count(deck, @start, review)
+      == (has_its_card(deck, @start, review)
         and review.at.leaves_room()
         and every other in old @reviews { other.id != review.id })
   }
@@ -264,8 +276,8 @@ pub fn Progress.mend(edit self, mends: Map<Line, Review>) {
   }
 }
 
-// Lets each review that was passed over count, if it now can.
-pub fn Progress.count_ready(edit self, deck: Deck, now: Moment) {
+// Accepts each review that was passed over and is now ready.
+pub fn Progress.accept_ready(edit self, deck: Deck, now: Moment) {
   claim identical(@reviews, old @reviews) and @revision == old @revision
   claim every review in @reviews {
     @passed_over.has(review.id)
@@ -279,14 +291,13 @@ pub fn Progress.count_ready(edit self, deck: Deck, now: Moment) {
           and not (at < done and is_ready(deck, @start, review, now)))
     }
 
-    if @passed_over.has(@reviews[done].id) and @obstacle(deck, @reviews[done], now) is none {
+    if @passed_over.has(@reviews[done].id) and @why_not_ready(deck, @reviews[done], now) is none {
       @passed_over.swap_remove(@reviews[done].id)
     }
   }
 }
 
-// Says why a review can't count yet, if it can't.
-pub fn Progress.obstacle(self, deck: Deck, review: Review, now: Moment) -> Text? {
+pub fn Progress.why_not_ready(self, deck: Deck, review: Review, now: Moment) -> Text? {
   claim (result is none) == is_ready(deck, @start, review, now)
 
   @check_card(deck, review) catch e { return e.reason }
@@ -309,7 +320,7 @@ fn Progress.add(edit self, review: Review, is_passed_over: Bool = false) {
 }
 
 pub fn Progress.check_card(self, deck: Deck, review: Review) {
-  claim succeeds == can_count(deck, @start, review)
+  claim succeeds == has_its_card(deck, @start, review)
 
   check_revision(deck, review.revision)
   version = deck.versions[find_card(deck, review.card, review.revision)]

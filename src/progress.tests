@@ -56,7 +56,7 @@ test "a review from before the start counts only if its card was still the same"
   expect progress.level("a") == 1
 }
 
-test "a review of a later revision waits until the learner gets there" {
+test "a review of a later revision is kept until the learner gets there" {
   var progress = starting_at(1)
   expect progress.offer(review("r", 1, 3, "a", "good")) == "new"
   progress.move_to(small_deck(), 2)

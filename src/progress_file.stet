@@ -6,7 +6,7 @@ import ./deck_file { CardId, Line }
 import ./growth { is_later_copy }
 import ./planning { Limit, PerDay, Plan, is_plan, order_is_no_matter, plans_agree }
 import ./progress {
-  Mark, Progress, ReviewIds, can_start, counted_alike, counted_in, may_have_card, with_counted,
+  Mark, Progress, ReviewIds, can_start, accepted_alike, accepted_in, may_have_card, with_accepted,
 }
 import ./refusal { bad_json, refusal }
 import ./reviews { Review }
@@ -48,13 +48,13 @@ pub fn Saved.plan(self, deck: Deck) -> Plan? {
   claim if succeeds { result?.limit == @limit }
   claim if @limit is none { succeeds }
   claim if succeeds and result is some(plan) {
-    are_cards(plan.earned, deck, @progress.start, @progress.counted(), @progress.revision)
-      and is_plan(plan.planned, plan.earned, @progress.counted(), plan.limit)
+    are_cards(plan.earned, deck, @progress.start, @progress.accepted(), @progress.revision)
+      and is_plan(plan.planned, plan.earned, @progress.accepted(), plan.limit)
   }
 
   limit = try @limit
   earned = @progress.standing(deck).cards
-  with_counted(@progress.reviews, @progress.passed_over, reviews => {
+  with_accepted(@progress.reviews, @progress.passed_over, reviews => {
     planning.plan(earned, reviews, limit)
   })
 }
@@ -79,7 +79,7 @@ pub spec fn goes_with(saved: Saved, writer: Deck, deck: Deck) -> Bool {
       }))
 }
 
-// Whether each review that counted at the mark is there, and still counts.
+// Whether each review that was accepted at the mark is there, and still accepted.
 fn is_earlier(mark: Mark, reviews: [Review], passed_over: ReviewIds) -> Bool {
   mark.reviews <= reviews.size and reviews[..mark.reviews].all(review => {
     not passed_over.has(review.id) or mark.passed_over.has(review.id)
@@ -108,7 +108,12 @@ spec fn earned_in(file: ProgressFile) -> Map<CardId, Memory> {
 // Whether the cards have their planned dates, if there's a limit.
 spec fn follows_plan(file: ProgressFile) -> Bool {
   if file.history is some(history) and history.plan is some(plan) {
-    is_plan(file.cards, plan.earned, counted_in(history.reviews, history.passed_over), plan.limit())
+    is_plan(
+      file.cards,
+      plan.earned,
+      accepted_in(history.reviews, history.passed_over),
+      plan.limit(),
+    )
   } else {
     true
   }
@@ -120,7 +125,7 @@ spec fn is_file_of(file: ProgressFile, deck: Deck, saved: Saved) -> Bool {
   progress = saved.progress
   file.deck == deck.name
     and has_history(file, saved)
-    and are_cards(earned_in(file), deck, progress.start, progress.counted(), progress.revision)
+    and are_cards(earned_in(file), deck, progress.start, progress.accepted(), progress.revision)
     and follows_plan(file)
 }
 
@@ -273,9 +278,9 @@ fn restore(deck: Deck, file: ProgressFile) -> Saved {
       }
     }
   } by {
-    counted_alike(progress.reviews, saved.progress.passed_over, progress.passed_over)
+    accepted_alike(progress.reviews, saved.progress.passed_over, progress.passed_over)
     spec start = saved.progress.start
-    spec counted = progress.counted()
+    spec accepted = progress.accepted()
     if is_later_copy(deck, writer) {
       cards_agree(
         earned_in(file),
@@ -284,7 +289,7 @@ fn restore(deck: Deck, file: ProgressFile) -> Saved {
         deck,
         start,
         progress.start,
-        counted,
+        accepted,
         file.revision,
       )
     } else {
@@ -295,7 +300,7 @@ fn restore(deck: Deck, file: ProgressFile) -> Saved {
         writer,
         progress.start,
         start,
-        counted,
+        accepted,
         file.revision,
       )
     }
@@ -318,7 +323,7 @@ fn has_cards(file: ProgressFile, history: History, earned: Map<CardId, Memory>) 
 
   plan = history.plan else return file.cards == earned
   if plan.earned != earned { return false }
-  planned = with_counted(history.reviews, history.passed_over, reviews => {
+  planned = with_accepted(history.reviews, history.passed_over, reviews => {
     planning.plan(earned, reviews, plan.limit()).planned
   })
 
@@ -328,7 +333,7 @@ fn has_cards(file: ProgressFile, history: History, earned: Map<CardId, Memory>) 
       file.cards,
       earned,
       plan.earned,
-      counted_in(history.reviews, history.passed_over),
+      accepted_in(history.reviews, history.passed_over),
       plan.limit(),
     )
   }
@@ -409,13 +414,13 @@ proof fn copy_is_as_good(written: ProgressFile, file: ProgressFile, deck: Deck, 
   if written.history is some(history)
       and history.plan is some(plan)
       and file.history is some(same) {
-    counted_alike(history.reviews, history.passed_over, same.passed_over)
+    accepted_alike(history.reviews, history.passed_over, same.passed_over)
     order_is_no_matter(
       written.cards,
       file.cards,
       plan.earned,
       earned_in(file),
-      counted_in(history.reviews, history.passed_over),
+      accepted_in(history.reviews, history.passed_over),
       plan.limit(),
     )
   }

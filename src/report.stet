@@ -2,7 +2,7 @@
 import ./deck { Deck, Step, Version }
 import ./deck_file { Face }
 import ./planning { Plan }
-import ./progress { Mark, Progress, with_counted }
+import ./progress { Mark, Progress, with_accepted }
 import ./schedule { Memory }
 import ./tracing { Course, follow }
 
@@ -75,7 +75,7 @@ pub fn explanation(deck: Deck, progress: Progress, mark: Mark, plan: Plan?) -> T
 }
 
 fn courses_at(deck: Deck, progress: Progress, mark: Mark) -> List<Course> {
-  with_counted(progress.reviews[..mark.reviews], mark.passed_over, reviews => {
+  with_accepted(progress.reviews[..mark.reviews], mark.passed_over, reviews => {
     follow(deck, progress.start, reviews, mark.revision)
   })
 }
@@ -86,13 +86,13 @@ pub fn plan_ending(plan: Plan?) -> Text {
   today = made.limit.today
   count = made.planned.count((_, memory) => memory.due == today).with_commas()
   put_off = made.put_off()
-  waiting = if put_off.max() is some(last) {
+  delays = if put_off.max() is some(last) {
     "{put_off.size.with_commas()} put off, the last to {last}"
   } else {
     "none put off"
   }
 
-  "\nAt most {made.limit.per_day.with_commas()} a day: {count} to practise on {today}, and {waiting}.\n"
+  "\nAt most {made.limit.per_day.with_commas()} a day: {count} to practise on {today}, and {delays}.\n"
 }
 
 // A card's name, which for a card that has changed since also says which version is meant.
@@ -111,12 +111,9 @@ fn heading(deck: Deck, progress: Progress, mark: Mark, applied: Int) -> Text {
     "moved from revision {mark.revision} to {progress.revision}"
   }
 
-  waiting = progress.reviews.count(review => {
-    review.revision > progress.revision and not progress.passed_over.has(review.id)
-  })
-
-  kept = if waiting > 0 { ", keeping {waiting.with_commas()} for a later revision" } else { "" }
-  "{deck.name}: {moved} and applied {applied.with_noun("review")}{kept}.\n"
+  kept = progress.reviews.count(review => progress.is_kept(review))
+  keeping = if kept > 0 { ", keeping {kept.with_commas()} for a later revision" } else { "" }
+  "{deck.name}: {moved} and applied {applied.with_noun("review")}{keeping}.\n"
 }
 
 fn section(title: Str, lines: Str) -> Text {

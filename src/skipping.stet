@@ -5,9 +5,9 @@ import ./catching_up {
 }
 import ./deck { Deck, RevisionNumber }
 import ./growth { is_later_copy }
-import ./mending { mended, mending_spares_what_counts }
+import ./mending { mended, mending_spares_the_accepted }
 import ./planning { Limit, plans_agree }
-import ./progress { counted_alike, is_ready, passed_over_alike }
+import ./progress { accepted_alike, is_ready, passed_over_alike }
 import ./progress_file {
   Saved, encode, goes_with, has_one_reading, holds, parse, reads_as, reads_as_written,
 }
@@ -91,7 +91,7 @@ pub proof fn stops_make_no_difference(source: [u8], steps: [Run], jump: Run) {
   same_start(last.saved.progress.start, first.progress.start, jump.saved.progress.start)
   repeats_are_ignored(jump.history(), offered_to(steps))
   repeats_are_ignored(jump.history(), reviews_in(jump.logs))
-  counted_alike(
+  accepted_alike(
     jump.saved.progress.reviews, last.saved.progress.passed_over, jump.saved.progress.passed_over,
   )
   if last.saved.progress.standing(jump.deck) returns stepped
@@ -103,7 +103,7 @@ pub proof fn stops_make_no_difference(source: [u8], steps: [Run], jump: Run) {
       jump.deck,
       last.saved.progress.start,
       jump.saved.progress.start,
-      jump.saved.progress.counted(),
+      jump.saved.progress.accepted(),
       jump.revision,
     )
   }
@@ -118,7 +118,7 @@ pub proof fn stops_make_no_difference(source: [u8], steps: [Run], jump: Run) {
       jump.deck,
       last.saved.progress.start,
       jump.saved.progress.start,
-      jump.saved.progress.counted(),
+      jump.saved.progress.accepted(),
       jump.revision,
     )
     plans_agree(
@@ -126,7 +126,7 @@ pub proof fn stops_make_no_difference(source: [u8], steps: [Run], jump: Run) {
       jumped.planned,
       stepped.earned,
       jumped.earned,
-      jump.saved.progress.counted(),
+      jump.saved.progress.accepted(),
       jumped.limit,
     )
   }
@@ -134,7 +134,7 @@ pub proof fn stops_make_no_difference(source: [u8], steps: [Run], jump: Run) {
 
 // What a stop passes over isn't lost. If the stops had no later deck or clock than the jump, and
 // the last one had the same, then both end up passing over the same reviews.
-pub proof fn the_same_reviews_wait(source: [u8], steps: [Run], jump: Run) {
+pub proof fn the_same_are_passed_over(source: [u8], steps: [Run], jump: Run) {
   require follow_in_turn(steps, source), jump.reads(source), steps[0].history() == jump.history()
 
   spec last = steps[steps.size - 1]
@@ -147,19 +147,19 @@ pub proof fn the_same_reviews_wait(source: [u8], steps: [Run], jump: Run) {
 
   first = steps[0].found
   histories_add_up(source, steps)
-  stops_count_nothing_early(source, steps, jump.deck, jump.now)
+  stops_accept_nothing_early(source, steps, jump.deck, jump.now)
   has_one_reading(source, first, jump.found)
   repeats_are_ignored(jump.history(), offered_to(steps))
   repeats_are_ignored(jump.history(), reviews_in(jump.logs))
   prove every review in last.saved.progress.reviews {
     last.saved.progress.passed_over.has(review.id) == jump.saved.progress.passed_over.has(review.id)
   } by {
-    prove first.progress.counts(review) == jump.found.progress.counts(review)
+    prove first.progress.has_accepted(review) == jump.found.progress.has_accepted(review)
     prove is_ready(jump.deck, first.progress.start, review, jump.now)
       == is_ready(jump.deck, jump.found.progress.start, review, jump.now)
     prove is_ready(jump.deck, first.progress.start, review, jump.now)
       == is_ready(last.deck, last.found.progress.start, review, last.now)
-    if first.progress.counts(review) { goes_on_counting(review, source, steps) }
+    if first.progress.has_accepted(review) { stays_accepted(review, source, steps) }
     prove jump.saved.progress.reviews.has(review)
   }
 
@@ -172,15 +172,15 @@ spec fn are_no_later(runs: [Run], deck: Deck, now: Moment) -> Bool {
   }
 }
 
-proof fn stops_count_nothing_early(source: [u8], runs: [Run], deck: Deck, now: Moment) {
+proof fn stops_accept_nothing_early(source: [u8], runs: [Run], deck: Deck, now: Moment) {
   require follow_in_turn(runs, source), are_no_later(runs, deck, now)
   decreases runs.size
 
   spec first = runs[0].found.progress
   spec last = runs[runs.size - 1]
   claim every review in last.saved.progress.reviews {
-    if last.saved.progress.counts(review) {
-      first.counts(review) or is_ready(deck, first.start, review, now)
+    if last.saved.progress.has_accepted(review) {
+      first.has_accepted(review) or is_ready(deck, first.start, review, now)
     }
   }
 
@@ -195,40 +195,40 @@ proof fn stops_count_nothing_early(source: [u8], runs: [Run], deck: Deck, now: M
 
   if runs.size > 1 {
     earlier = runs[..runs.size - 1]
-    stops_count_nothing_early(source, earlier, deck, now)
+    stops_accept_nothing_early(source, earlier, deck, now)
     previous = earlier[earlier.size - 1]
     reads_as_written(previous.written, previous.deck, previous.saved, last.found)
     prove every review in last.found.progress.reviews {
-      if last.found.progress.counts(review) {
-        first.counts(review) or is_ready(deck, first.start, review, now)
+      if last.found.progress.has_accepted(review) {
+        first.has_accepted(review) or is_ready(deck, first.start, review, now)
       }
     } by {
-      prove previous.saved.progress.counts(review) == last.found.progress.counts(review)
+      prove previous.saved.progress.has_accepted(review) == last.found.progress.has_accepted(review)
     }
   }
 
   prove every review in last.saved.progress.reviews {
-    if last.saved.progress.counts(review) {
-      last.found.progress.counts(review) or is_ready(deck, first.start, review, now)
+    if last.saved.progress.has_accepted(review) {
+      last.found.progress.has_accepted(review) or is_ready(deck, first.start, review, now)
     }
   }
 }
 
-proof fn goes_on_counting(review: Review, source: [u8], runs: [Run]) {
-  require follow_in_turn(runs, source), runs[0].found.progress.counts(review)
+proof fn stays_accepted(review: Review, source: [u8], runs: [Run]) {
+  require follow_in_turn(runs, source), runs[0].found.progress.has_accepted(review)
   decreases runs.size
 
   spec last = runs[runs.size - 1]
-  claim last.saved.progress.counts(review)
+  claim last.saved.progress.has_accepted(review)
 
   if runs.size > 1 {
     earlier = runs[..runs.size - 1]
-    goes_on_counting(review, source, earlier)
+    stays_accepted(review, source, earlier)
     previous = earlier[earlier.size - 1]
     reads_as_written(previous.written, previous.deck, previous.saved, last.found)
   }
 
-  mending_spares_what_counts(last.found.progress, reviews_in(last.logs), review)
+  mending_spares_the_accepted(last.found.progress, reviews_in(last.logs), review)
   prove includes(last.saved.progress.reviews, review)
 }
 
@@ -271,9 +271,9 @@ proof fn histories_add_up(source: [u8], runs: [Run]) {
   }
 }
 
-// Nor does a stop get a learner stuck. If a jump would be accepted, then the file that was saved at
-// a stop is accepted with the newer deck, and so are the rest of the reviews, and any repeats.
-// That's if none mends a time, since the stop may have counted the old one.
+// Nor does a stop get a learner stuck. If a jump would go through, then the file that was saved at
+// a stop can be read with the newer deck, and takes the rest of the reviews, and any repeats.
+// That's if none mends a time, since the stop may have accepted the old one.
 pub proof fn a_stop_is_no_obstacle(
   earlier: Deck,
   deck: Deck,

@@ -4,7 +4,7 @@ import ./deck { Deck, RevisionNumber, Version }
 import ./deck_file { Change, DeckFile, Revision }
 import ./growth { is_later_copy, revisions_only_add }
 import ./planning { Limit, plan, plans_agree }
-import ./progress { can_count }
+import ./progress { has_its_card }
 import ./reviews { Review }
 import ./tracing { Standing, cards_agree, standing_at }
 
@@ -69,7 +69,7 @@ pub proof fn a_deck_that_passes_changes_no_progress(
 
   claim every review in reviews {
     if review.revision <= earlier.latest() {
-      can_count(later, start, review) == can_count(earlier, start, review)
+      has_its_card(later, start, review) == has_its_card(earlier, start, review)
     }
   }
 

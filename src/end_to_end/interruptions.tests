@@ -39,7 +39,7 @@ test "whatever fails, a limit and its plan are saved with the update or not at a
   })
 }
 
-test "whatever fails, a review that's passed over is kept, and later counts" with scenarios {
+test "whatever fails, a review that's passed over is saved, and later counts" with scenarios {
   set_time_limit(120s)
   with_laptop(2, [review("r1", 7, 3, "afal", "easy")], () => {
     expect run_update().exit_code == 0

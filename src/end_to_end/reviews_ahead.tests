@@ -36,7 +36,7 @@ fn FarTime.written(self) -> Text {
   "{date}T{clock}{if @has_fraction { ".999999999" } else { "" }}{zone_text}"
 }
 
-// The review is warned of and kept, and the rest of the update is as it would be without it.
+// The review is warned of and saved, and the rest of the update is as it would be without it.
 fn expect_passed_over(at: Str) {
   with_laptop(2, [review_at("far", at, 2, "ci", "again"), review("r1", 1, 2, "ci", "good")], () => {
     reason = "{at} is in the future"

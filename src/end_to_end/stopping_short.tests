@@ -40,7 +40,7 @@ test "a --to that's beyond the deck is still refused" with scenarios {
   })
 }
 
-test "a review that waits for its revision is explained when it's applied" with scenarios {
+test "a review that's kept for its revision is explained when it's applied" with scenarios {
   with_example(() => {
     expect run_update("--to 1").stdout.starts_with(
       "Cymraeg: stayed at revision 1 and applied 3 reviews, keeping 1 for a later revision.\n"
