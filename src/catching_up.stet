@@ -194,16 +194,10 @@ fn take_in_review(edit progress: Progress, deck: Deck, review: Review, now: Mome
   claim progress.revision == old progress.revision
   claim if succeeds { has_taken_in(progress, old progress, [review], deck, now) }
 
-  _ = if is_ahead(deck, review, now) {
-    progress.pass_over(review)
-  } else {
-    progress.record(deck, review)
-  }
+  _ = progress.add(deck, review, is_passed_over: is_ahead(deck, review, now))
 
   // Being passed over is no excuse for a card that the deck shows to be wrong.
-  if progress.passed_over.has(review.id) and review.revision <= deck.latest() {
-    progress.check_card(deck, review)
-  }
+  if progress.passed_over.has(review.id) { progress.check_card_if_known(deck, review) }
 }
 
 pub proof fn nothing_is_mended(deck: Deck, was: Progress, offered: [Review]) {

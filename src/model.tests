@@ -266,7 +266,7 @@ pub fn expect_same(model: Model, standing: Standing) {
 
 fn catch_up(edit progress: Progress, model: Model) -> Standing {
   deck = decks.parse(model.deck_json())
-  for entry in parse_log(model.log.join("")).entries { _ = progress.record(deck, entry.review) }
+  for entry in parse_log(model.log.join("")).entries { _ = progress.add(deck, entry.review) }
   progress.move_to(deck, model.revisions.size)
   expect progress.revision == model.revisions.size
   progress.standing(deck)

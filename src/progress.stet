@@ -189,62 +189,45 @@ pub fn Progress.move_to(edit self, deck: Deck, revision: RevisionNumber) {
   @revision = revision
 }
 
-// Adds a review. Returns false, and changes nothing, if it's there already.
-pub fn Progress.record(edit self, deck: Deck, review: Review) -> Bool {
+// Adds a review to the history, as accepted unless it's to be passed over. Returns false, and
+// changes nothing, if it's there already.
+pub fn Progress.add(edit self, deck: Deck, review: Review, is_passed_over: Bool = false) -> Bool {
   claim if succeeds { result == not includes(old @reviews, review) }
-  claim if succeeds and result {
-    @reviews == old @reviews + [review]
-  } else {
-    identical(self, old self)
-  }
-
-  claim @revision == old @revision and identical(@passed_over, old @passed_over)
-
-  // A review that's already there, as after a crash, is never a reason to refuse the update.
-  claim if includes(old @reviews, review) { succeeds }
-
-  // A new one is accepted exactly if its id is free, and there's a card to count it for and room
-  // for its practice date.
-  claim if not includes(old @reviews, review) {
-    succeeds
-      == (has_its_card(deck, @start, review)
-        and review.at.leaves_room()
-        and every other in old @reviews { other.id != review.id })
-  }
-
-  if @has(review) { return false }
-  @check_card(deck, review)
-  check_room(review)
-  @add(review)
-  true
-}
-
-// The same for a review of a later revision, whose card a longer copy of the deck has vouched for.
-pub fn Progress.keep(edit self, review: Review) -> Bool {
-  proved require review.revision > @revision
-
-  if @has(review) { return false }
-  check_room(review)
-  @add(review)
-  true
-}
-
-// Adds a review that doesn't count yet. Returns false, and changes nothing, if it's there already.
-pub fn Progress.pass_over(edit self, review: Review) -> Bool {
-  claim succeeds
-    == every other in old @reviews { other.id != review.id or other.is_same_as(review) }
-  claim if succeeds { result == not includes(old @reviews, review) }
-  claim @revision == old @revision
   claim if succeeds and result {
     @reviews == old @reviews + [review] and every id: Line {
-      @passed_over.has(id) == (id == review.id or (old @passed_over).has(id))
+      @passed_over.has(id) == ((is_passed_over and id == review.id) or (old @passed_over).has(id))
     }
   } else {
     identical(self, old self)
   }
 
-  if @has(review) { return false }
-  @add(review, is_passed_over: true)
+  claim @revision == old @revision
+  claim is_passed_over or identical(@passed_over, old @passed_over)
+
+  // A review that's already there, as after a crash, is never a reason to refuse the update.
+  claim if includes(old @reviews, review) { succeeds }
+
+  // A new one needs a free id. To be accepted it also needs its card, if this copy of the deck can
+  // tell, and room for its practice date.
+  claim if not includes(old @reviews, review) {
+    succeeds
+      == ((is_passed_over or (may_have_card(deck, @start, review) and review.at.leaves_room()))
+        and every other in old @reviews { other.id != review.id })
+  }
+
+  if @positions_by_id.get(review.id) is some(position) {
+    if @reviews[position].is_same_as(review) { return false }
+    fail refusal("a different review already has the id \"{review.id}\"")
+  }
+
+  if not is_passed_over {
+    @check_card_if_known(deck, review)
+    check_room(review)
+  }
+
+  @positions_by_id[review.id] = @reviews.size
+  @reviews.push(review)
+  if is_passed_over { @passed_over.add(review.id) }
   true
 }
 
@@ -304,22 +287,14 @@ pub fn Progress.why_not_ready(self, deck: Deck, review: Review, now: Moment) -> 
   if is_ahead(deck, review, now) { "{review.at} is in the future" } else { none }
 }
 
-// Fails if a different review has its id.
-fn Progress.has(self, review: Review) -> Bool {
-  position = @positions_by_id.get(review.id) else return false
-  if @reviews[position].is_same_as(review) { return true }
-  fail refusal("a different review already has the id \"{review.id}\"")
+// A copy of the deck that ends before the review's revision can't tell whether it has its card.
+pub fn Progress.check_card_if_known(self, deck: Deck, review: Review) {
+  claim succeeds == may_have_card(deck, @start, review)
+
+  if review.revision <= deck.latest() { @check_card(deck, review) }
 }
 
-fn Progress.add(edit self, review: Review, is_passed_over: Bool = false) {
-  proved require not @positions_by_id.has(review.id), is_passed_over or review.at.leaves_room()
-
-  @positions_by_id[review.id] = @reviews.size
-  @reviews.push(review)
-  if is_passed_over { @passed_over.add(review.id) }
-}
-
-pub fn Progress.check_card(self, deck: Deck, review: Review) {
+fn Progress.check_card(self, deck: Deck, review: Review) {
   claim succeeds == has_its_card(deck, @start, review)
 
   check_revision(deck, review.revision)

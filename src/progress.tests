@@ -13,7 +13,7 @@ fn starting_at(revision: RevisionNumber) -> Progress {
 
 // Returns "new", "repeat" or the reason for refusing it.
 fn Progress.offer(edit self, line: Str) -> Text {
-  is_new = @record(small_deck(), parse_log(line).entries[0].review) catch e { return e.reason }
+  is_new = @add(small_deck(), parse_log(line).entries[0].review) catch e { return e.reason }
   if is_new { "new" } else { "repeat" }
 }
 
@@ -43,9 +43,17 @@ test "a review has to be of a card that its revision had" {
   var progress = starting_at(1)
   expect progress.offer(review("r", 1, 3, "c", "good")) == `revision 3 has no card "c"`
   expect progress.offer(review("r", 1, 0, "a", "good")) == `revision 0 has no card "a"`
-  expect progress.offer(review("r", 1, 4, "a", "good"))
-    == "this copy of the deck ends at revision 3, before revision 4"
   expect progress.reviews.is_empty()
+}
+
+test "a review beyond the deck isn't ready, though a longer deck may have left it kept" {
+  line = review("r", 1, 4, "a", "good")
+  beyond = parse_log(line).entries[0].review
+  var progress = starting_at(1)
+  expect progress.why_not_ready(small_deck(), beyond, beyond.at.moment())
+    == "this copy of the deck ends at revision 3, before revision 4"
+  expect progress.offer(line) == "new" and progress.is_kept(beyond)
+  expect progress.level("a") is none
 }
 
 test "a review from before the start counts only if its card was still the same" {
@@ -75,7 +83,7 @@ test "a review that turns up late is carried forward" {
 test "a review that's passed over doesn't count, but keeps its id" {
   var progress = starting_at(1)
   line = review("r", 1, 1, "a", "good")
-  expect progress.pass_over(parse_log(line).entries[0].review)
+  expect progress.add(small_deck(), parse_log(line).entries[0].review, is_passed_over: true)
   expect progress.offer(line) == "repeat"
   expect progress.offer(review("r", 2, 1, "a", "good"))
     == `a different review already has the id "r"`
@@ -85,7 +93,7 @@ test "a review that's passed over doesn't count, but keeps its id" {
 test "a review that counts can't be passed over" {
   var progress = starting_at(1)
   expect progress.offer(review("r", 1, 1, "a", "good")) == "new"
-  expect not progress.pass_over(progress.reviews[0])
+  expect not progress.add(small_deck(), progress.reviews[0], is_passed_over: true)
   expect progress.level("a") == 1
 }
 

@@ -379,14 +379,7 @@ fn replay(deck: Deck, history: History, revision: RevisionNumber) -> Progress {
         or may_have_card(deck, history.start, history.reviews[at])
     }
 
-    is_new = if history.passed_over.has(review.id) {
-      progress.pass_over(review)
-    } else if review.revision > deck.latest() {
-      progress.keep(review)
-    } else {
-      progress.record(deck, review)
-    }
-
+    is_new = progress.add(deck, review, is_passed_over: history.passed_over.has(review.id))
     if not is_new { fail refusal("it has the review \"{review.id}\" twice") }
   }
 

@@ -17,7 +17,7 @@ fn updated(limit: Limit? = none) -> Text {
   for entry in parse_log(
     review("r", 1, 1, "de", "good") + review("s", 1, 1, "de", "good")
   ).entries {
-    _ = saved.progress.record(deck, entry.review)
+    _ = saved.progress.add(deck, entry.review)
   }
 
   saved.progress.move_to(deck, 3)
@@ -116,7 +116,7 @@ fn with_one_passed_over(limit: Limit? = none) -> Text {
   deck = decks.parse(example_deck)
   var saved = parse(deck, updated(limit))
   line = samples.review_at("t", "2020-06-01T12:00:00Z", 4, "afal", "good")
-  _ = saved.progress.pass_over(parse_log(line).entries[0].review)
+  _ = saved.progress.add(deck, parse_log(line).entries[0].review, is_passed_over: true)
   encode(deck, saved)
 }
 
@@ -143,7 +143,7 @@ test "what's passed over has to fit the history" {
 test "a kept review's card is checked by a deck that has its revision, and by no other" {
   longer = decks.parse(deck_json([add("a"), add("b")]))
   var saved = parse(longer, samples.blank_progress(1))
-  _ = saved.progress.record(longer, parse_log(review("r", 1, 2, "b", "good")).entries[0].review)
+  _ = saved.progress.add(longer, parse_log(review("r", 1, 2, "b", "good")).entries[0].review)
   source = encode(longer, saved)
   expect problem(deck_json([add("a")]), source) == "none"
   expect problem(deck_json([add("a"), add("c")]), source) == `revision 2 has no card "b"`
