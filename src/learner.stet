@@ -7,12 +7,11 @@
 // log is retired by a rename and not removed, and why each update reads the retired log again.
 import file_changes
 import io
-import system
-import time { Date }
 import zone
 import ./catching_up { catch_up }
 import ./deck { Deck, RevisionNumber }
-import ./planning { Limit, LimitChange, Plan }
+import ./limit_options { LimitOptions, next_limit }
+import ./planning { Plan }
 import ./progress { Progress }
 import ./progress_file { Saved, holds, keeps_history }
 import ./refusal { Refusal, refusal }
@@ -40,9 +39,6 @@ pub fn read_progress(deck: Deck, folder: Path) -> Saved {
 fn parse_progress(deck: Deck, path: Path, source: [u8]) -> Saved {
   progress_file.parse(deck, source) catch e { fail refusal("{path.display()}: {e.reason}") }
 }
-
-// What the command line says of the daily limit.
-pub data LimitOptions { per_day: LimitChange?, today: Date? }
 
 pub data Outcome { saved: Saved, plan: Plan?, has_changed: Bool, warnings: List<Text> }
 
@@ -184,29 +180,6 @@ pub fn update(
   }
 
   Outcome { has_changed: not saved.progress.mark().is_level_with(before), saved, plan, warnings }
-}
-
-// The number is remembered, and the day never is. The time zone is only read if it's needed.
-fn next_limit(saved: Limit?, options: LimitOptions, now: Moment) -> Limit? {
-  claim if succeeds {
-    match options.per_day {
-      none => result?.per_day == saved?.per_day
-      some(:off) => result is none
-      some(:at_most(number)) => result?.per_day == number
-    }
-  }
-
-  claim if succeeds and result is some(limit) and options.today is some(today) {
-    limit.today == today
-  }
-
-  per_day = match options.per_day {
-    none => try saved?.per_day
-    some(:off) => return none
-    some(:at_most(number)) => number
-  }
-
-  Limit { per_day, today: options.today else zone.local(system.time_zone()).to_local(now).date }
 }
 
 // It's false where Linux can't tell whether the file is open. The log then stays where it is, which

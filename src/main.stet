@@ -5,8 +5,9 @@ import system
 import time { Date }
 import zone
 import ./deck { Deck, RevisionNumber }
-import ./learner { LimitOptions, RetiredLogInUse }
-import ./planning { LimitChange, Plan }
+import ./learner { RetiredLogInUse }
+import ./limit_options { LimitChange, LimitOptions }
+import ./planning { Plan }
 import ./progress_file { Saved }
 import ./publishing
 import ./refusal { Refusal, refusal }

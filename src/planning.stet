@@ -14,24 +14,6 @@ pub type PerDay = Int where 1 <= it <= 10_000
 // At most `per_day` cards a day, from `today` on.
 pub data Limit { per_day: PerDay, today: Date }
 
-// What `--per-day` asks for.
-pub type LimitChange = off | at_most(PerDay)
-
-pub LimitChange is Shown {
-  fn text(self) -> Text {
-    if self is :at_most(per_day) { "{per_day}" } else { "off" }
-  }
-}
-
-pub LimitChange is FromText {
-  misfit = "must be 1 to 10000, or off"
-
-  fn read(text: Str) -> LimitChange? {
-    if text == "off" { return :off }
-    :at_most(try PerDay.of(try text.parse_digits(10)))
-  }
-}
-
 // The same cards at the same levels, with the dates that they earned and those that they're given.
 pub data Plan { limit: Limit, earned: Map<CardId, Memory>, planned: Map<CardId, Memory> }
 
