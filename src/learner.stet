@@ -12,12 +12,12 @@ import ./catching_up { catch_up }
 import ./deck { Deck, RevisionNumber }
 import ./limit_options { LimitOptions, next_limit }
 import ./planning { Plan }
-import ./progress { Progress }
 import ./progress_file { Saved, holds, keeps_history }
 import ./refusal { Refusal, refusal }
-import ./review_log { Entry, LogFile, parse_log }
-import ./reviews { Review, includes }
+import ./review_log { LogFile, parse_log }
+import ./reviews { includes }
 import ./skipping { is_update }
+import ./warnings { warns_of }
 
 fn progress_path(folder: Path) -> Path { "{folder}/progress.json" }
 fn log_path(folder: Path) -> Path { "{folder}/reviews.jsonl" }
@@ -166,20 +166,25 @@ pub fn update(
   limit = next_limit(found.limit, options, now)
   saved = catch_up(deck, found, revision, logs, now, limit)
   plan = saved.plan(deck)
-  var warnings = logs.flat_map(unfinished_warnings)
-  warnings.append(passed_over_warnings(deck, saved.progress, logs, now))
-  if unlogged_passed_over_warning(deck, saved.progress, logs, now, path) is some(warning) {
-    warnings.push(warning)
+  var warned = warnings.about_reviews(deck, saved.progress, path.display(), logs, now)
+  if has_log and not will_retire {
+    warned.push(
+      warnings.log_not_retired(log_path(folder).display(), retired_path(folder).display())
+    )
   }
 
-  if has_log and not will_retire { warnings.push(unretired_warning(folder)) }
   if not is_dry_run {
     // Save even if nothing changed: a run that was killed may not have got its save to the disk.
     snapshot.replace_if_unchanged(path, progress_file.encode(deck, saved))
     if will_retire { io.rename(log_path(folder), retired_path(folder)) }
   }
 
-  Outcome { has_changed: not saved.progress.mark().is_level_with(before), saved, plan, warnings }
+  Outcome {
+    has_changed: not saved.progress.mark().is_level_with(before),
+    saved,
+    plan,
+    warnings: warned,
+  }
 }
 
 // It's false where Linux can't tell whether the file is open. The log then stays where it is, which
@@ -206,82 +211,6 @@ fn check_retired(retired: LogFile, found: Saved, folder: Path) {
   fail refusal(
     "{retired.name}: the progress has no history, so it may have counted these reviews already. Remove this file, or to count them, move its lines to {log_path(folder).display()}"
   )
-}
-
-fn unfinished_warnings(file: LogFile) -> List<Text> {
-  file.log.unfinished.map(line => {
-    text = line.parts.flat_map(part => with_zeros_counted(part)).join(" ... ")
-    "{file.name}: line {line.line_number}: this is unfinished, and wasn't counted: {text}"
-  })
-}
-
-// A power cut may leave thousands of zeros, which would bury the text beside them.
-fn with_zeros_counted(bytes: [u8]) -> List<Text> {
-  bytes.chunks_by(byte => byte == 0).map(run => {
-    if run[0] == 0 { "({run.size.with_noun("zero byte")})" } else { run.utf8_lossy() }
-  })
-}
-
-fn passed_over_warnings(
-  deck: Deck,
-  progress: Progress,
-  logs: [LogFile],
-  now: Moment,
-) -> List<Text> {
-  claim every file in logs { warns_of(result, progress, file.name, file.log.entries) }
-
-  var warnings = List<Text>()
-  for files_done, file in logs {
-    for done, entry in file.log.entries {
-      invariant every earlier in logs[..files_done] {
-        warns_of(warnings, progress, earlier.name, earlier.log.entries)
-      }
-
-      invariant warns_of(warnings, progress, file.name, file.log.entries[..done])
-
-      if not progress.passed_over.has(entry.review.id) { continue }
-      reason = why_passed_over(deck, progress, entry.review, now)
-      warnings.push("{file.name}: line {entry.line_number}: passed over: {reason}")
-    }
-  }
-
-  warnings
-}
-
-// The reviews whose logs are gone share one warning, since a wrong clock's may wait for years.
-fn unlogged_passed_over_warning(
-  deck: Deck,
-  progress: Progress,
-  logs: [LogFile],
-  now: Moment,
-  path: Path,
-) -> Text? {
-  var unlogged = copy progress.passed_over
-  for file in logs {
-    for entry in file.log.entries { unlogged.swap_remove(entry.review.id) }
-  }
-
-  last = try progress.reviews.last_where(review => unlogged.has(review.id))
-  count = unlogged.size.with_noun("review")
-  reason = why_passed_over(deck, progress, last, now)
-  "{path.display()}: keeping {count} from earlier logs. The last, \"{last.id}\", is still passed over: {reason}"
-}
-
-fn why_passed_over(deck: Deck, progress: Progress, review: Review, now: Moment) -> Text {
-  progress.why_not_ready(deck, review, now) else panic("a review that could count was passed over")
-}
-
-fn unretired_warning(folder: Path) -> Text {
-  "{log_path(folder).display()}: it stays where it is, since Linux can't tell whether an app is still writing to {retired_path(folder).display()}"
-}
-
-// Whether there's a warning with the log's name and the line of each review that's passed over.
-spec fn warns_of(warnings: [Text], progress: Progress, name: Text, entries: [Entry]) -> Bool {
-  every entry in entries {
-    not progress.passed_over.has(entry.review.id) or any warning in warnings {
-      warning.starts_with("{name}: line {entry.line_number}: passed over: ")
-    }
-  }
 }
 
 spec fn is_missing(path: Path) -> Bool {
