@@ -7,8 +7,6 @@ import zone
 import ./deck { Deck, RevisionNumber }
 import ./learner { RetiredLogInUse }
 import ./limit_options { LimitChange, LimitOptions }
-import ./planning { Plan }
-import ./progress_file { Saved }
 import ./publishing
 import ./refusal { Refusal, refusal }
 import ./report
@@ -57,30 +55,7 @@ fn update(cards: Deck, folder: Path, options: Update) -> Text {
   limit = LimitOptions { per_day: options.per_day, today: options.today }
   outcome = learner.update(cards, folder, options.to else cards.latest(), options.dry_run, limit)
   for warning in outcome.warnings { Log.line("carry: {system.unquoted_line(warning)}") }
-  changes = if outcome.has_changed {
-    explain(cards, outcome.saved, outcome.plan)
-  } else {
-    revision = outcome.saved.progress.revision
-    "Nothing is new at revision {revision}. `carry explain` repeats the last update.\n"
-  }
-
-  ending = if options.per_day is some(:off) {
-    "\nThere's no daily limit.\n"
-  } else {
-    report.plan_ending(outcome.plan)
-  }
-
-  could_seem_saved = options.dry_run and (outcome.has_changed or not ending.is_empty())
-  heading = if could_seem_saved { "This is a dry run, so nothing was saved.\n" } else { "" }
-  heading + changes + ending
-}
-
-fn explain(cards: Deck, saved: Saved, plan: Plan?) -> Text {
-  if saved.before_last_update.is_level_with(saved.progress.mark()) {
-    return "No update has changed anything yet.\n"
-  }
-
-  report.explanation(cards, saved.progress, saved.before_last_update, plan)
+  report.update(cards, outcome, options.dry_run, options.per_day)
 }
 
 fn check(file: cli.File, options: Check) -> Text {
@@ -94,8 +69,7 @@ fn check(file: cli.File, options: Check) -> Text {
     publishing.check_against(deck.decode(draft), deck.decode(published))
   }
 
-  count = cards.card_count(cards.latest()).with_noun("card")
-  "{cards.name} is at revision {cards.latest()}, with {count}.\n"
+  report.deck_summary(cards)
 }
 
 // Returns what to print.
@@ -113,15 +87,11 @@ fn run(command: Command) -> Text {
     :update(deck_file, folder, options) => update(read_deck(deck_file), folder.path(), options)
     :explain(deck_file, folder) => {
       cards = read_deck(deck_file)
-      saved = learner.read_progress(cards, folder.path())
-      plan = saved.plan(cards)
-      explain(cards, saved, plan) + report.plan_ending(plan)
+      report.last_update(cards, learner.read_progress(cards, folder.path()))
     }
     :show(deck_file, folder) => {
       cards = read_deck(deck_file)
-      saved = learner.read_progress(cards, folder.path())
-      plan = saved.plan(cards)
-      report.practice_dates(cards, saved.progress, plan) + report.plan_ending(plan)
+      report.practice_dates(cards, learner.read_progress(cards, folder.path()))
     }
     :check(deck_file, options) => check(deck_file, options)
   }
@@ -136,18 +106,14 @@ fn main() -> u8 {
   output = run(command) catch failure {
     return match failure {
       Refusal(refused) => complain(exit_refused, refused.reason)
-      RetiredLogInUse(log) => complain(
-        exit_try_again,
-        "{log.path}: a study app is still writing to it, so close that app and try again",
-      )
-      zone.UnknownZone(unknown) =>
-        complain(exit_try_again, "{unknown}. Or give the date with --today")
+      RetiredLogInUse(log) => complain(exit_try_again, report.log_in_use(log))
+      zone.UnknownZone(unknown) => complain(exit_try_again, report.unknown_zone(unknown))
       io.Error(error) => complain(exit_try_again, error.unquoted())
     }
   }
 
   io.with_stdout(print => print(output)) catch e {
-    return complain(exit_try_again, "the output is incomplete: {e.unquoted()}")
+    return complain(exit_try_again, report.lost_output(e))
   }
 
   0

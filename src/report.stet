@@ -1,10 +1,74 @@
-// What the learner is told.
+// Words what each command prints, and why it should be tried again. An update's warnings are in
+// warnings.stet, and a refusal is worded by the check that makes it.
+import io
+import zone
 import ./deck { Deck, Step, Version }
 import ./deck_file { Face }
+import ./learner { Outcome, RetiredLogInUse }
+import ./limit_options { LimitChange }
 import ./planning { Plan }
 import ./progress { Mark, Progress, with_accepted }
+import ./progress_file { Saved }
 import ./schedule { Memory }
 import ./tracing { Course, follow }
+
+pub fn update(deck: Deck, outcome: Outcome, is_dry_run: Bool, per_day: LimitChange?) -> Text {
+  changes = if outcome.has_changed {
+    explanation(deck, outcome.saved, outcome.plan)
+  } else {
+    revision = outcome.saved.progress.revision
+    "Nothing is new at revision {revision}. `carry explain` repeats the last update.\n"
+  }
+
+  ending = if per_day is some(:off) {
+    "\nThere's no daily limit.\n"
+  } else {
+    plan_ending(outcome.plan)
+  }
+
+  could_seem_saved = is_dry_run and (outcome.has_changed or not ending.is_empty())
+  notice = if could_seem_saved { "This is a dry run, so nothing was saved.\n" } else { "" }
+  notice + changes + ending
+}
+
+pub fn last_update(deck: Deck, saved: Saved) -> Text {
+  plan = saved.plan(deck)
+  explanation(deck, saved, plan) + plan_ending(plan)
+}
+
+// Every card of the learner's revision, with its practice date if it has one.
+pub fn practice_dates(deck: Deck, saved: Saved) -> Text {
+  progress = saved.progress
+  plan = saved.plan(deck)
+  standing = progress.standing(deck)
+  var dated = List<Dated>(), unlearned = ""
+  for version in deck.versions {
+    if not version.is_in(progress.revision) { continue }
+    if standing.cards.get(version.face.card) is some(memory) {
+      dated.push(with_date(version.face, memory, plan))
+    } else {
+      unlearned.add("  unlearned            {name(version.face)}\n")
+    }
+  }
+
+  title = "{deck.name}, revision {progress.revision} of {deck.latest()}"
+  "{title}\n{date_lines(dated)}{unlearned}{plan_ending(plan)}"
+}
+
+pub fn deck_summary(deck: Deck) -> Text {
+  count = deck.card_count(deck.latest()).with_noun("card")
+  "{deck.name} is at revision {deck.latest()}, with {count}.\n"
+}
+
+pub fn log_in_use(log: RetiredLogInUse) -> Text {
+  "{log.path}: a study app is still writing to it, so close that app and try again"
+}
+
+pub fn unknown_zone(unknown: zone.UnknownZone) -> Text {
+  "{unknown}. Or give the date with --today"
+}
+
+pub fn lost_output(error: io.Error) -> Text { "the output is incomplete: {error.unquoted()}" }
 
 fn name(face: Face) -> Text { "{face.welsh} ({face.english})" }
 
@@ -25,24 +89,12 @@ fn date_lines(cards: [Dated]) -> Text {
   lines
 }
 
-// Every card of the learner's revision, with its practice date if it has one.
-pub fn practice_dates(deck: Deck, progress: Progress, plan: Plan?) -> Text {
-  standing = progress.standing(deck)
-  var dated = List<Dated>(), unlearned = ""
-  for version in deck.versions {
-    if not version.is_in(progress.revision) { continue }
-    if standing.cards.get(version.face.card) is some(memory) {
-      dated.push(with_date(version.face, memory, plan))
-    } else {
-      unlearned.add("  unlearned            {name(version.face)}\n")
-    }
-  }
+// Explains the last update that changed something.
+fn explanation(deck: Deck, saved: Saved, plan: Plan?) -> Text {
+  progress = saved.progress
+  mark = saved.before_last_update
+  if mark.is_level_with(progress.mark()) { return "No update has changed anything yet.\n" }
 
-  "{deck.name}, revision {progress.revision} of {deck.latest()}\n{date_lines(dated)}{unlearned}"
-}
-
-// Says what has changed since the learner stood at `mark`.
-pub fn explanation(deck: Deck, progress: Progress, mark: Mark, plan: Plan?) -> Text {
   before = courses_at(deck, progress, mark)
   after = courses_at(deck, progress, progress.mark())
   var applied = 0, reviewed = "", changed = List<Dated>()
@@ -81,7 +133,7 @@ fn courses_at(deck: Deck, progress: Progress, mark: Mark) -> List<Course> {
 }
 
 // The blank line and the summary that end the output while there's a limit.
-pub fn plan_ending(plan: Plan?) -> Text {
+fn plan_ending(plan: Plan?) -> Text {
   made = plan else return ""
   today = made.limit.today
   count = made.planned.count((_, memory) => memory.due == today).with_commas()
