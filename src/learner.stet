@@ -45,6 +45,13 @@ pub data Outcome { saved: Saved, plan: Plan?, has_changed: Bool, warnings: List<
 // Another program could still add to the retired log, so it can't be replaced yet.
 pub data RetiredLogInUse { path: Text }
 
+// What becomes of the log once the progress is saved. It's left where it is if Linux can't tell
+// whether the retired log is open. That does no harm, since its reviews are repeats the next time.
+type Retirement = no_log | retire | leave
+
+// The logs that are there, with the retired one first.
+data Logs { files: List<LogFile>, retirement: Retirement }
+
 pub fn update(
   deck: Deck,
   folder: Path,
@@ -142,57 +149,76 @@ pub fn update(
     io.rename,
   ]
 
+  // Surviving a crash rests on this order: lock, read, save, and only then rename.
   _lock = io.Folder.open_to_edit(folder).lock()
+
   path = progress_path(folder)
   check_not_special(path)
   snapshot = file_changes.snapshot(path)
   found = parse_progress(deck, path, snapshot.bytes else fail io.error(path, :missing))
+  logs = read_logs(folder, found)
+
+  outcome = work_out(deck, folder, found, revision, logs, options)
+  if is_dry_run { return outcome }
+
+  // Save even if nothing changed: a run that was killed may not have got its save to the disk.
+  snapshot.replace_if_unchanged(path, progress_file.encode(deck, outcome.saved))
+  if logs.retirement is :retire { io.rename(log_path(folder), retired_path(folder)) }
+  outcome
+}
+
+// What the update comes to. This touches none of the learner's files.
+fn work_out(
+  deck: Deck,
+  folder: Path,
+  take found: Saved,
+  revision: RevisionNumber,
+  logs: Logs,
+  options: LimitOptions,
+) -> Outcome {
   before = found.progress.mark()
-
-  // The test has to come before the retired log is read. Apps don't open that by its name, so if
-  // nobody has it open now, then what we read is all that it will ever hold.
-  log = read_log(log_path(folder))
-  has_log = log is not none
-  will_retire = has_log and can_replace(retired_path(folder))
-
-  var logs = List<LogFile>()
-  if read_log(retired_path(folder)) is some(file) {
-    check_retired(file, found, folder)
-    logs.push(file)
-  }
-
-  if take log is some(file) { logs.push(file) }
   now = Clock.now()
   limit = next_limit(found.limit, options, now)
-  saved = catch_up(deck, found, revision, logs, now, limit)
+  saved = catch_up(deck, found, revision, logs.files, now, limit)
   plan = saved.plan(deck)
-  var warned = warnings.about_reviews(deck, saved.progress, path.display(), logs, now)
-  if has_log and not will_retire {
+
+  name = progress_path(folder).display()
+  var warned = warnings.about_reviews(deck, saved.progress, name, logs.files, now)
+  if logs.retirement is :leave {
     warned.push(
       warnings.log_not_retired(log_path(folder).display(), retired_path(folder).display())
     )
   }
 
-  if not is_dry_run {
-    // Save even if nothing changed: a run that was killed may not have got its save to the disk.
-    snapshot.replace_if_unchanged(path, progress_file.encode(deck, saved))
-    if will_retire { io.rename(log_path(folder), retired_path(folder)) }
-  }
-
-  Outcome {
-    has_changed: not saved.progress.mark().is_level_with(before),
-    saved,
-    plan,
-    warnings: warned,
-  }
+  has_changed = not saved.progress.mark().is_level_with(before)
+  Outcome { saved, plan, has_changed, warnings: warned }
 }
 
-// It's false where Linux can't tell whether the file is open. The log then stays where it is, which
-// does no harm, since its reviews are repeats the next time.
-fn can_replace(retired: Path) -> Bool {
-  is_open = io.is_open_for_writing(retired) else return false
+fn read_logs(folder: Path, found: Saved) -> Logs {
+  log = read_log(log_path(folder))
+
+  // This has to come before the retired log is read. Apps don't open that by its name, so if nobody
+  // has it open now, then what we read is all that it will ever hold.
+  retirement: Retirement = if log is none {
+    :no_log
+  } else {
+    choose_retirement(retired_path(folder))
+  }
+
+  var files = List<LogFile>()
+  if read_log(retired_path(folder)) is some(file) {
+    check_retired(file, found, folder)
+    files.push(file)
+  }
+
+  if take log is some(file) { files.push(file) }
+  Logs { files, retirement }
+}
+
+fn choose_retirement(retired: Path) -> Retirement {
+  is_open = io.is_open_for_writing(retired) else return :leave
   if is_open { fail RetiredLogInUse { path: retired.display() } }
-  true
+  :retire
 }
 
 fn read_log(path: Path) -> LogFile? {
