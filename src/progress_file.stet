@@ -1,4 +1,6 @@
 // The saved form of a learner's progress.
+part progress_file_proofs
+
 import json { Json }
 import time { Date }
 import ./deck { Deck, RevisionNumber }
@@ -223,18 +225,7 @@ pub fn parse(deck: Deck, source: [u8]) -> Saved {
     }
   }
 
-  prove every written: ProgressFile {
-    every writer: Deck {
-      every saved: Saved {
-        if written == file and is_file_of(written, writer, saved) {
-          is_file_of(file, writer, saved)
-        }
-      }
-    }
-  } by {
-    copy_is_as_good(written, file, writer, saved)
-  }
-
+  proof stands_for_any_copy(file)
   restored = restore(deck, file)
 
   // Without this the proof is slow.
@@ -271,41 +262,7 @@ fn restore(deck: Deck, file: ProgressFile) -> Saved {
 
   progress = replay(deck, history, file.revision)
   cards = progress.standing(deck).cards
-  prove every writer: Deck {
-    every saved: Saved {
-      if is_file_of(file, writer, saved) and goes_with(saved, writer, deck) {
-        earned_in(file) == cards
-      }
-    }
-  } by {
-    accepted_alike(progress.reviews, saved.progress.passed_over, progress.passed_over)
-    spec start = saved.progress.start
-    spec accepted = progress.accepted()
-    if is_later_copy(deck, writer) {
-      cards_agree(
-        earned_in(file),
-        cards,
-        writer,
-        deck,
-        start,
-        progress.start,
-        accepted,
-        file.revision,
-      )
-    } else {
-      cards_agree(
-        cards,
-        earned_in(file),
-        deck,
-        writer,
-        progress.start,
-        start,
-        accepted,
-        file.revision,
-      )
-    }
-  }
-
+  proof saved_cards_follow(deck, file, progress, cards)
   if not has_cards(file, history, cards) {
     fail refusal(
       "its cards don't follow from its history, so it or a published revision was edited"
@@ -394,57 +351,4 @@ fn replay(deck: Deck, history: History, revision: RevisionNumber) -> Progress {
   }
 
   progress
-}
-
-proof fn reads_back(file: ProgressFile) {
-  claim json.means_as_saved(json.pretty(json.encode(file)) + "\n", file)
-}
-
-proof fn copy_is_as_good(written: ProgressFile, file: ProgressFile, deck: Deck, saved: Saved) {
-  require written == file, is_file_of(written, deck, saved)
-  claim is_file_of(file, deck, saved)
-
-  if written.history is some(history)
-      and history.plan is some(plan)
-      and file.history is some(same) {
-    accepted_alike(history.reviews, history.passed_over, same.passed_over)
-    order_is_no_matter(
-      written.cards,
-      file.cards,
-      plan.earned,
-      earned_in(file),
-      accepted_in(history.reviews, history.passed_over),
-      plan.limit(),
-    )
-  }
-
-  prove earned_in(written) == earned_in(file)
-  prove follows_plan(file)
-}
-
-proof fn restored_alike(file: ProgressFile, one: Saved, other: Saved) {
-  require is_restored(one, file), is_restored(other, file)
-  claim is_same(one, other)
-}
-
-pub proof fn has_one_reading(source: [u8], one: Saved, other: Saved) {
-  require reads_as(source, one), reads_as(source, other)
-  claim is_same(one, other)
-
-  prove every file: ProgressFile {
-    if json.means_as_saved(json.unmarked(source), file) { is_same(one, other) }
-  } by {
-    restored_alike(file, one, other)
-  }
-}
-
-pub proof fn reads_as_written(source: [u8], deck: Deck, saved: Saved, found: Saved) {
-  require holds(source, deck, saved), reads_as(source, found)
-  claim is_same(found, saved)
-
-  prove every file: ProgressFile {
-    if json.means_as_saved(source, file) and is_file_of(file, deck, saved) { is_same(found, saved) }
-  } by {
-    restored_alike(file, found, saved)
-  }
 }
