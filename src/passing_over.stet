@@ -2,12 +2,10 @@
 import ./catching_up { is_caught_up, with_new }
 import ./deck { Deck, RevisionNumber }
 import ./mending { mended }
-import ./planning { plans_agree }
 import ./progress { Progress, is_ahead, is_ready }
-import ./progress_file { Saved }
+import ./progress_file { Saved, cards_and_plans_agree }
 import ./review_log { LogFile, reviews_in }
 import ./reviews { Review }
-import ./tracing { cards_agree }
 
 // An update accepts the same reviews, and comes to the same cards and plan, as it would if the logs
 // had none that's ahead. That's unless one of those mends a time, and so stops the old one
@@ -51,16 +49,7 @@ pub proof fn being_ahead_is_being_absent(
     review => gets_accepted(review, was, deck, now),
   )
   the_same_get_accepted(was, mended(was, reviews_in(logs)), reviews_in(logs), deck, now)
-
-  accepted = saved.progress.accepted()
-  if saved.progress.standing(deck) returns one and without.progress.standing(deck) returns other {
-    cards_agree(one.cards, other.cards, deck, deck, was.start, was.start, accepted, revision)
-  }
-
-  if saved.plan(deck) returns some(one) and without.plan(deck) returns some(other) {
-    cards_agree(one.earned, other.earned, deck, deck, was.start, was.start, accepted, revision)
-    plans_agree(one.planned, other.planned, one.earned, other.earned, accepted, one.limit)
-  }
+  cards_and_plans_agree(deck, saved, without)
 }
 
 spec fn not_ahead(reviews: [Review], deck: Deck, now: Moment) -> [Review] {

@@ -101,3 +101,33 @@ pub proof fn reads_as_written(source: [u8], deck: Deck, saved: Saved, found: Sav
     restored_alike(file, found, saved)
   }
 }
+
+// The cards depend only on the start, the revision and the accepted reviews, and the plan only on
+// those and the limit.
+pub proof fn cards_and_plans_agree(deck: Deck, one: Saved, other: Saved) {
+  spec a = one.progress
+  spec b = other.progress
+
+  require a.start == b.start,
+    a.revision == b.revision <= deck.latest(),
+    a.accepted() == b.accepted()
+
+  claim if a.standing(deck) returns first and b.standing(deck) returns second { first == second }
+  claim if one.limit == other.limit
+      and one.plan(deck) returns some(first)
+      and other.plan(deck) returns some(second) {
+    first.planned == second.planned
+  }
+
+  accepted = a.accepted()
+  if a.standing(deck) returns first and b.standing(deck) returns second {
+    cards_agree(first.cards, second.cards, deck, deck, a.start, b.start, accepted, a.revision)
+  }
+
+  if one.limit == other.limit
+      and one.plan(deck) returns some(first)
+      and other.plan(deck) returns some(second) {
+    cards_agree(first.earned, second.earned, deck, deck, a.start, b.start, accepted, a.revision)
+    plans_agree(first.planned, second.planned, first.earned, second.earned, accepted, first.limit)
+  }
+}

@@ -6,14 +6,15 @@ import ./catching_up {
 import ./deck { Deck, RevisionNumber }
 import ./growth { is_later_copy }
 import ./mending { mended, mending_spares_the_accepted }
-import ./planning { Limit, plans_agree }
+import ./planning { Limit }
 import ./progress { accepted_alike, is_ready, passed_over_alike }
 import ./progress_file {
-  Saved, encode, goes_with, has_one_reading, holds, parse, reads_as, reads_as_written,
+  Saved, cards_and_plans_agree, encode, goes_with, has_one_reading, holds, parse, reads_as,
+  reads_as_written,
 }
 import ./review_log { LogFile, reviews_in }
 import ./reviews { Review, includes }
-import ./tracing { Standing, cards_agree }
+import ./tracing { Standing }
 
 // What `learner.update` is proved to do: it finds progress in `source`, catches that up with the
 // logs, and saves the result as `written`.
@@ -88,48 +89,12 @@ pub proof fn stops_make_no_difference(source: [u8], steps: [Run], jump: Run) {
   first = steps[0].found
   histories_add_up(source, steps)
   has_one_reading(source, first, jump.found)
-  same_start(last.saved.progress.start, first.progress.start, jump.saved.progress.start)
   repeats_are_ignored(jump.history(), offered_to(steps))
   repeats_are_ignored(jump.history(), reviews_in(jump.logs))
   accepted_alike(
     jump.saved.progress.reviews, last.saved.progress.passed_over, jump.saved.progress.passed_over,
   )
-  if last.saved.progress.standing(jump.deck) returns stepped
-      and jump.saved.progress.standing(jump.deck) returns jumped {
-    cards_agree(
-      stepped.cards,
-      jumped.cards,
-      jump.deck,
-      jump.deck,
-      last.saved.progress.start,
-      jump.saved.progress.start,
-      jump.saved.progress.accepted(),
-      jump.revision,
-    )
-  }
-
-  if last.saved.limit == jump.saved.limit
-      and last.saved.plan(jump.deck) returns some(stepped)
-      and jump.saved.plan(jump.deck) returns some(jumped) {
-    cards_agree(
-      stepped.earned,
-      jumped.earned,
-      jump.deck,
-      jump.deck,
-      last.saved.progress.start,
-      jump.saved.progress.start,
-      jump.saved.progress.accepted(),
-      jump.revision,
-    )
-    plans_agree(
-      stepped.planned,
-      jumped.planned,
-      stepped.earned,
-      jumped.earned,
-      jump.saved.progress.accepted(),
-      jumped.limit,
-    )
-  }
+  cards_and_plans_agree(jump.deck, last.saved, jump.saved)
 }
 
 // What a stop passes over isn't lost. If the stops had no later deck or clock than the jump, and
@@ -246,11 +211,6 @@ proof fn stays_ready(
     same.revision == start.revision <= earlier.latest()
   require is_ready(earlier, start, review, then)
   claim is_ready(later, same, review, now)
-}
-
-proof fn same_start(a: Standing, b: Standing, c: Standing) {
-  require a == b, b == c
-  claim c == a
 }
 
 proof fn histories_add_up(source: [u8], runs: [Run]) {
