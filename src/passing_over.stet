@@ -38,16 +38,6 @@ pub proof fn being_ahead_is_being_absent(
   }
 
   was = found.progress
-  filter_same(
-    saved.progress.reviews,
-    review => not saved.progress.passed_over.has(review.id),
-    review => gets_accepted(review, was, deck, now),
-  )
-  filter_same(
-    without.progress.reviews,
-    review => not without.progress.passed_over.has(review.id),
-    review => gets_accepted(review, was, deck, now),
-  )
   the_same_get_accepted(was, mended(was, reviews_in(logs)), reviews_in(logs), deck, now)
   cards_and_plans_agree(deck, saved, without)
 }

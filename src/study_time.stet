@@ -119,6 +119,8 @@ proof fn year_before_is_written(seconds: Int, fraction: [u8], offset: time.Offse
   date = Date { year: 9998, month: 12, day: 31 }
   time.epoch_day_round_trip(date)
   prove time.date_text(date) == year_before.bytes
+
+  // A time is written with its date first.
   prove time.timestamp_text(seconds, fraction, offset)[..10] == time.date_text(date)
 }
 
