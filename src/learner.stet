@@ -127,7 +127,7 @@ pub fn update(
     }
   }
 
-  // Each review in the logs counts or gets a warning, in a dry run too.
+  // Each review in the logs is accepted or gets a warning, in a dry run too.
   claim if succeeds {
     any catch_up(_, _, _, logs, _, _) returned saved {
       are_the_logs(logs, folder) and every file in logs {

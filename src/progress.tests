@@ -90,7 +90,7 @@ test "a review that's passed over doesn't count, but keeps its id" {
   expect progress.level("a") is none
 }
 
-test "a review that counts can't be passed over" {
+test "a review that's accepted can't be passed over" {
   var progress = starting_at(1)
   expect progress.offer(review("r", 1, 1, "a", "good")) == "new"
   expect not progress.add(small_deck(), progress.reviews[0], is_passed_over: true)

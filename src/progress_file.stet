@@ -37,7 +37,7 @@ data History {
 History is Json { omits_defaults = true }
 
 // With a daily limit, the file's `cards` have planned dates. A plan can hide a change to an earned
-// date, so those are kept too, and an edit of a published revision is still noticed.
+// date, so those are saved too, and an edit of a published revision is still noticed.
 data SavedPlan { per_day: PerDay, today: Date, earned: Map<CardId, Memory> }
 
 fn SavedPlan.limit(self) -> Limit { Limit { per_day: @per_day, today: @today } }

@@ -72,6 +72,7 @@ fn passed_over_lines(deck: Deck, progress: Progress, logs: [LogFile], now: Momen
 }
 
 // The reviews whose logs are gone share one warning, since a wrong clock's may be years ahead.
+// Its "keeping" only means that the history still has them.
 fn passed_over_in_no_log(
   deck: Deck,
   progress: Progress,
