@@ -49,9 +49,6 @@ pub data RetiredLogInUse { path: Text }
 // whether the retired log is open. That does no harm, since its reviews are repeats the next time.
 type Retirement = no_log | retire | leave
 
-// The logs that are there, with the retired one first.
-data Logs { files: List<LogFile>, retirement: Retirement }
-
 pub fn update(
   deck: Deck,
   folder: Path,
@@ -156,14 +153,14 @@ pub fn update(
   check_not_special(path)
   snapshot = file_changes.snapshot(path)
   found = parse_progress(deck, path, snapshot.bytes else fail io.error(path, :missing))
-  logs = read_logs(folder, found)
+  (logs, retirement) = read_logs(folder, found)
 
-  outcome = work_out(deck, folder, found, revision, logs, options)
+  outcome = work_out(deck, folder, found, revision, logs, retirement, options)
   if is_dry_run { return outcome }
 
   // Save even if nothing changed: a run that was killed may not have got its save to the disk.
   snapshot.replace_if_unchanged(path, progress_file.encode(deck, outcome.saved))
-  if logs.retirement is :retire { io.rename(log_path(folder), retired_path(folder)) }
+  if retirement is :retire { io.rename(log_path(folder), retired_path(folder)) }
   outcome
 }
 
@@ -173,18 +170,19 @@ fn work_out(
   folder: Path,
   take found: Saved,
   revision: RevisionNumber,
-  logs: Logs,
+  logs: [LogFile],
+  retirement: Retirement,
   options: LimitOptions,
 ) -> Outcome {
   before = found.progress.mark()
   now = Clock.now()
   limit = next_limit(found.limit, options, now)
-  saved = catch_up(deck, found, revision, logs.files, now, limit)
+  saved = catch_up(deck, found, revision, logs, now, limit)
   plan = saved.plan(deck)
 
   name = progress_path(folder).display()
-  var warned = warnings.about_reviews(deck, saved.progress, name, logs.files, now)
-  if logs.retirement is :leave {
+  var warned = warnings.about_reviews(deck, saved.progress, name, logs, now)
+  if retirement is :leave {
     warned.push(
       warnings.log_not_retired(log_path(folder).display(), retired_path(folder).display())
     )
@@ -194,7 +192,9 @@ fn work_out(
   Outcome { saved, plan, has_changed, warnings: warned }
 }
 
-fn read_logs(folder: Path, found: Saved) -> Logs {
+// Returns the logs that are there, with the retired one first. The retirement is a separate value
+// so that the logs, which may be large, are freed before the save.
+fn read_logs(folder: Path, found: Saved) -> (List<LogFile>, Retirement) {
   log = read_log(log_path(folder))
 
   // This has to come before the retired log is read. Apps don't open that by its name, so if nobody
@@ -205,14 +205,14 @@ fn read_logs(folder: Path, found: Saved) -> Logs {
     choose_retirement(retired_path(folder))
   }
 
-  var files = List<LogFile>()
+  var logs = List<LogFile>()
   if read_log(retired_path(folder)) is some(file) {
     check_retired(file, found, folder)
-    files.push(file)
+    logs.push(file)
   }
 
-  if take log is some(file) { files.push(file) }
-  Logs { files, retirement }
+  if take log is some(file) { logs.push(file) }
+  (logs, retirement)
 }
 
 fn choose_retirement(retired: Path) -> Retirement {
